@@ -1,0 +1,76 @@
+// The controller's protection windows, and how it checks an access against them.
+import ./align { align_down }
+
+// The base-2 logarithm of a length. Every offset is a Size, so no window has to be longer.
+pub type Order = Int where 0 <= it <= 56
+
+// The settings of one window. The `where` is what the controller asks of any that it loads.
+pub type Window {
+  pub readonly base: Size,
+  pub readonly order: Order,  // The window is 1 << order bytes long.
+  pub readonly slice_order: Order,  // Each slice is 1 << slice_order bytes long.
+  pub readonly enabled: u64,  // Bit n is set if slice n, counting from the base, is switched on.
+} where slice_order <= order <= slice_order + 6 and base & ((1 << order) - 1) == 0
+
+Window is Equal
+
+pub Window is Shown {
+  fn text(self) -> Text {
+    var slices = ""
+    for slice in 0..@slice_count() {
+      slices.push(if @is_enabled(slice) { '#' } else { '.' })
+    }
+
+    "{@length()} bytes at {@base} [{slices}]"
+  }
+}
+
+// Returns the window of this shape that contains the offset, with every slice off.
+internal fn Window.around(offset: Int, order: Int, slice_order: Int) -> Window {
+  Window { base: align_down(offset, 1 << order), order, slice_order, enabled: 0 }
+}
+
+pub fn Window.length(self) -> Int { 1 << @order }
+
+pub fn Window.end(self) -> Int { @base + @length() }
+
+pub fn Window.slice_length(self) -> Int { 1 << @slice_order }
+
+pub fn Window.slice_count(self) -> Int { 1 << (@order - @slice_order) }
+
+pub fn Window.is_enabled(self, slice: Int) -> Bool {
+  require 0 <= slice < 64
+
+  (@enabled >> slice) & 1 == 1
+}
+
+// Whether this window lets its task reach the byte at this offset.
+pub fn Window.reaches(self, offset: Int) -> Bool {
+  @base <= offset < @end() and @is_enabled(@slice_at(offset))
+}
+
+internal fn Window.slice_at(self, offset: Int) -> Int { (offset - @base) >> @slice_order }
+
+internal fn Window.slice_start(self, slice: Int) -> Int { @base + (slice << @slice_order) }
+
+// Returns a mask of the slices that have any of the bytes start..end.
+internal fn Window.slices_touching(self, start: Int, end: Int) -> u64 {
+  (first, last) = (max(start, @base), min(end, @end()) - 1)
+  if first > last { return 0 }
+  (u64.max_value() <<% @slice_at(first)) & (u64.max_value() >> (63 - @slice_at(last)))
+}
+
+internal fn Window.enable(edit self, slices: u64) { @enabled |= slices }
+
+internal fn Window.disable(edit self, slices: u64) { @enabled &= ~slices }
+
+// Simulates an access to the bytes start..end. Returns the first that no window reaches, if any.
+pub fn first_fault(windows: [Window], start: Int, end: Int) -> Int? {
+  var at = start
+  while at < end {
+    window = windows.first_where(each => each.reaches(at)) else return at
+    at = window.slice_start(window.slice_at(at) + 1)
+  }
+
+  none
+}

@@ -1,0 +1,27 @@
+// A window of 256 bytes at 512, whose slices are 32 bytes long.
+fn sample(enabled: u64) -> Window { Window { base: 512, order: 8, slice_order: 5, enabled } }
+
+test "a window is aligned to its length" {
+  expect Window.around(700, 8, 5) == sample(0)
+  expect "{sample(0b110)}" == "256 bytes at 512 [.##.....]"
+}
+
+test "a range touches the slices that have its bytes" {
+  expect sample(0).slices_touching(544, 577) == 0b110
+  expect sample(0).slices_touching(0, 513) == 1
+  expect sample(0).slices_touching(0, 512) == 0 and sample(0).slices_touching(768, 999) == 0
+  expect Window.around(0, 6, 0).slices_touching(0, 64) == u64.max_value()
+}
+
+test "an access faults at its first byte outside the enabled slices" {
+  windows = [sample(0b110)]
+  expect first_fault(windows, 544, 608) is none
+  expect first_fault(windows, 543, 608) == 543
+  expect first_fault(windows, 544, 609) == 608
+  expect first_fault([], 5, 6) == 5 and first_fault([], 5, 5) is none
+}
+
+test "an access may cross windows, and a slice that's off hides no other window" {
+  inner = Window { base: 544, order: 5, slice_order: 2, enabled: 0xff }
+  expect first_fault([sample(0b101), inner], 512, 608) is none
+}
