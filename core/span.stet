@@ -1,0 +1,13 @@
+// A run of bytes, from start up to but not including end.
+pub data Span { start: Int, end: Int }
+
+pub fn Span.size(self) -> Int { @end - @start }
+
+pub fn Span.is_empty(self) -> Bool { @end <= @start }
+
+pub fn Span.contains(self, inner: Span) -> Bool { @start <= inner.start and inner.end <= @end }
+
+// The bytes that are in both. If there are none, the result's size may be negative.
+pub fn Span.overlap(self, other: Span) -> Span {
+  Span { start: max(@start, other.start), end: min(@end, other.end) }
+}
