@@ -1,0 +1,211 @@
+// Keeps track of which bytes are in blocks, and which tasks can reach the rest.
+//
+// The heap is a chain of segments in order of address. Each is a live block or a free gap, and has
+// one audience: the tasks that can reach it. Only a gap's audience ever changes, so whoever can
+// reach a block when it's placed is who can reach it until it's freed.
+import sorted { SortedMap }
+import ./align { align_up }
+import ./audiences { Audience, Audiences, Task, nobody }
+import ./bins { Bins, class_of, no_head }
+import ./span { Span }
+
+pub type SegmentId = u32
+
+// This segment closes the chain into a ring. It counts as a block, so nothing merges with it.
+const outside: SegmentId = 0
+
+// A gap's serial. Each block has a larger one, which no other block ever has.
+const no_block = 0
+
+pub type Segment {
+  pub readonly span: Span,
+  pub readonly audience: Audience,
+  pub readonly serial: Int,
+  before: SegmentId,
+  after: SegmentId,
+  // A gap is also in the free list for its audience and its class of size.
+  previous_in_bin: SegmentId = no_head,
+  next_in_bin: SegmentId = no_head,
+}
+
+fn Segment.is_gap(self) -> Bool { @serial == no_block }
+
+// Two gaps that touch always have different audiences.
+pub type Space {
+  pub readonly segments: List<Segment>,
+  pub readonly audiences: Audiences,
+  vacant: List<SegmentId> = [],
+  bins: List<Bins>,  // One for each audience.
+  // A block is usually cut from the start of a gap, which leaves the gap's key here as it was.
+  gaps_by_end: SortedMap<Int, SegmentId>,
+  last_serial: Int = 1,  // The first belongs to `outside`.
+}
+
+pub fn Space.new(span: Span, task_count: Size) -> Space {
+  edge = Segment {
+    span: Span { start: 0, end: 0 },
+    audience: nobody,
+    serial: 1,
+    before: 1,
+    after: 1,
+  }
+
+  whole = Segment { span, audience: nobody, serial: no_block, before: outside, after: outside }
+
+  var space = Space {
+    segments: [edge, whole],
+    audiences: Audiences.new(task_count),
+    bins: List.filled(task_count + 1, Bins.new()),
+    gaps_by_end: SortedMap.new(),
+  }
+
+  _ = space.gaps_by_end.put(span.end, 1)
+  space.add_to_bin(1)
+  space
+}
+
+// Returns a gap of this audience that has room for a block, if there is one.
+pub fn Space.find_gap(self, audience: Audience, size: Int, alignment: Int) -> SegmentId? {
+  bins = @bins[audience]
+  var class = class_of(size)
+  while bins.next_in_use(class) is some(found) {
+    if @has_room(bins.head(found), size, alignment) { return bins.head(found) }
+    class = found + 1
+  }
+
+  // No list starts with a gap that fits, but one that barely does may be further along.
+  var fitting: SegmentId? = none
+  @each_gap(audience, size, id => {
+    if @has_room(id, size, alignment) { fitting = id }
+    fitting is none
+  })
+
+  fitting
+}
+
+fn Space.has_room(self, id: SegmentId, size: Int, alignment: Int) -> Bool {
+  span = @segments[id].span
+  align_up(span.start, alignment) + size <= span.end
+}
+
+// Visits an audience's gaps, from the class of this size upward, until `visit` returns false.
+pub fn Space.each_gap(self, audience: Audience, from_size: Int, visit: fn(SegmentId) -> Bool) {
+  bins = @bins[audience]
+  var class = class_of(from_size)
+  while bins.next_in_use(class) is some(found) {
+    var id = bins.head(found)
+    while id != no_head {
+      if not visit(id) { return }
+      id = @segments[id].next_in_bin
+    }
+
+    class = found + 1
+  }
+}
+
+// Returns the gap that has the byte at this offset, or none if that byte isn't free.
+pub fn Space.gap_at(self, offset: Int) -> SegmentId? {
+  entry = try @gaps_by_end.iter().greater_than(offset).next()
+  if @segments[entry.value].span.start <= offset { entry.value } else { none }
+}
+
+// Makes a block of part of a gap. The block has the gap's audience.
+pub fn Space.occupy(edit self, gap: SegmentId, span: Span) -> SegmentId {
+  require @segments[gap].is_gap(), @segments[gap].span.contains(span), not span.is_empty()
+
+  @remove_from_bin(gap)
+  if span.start > @segments[gap].span.start { @list_gap(@split(gap, span.start)) }
+
+  var block = gap
+  if span.end < @segments[gap].span.end {
+    block = @split(gap, span.end)
+    @add_to_bin(gap)
+  } else {
+    _ = @gaps_by_end.remove(span.end)
+  }
+
+  @last_serial += 1
+  @segments[block].serial = @last_serial
+  block
+}
+
+// Turns a block back into free space, and returns the gap that it's now part of.
+pub fn Space.vacate(edit self, block: SegmentId) -> SegmentId {
+  require block != outside, not @segments[block].is_gap()
+
+  @segments[block].serial = no_block
+  @merge_and_list(block)
+}
+
+// Cuts a segment in two, and returns the first part, which is new and in no list.
+fn Space.split(edit self, id: SegmentId, at: Int) -> SegmentId {
+  whole = @segments[id]
+  part = Segment { ..whole, span: Span { start: whole.span.start, end: at }, after: id }
+  first = @vacant.pop() else u32(@segments.size)
+  if first == @segments.size { @segments.push(part) } else { @segments[first] = part }
+
+  @audiences.hold(part.audience)
+  @segments[part.before].after = first
+  @segments[id].before = first
+  @segments[id].span.start = at
+  first
+}
+
+// Takes a gap that's in no list, joins it to neighbors of its audience, and returns the result.
+fn Space.merge_and_list(edit self, id: SegmentId) -> SegmentId {
+  Segment { before, after, audience, .. } = @segments[id]
+  if @segments[before].is_gap() and @segments[before].audience == audience {
+    @unlist_gap(before)
+    @join_to_next(before)
+  }
+
+  if @segments[after].is_gap() and @segments[after].audience == audience {
+    @remove_from_bin(after)
+    @join_to_next(id)
+    @add_to_bin(after)
+    return after
+  }
+
+  @list_gap(id)
+  id
+}
+
+// Gives a gap's bytes to the segment after it.
+fn Space.join_to_next(edit self, id: SegmentId) {
+  Segment { span, before, after, audience, .. } = @segments[id]
+  @segments[after].span.start = span.start
+  @segments[after].before = before
+  @segments[before].after = after
+  @audiences.release(audience)
+  @vacant.push(id)
+}
+
+fn Space.list_gap(edit self, id: SegmentId) {
+  _ = @gaps_by_end.put(@segments[id].span.end, id)
+  @add_to_bin(id)
+}
+
+fn Space.unlist_gap(edit self, id: SegmentId) {
+  _ = @gaps_by_end.remove(@segments[id].span.end)
+  @remove_from_bin(id)
+}
+
+fn Space.add_to_bin(edit self, id: SegmentId) {
+  class = class_of(@segments[id].span.size())
+  edit bins = @bins[@segments[id].audience]
+  next = bins.head(class)
+  bins.set_head(class, id)
+  @segments[id].previous_in_bin = no_head
+  @segments[id].next_in_bin = next
+  if next != no_head { @segments[next].previous_in_bin = id }
+}
+
+fn Space.remove_from_bin(edit self, id: SegmentId) {
+  Segment { span, audience, previous_in_bin: previous, next_in_bin: next, .. } = @segments[id]
+  if next != no_head { @segments[next].previous_in_bin = previous }
+  if previous != no_head {
+    @segments[previous].next_in_bin = next
+  } else {
+    @bins[audience].set_head(class_of(span.size()), next)
+  }
+}
