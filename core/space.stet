@@ -109,21 +109,70 @@ pub fn Space.gap_at(self, offset: Int) -> SegmentId? {
   if @segments[entry.value].span.start <= offset { entry.value } else { none }
 }
 
+// Returns the run of free bytes that a gap is in, going only through gaps whose audience passes.
+pub fn Space.free_run(self, gap: SegmentId, passes: fn(Audience) -> Bool) -> Span {
+  var first = gap, last = gap
+  loop {
+    before = @segments[@segments[first].before]
+    if not (before.is_gap() and passes(before.audience)) { break }
+    first = @segments[first].before
+  }
+
+  loop {
+    after = @segments[@segments[last].after]
+    if not (after.is_gap() and passes(after.audience)) { break }
+    last = @segments[last].after
+  }
+
+  Span { start: @segments[first].span.start, end: @segments[last].span.end }
+}
+
+// Whether all of these bytes are in the heap, and in no block.
+pub fn Space.is_free(self, span: Span) -> Bool {
+  var gap = @gap_at(span.start) else return false
+  while @segments[gap].span.end < span.end {
+    gap = @segments[gap].after
+    if not @segments[gap].is_gap() { return false }
+  }
+
+  true
+}
+
+// Records that a task can now reach these free bytes, which it couldn't before.
+pub fn Space.grant(edit self, task: Task, span: Span) { @change_audience(task, span, true) }
+
+// Records that a task can no longer reach these free bytes.
+pub fn Space.revoke(edit self, task: Task, span: Span) { @change_audience(task, span, false) }
+
+fn Space.change_audience(edit self, task: Task, span: Span, is_granted: Bool) {
+  var at = span.start
+  while at < span.end {
+    // This is the check that keeps tasks apart, whatever placement has decided.
+    gap = @gap_at(at) else panic("a task's reach only changes over free bytes")
+    Segment { span: whole, audience: was, .. } = @segments[gap]
+    if @audiences.tasks(was).has(task) == is_granted { panic("the task's reach has changed here") }
+
+    part = @cut_out(gap, Span { start: at, end: min(whole.end, span.end) })
+    audience = if is_granted {
+      @audiences.adding(was, task)
+    } else {
+      @audiences.removing(was, task)
+    }
+
+    if audience == @bins.size { @bins.push(Bins.new()) }
+    @audiences.hold(audience)
+    @audiences.release(was)
+    @segments[part].audience = audience
+    _ = @merge_and_list(part)
+    at = whole.end
+  }
+}
+
 // Makes a block of part of a gap. The block has the gap's audience.
 pub fn Space.occupy(edit self, gap: SegmentId, span: Span) -> SegmentId {
   require @segments[gap].is_gap(), @segments[gap].span.contains(span), not span.is_empty()
 
-  @remove_from_bin(gap)
-  if span.start > @segments[gap].span.start { @list_gap(@split(gap, span.start)) }
-
-  var block = gap
-  if span.end < @segments[gap].span.end {
-    block = @split(gap, span.end)
-    @add_to_bin(gap)
-  } else {
-    _ = @gaps_by_end.remove(span.end)
-  }
-
+  block = @cut_out(gap, span)
   @last_serial += 1
   @segments[block].serial = @last_serial
   block
@@ -135,6 +184,20 @@ pub fn Space.vacate(edit self, block: SegmentId) -> SegmentId {
 
   @segments[block].serial = no_block
   @merge_and_list(block)
+}
+
+// Makes part of a gap a segment of its own, which is in no list.
+fn Space.cut_out(edit self, gap: SegmentId, span: Span) -> SegmentId {
+  @remove_from_bin(gap)
+  if span.start > @segments[gap].span.start { @list_gap(@split(gap, span.start)) }
+  if span.end == @segments[gap].span.end {
+    _ = @gaps_by_end.remove(span.end)
+    return gap
+  }
+
+  part = @split(gap, span.end)
+  @add_to_bin(gap)
+  part
 }
 
 // Cuts a segment in two, and returns the first part, which is new and in no list.

@@ -1,5 +1,6 @@
 // The controller's protection windows, and how it checks an access against them.
 import ./align { align_down }
+import ./span { Span }
 
 // The base-2 logarithm of a length. Every offset is a Size, so no window has to be longer.
 pub type Order = Int where 0 <= it <= 56
@@ -58,6 +59,17 @@ internal fn Window.slices_touching(self, start: Int, end: Int) -> u64 {
   (first, last) = (max(start, @base), min(end, @end()) - 1)
   if first > last { return 0 }
   (u64.max_value() <<% @slice_at(first)) & (u64.max_value() >> (63 - @slice_at(last)))
+}
+
+// Visits the bytes of each unbroken run of slices in a mask.
+internal fn Window.each_run(self, slices: u64, visit: fn(Span)) {
+  var left = slices
+  while left != 0 {
+    first = left.trailing_zeros()
+    count = (~(left >> first)).trailing_zeros()
+    visit(Span { start: @slice_start(first), end: @slice_start(first + count) })
+    left &= left +% (u64(1) << first)  // The carry clears the run.
+  }
 }
 
 internal fn Window.enable(edit self, slices: u64) { @enabled |= slices }

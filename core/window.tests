@@ -25,3 +25,13 @@ test "an access may cross windows, and a slice that's off hides no other window"
   inner = Window { base: 544, order: 5, slice_order: 2, enabled: 0xff }
   expect first_fault([sample(0b101), inner], 512, 608) is none
 }
+
+test "runs of slices are found up to the last bit of the mask" {
+  var runs = List<(Int, Int)>()
+  window = Window.around(0, 6, 0)
+  for mask in [u64(0xc000_0000_0000_0007), u64.max_value()] {
+    window.each_run(mask, run => runs.push((run.start, run.end)))
+  }
+
+  expect runs == [(0, 3), (62, 64), (0, 64)]
+}

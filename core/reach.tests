@@ -1,0 +1,26 @@
+import ./window { first_fault }
+
+// Describes a window of eight slices in the first 256 bytes.
+data Sketch { offset: u8, slice_order: Int where 0 <= it <= 5, enabled: u8 }
+
+fn draw(sketch: Sketch) -> Window {
+  var window = Window.around(sketch.offset, sketch.slice_order + 3, sketch.slice_order)
+  window.enable(sketch.enabled)
+  window
+}
+
+test "a reach has just the bytes that the controller allows" (ours: [Sketch], theirs: [Sketch]) {
+  (our_windows, their_windows) = (ours.map(draw), theirs.map(draw))
+  reach = Reach.of(our_windows)
+  var beyond = [false; 256], count = 0
+  reach.each_beyond(Reach.of(their_windows), span => beyond[span.start..span.end].fill(true))
+
+  for at in 0..256 {
+    is_ours = our_windows.any(window => window.reaches(at))
+    count += Int(is_ours)
+    expect reach.run_at(at)?.end == if is_ours { first_fault(our_windows, at, 999) } else { none }
+    expect beyond[at] == (is_ours and not their_windows.any(window => window.reaches(at)))
+  }
+
+  expect reach.size() == count and reach.missing_size(Span { start: 0, end: 256 }) == 256 - count
+}
