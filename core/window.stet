@@ -1,5 +1,5 @@
 // The controller's protection windows, and how it checks an access against them.
-import ./align { align_down }
+import ./align { align_down, align_up }
 import ./span { Span }
 
 // The base-2 logarithm of a length. Every offset is a Size, so no window has to be longer.
@@ -54,11 +54,24 @@ internal fn Window.slice_at(self, offset: Int) -> Int { (offset - @base) >> @sli
 
 internal fn Window.slice_start(self, slice: Int) -> Int { @base + (slice << @slice_order) }
 
-// Returns a mask of the slices that have any of the bytes start..end.
-internal fn Window.slices_touching(self, start: Int, end: Int) -> u64 {
-  (first, last) = (max(start, @base), min(end, @end()) - 1)
-  if first > last { return 0 }
-  (u64.max_value() <<% @slice_at(first)) & (u64.max_value() >> (63 - @slice_at(last)))
+internal fn Window.slice_span(self, slice: Int) -> Span {
+  Span { start: @slice_start(slice), end: @slice_start(slice + 1) }
+}
+
+internal fn Window.span(self) -> Span { Span { start: @base, end: @end() } }
+
+// Returns a mask of the slices that have any of these bytes.
+internal fn Window.slices_touching(self, span: Span) -> u64 {
+  inside = span.overlap(@span())
+  if inside.is_empty() { return 0 }
+  (first, last) = (@slice_at(inside.start), @slice_at(inside.end - 1))
+  (u64.max_value() <<% first) & (u64.max_value() >> (63 - last))
+}
+
+// Returns the bytes of the slices that lie wholly inside a span.
+internal fn Window.whole_slices_in(self, span: Span) -> Span {
+  step = @slice_length()
+  Span { start: align_up(span.start, step), end: align_down(span.end, step) }.overlap(@span())
 }
 
 // Visits the bytes of each unbroken run of slices in a mask.

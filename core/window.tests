@@ -1,16 +1,19 @@
 // A window of 256 bytes at 512, whose slices are 32 bytes long.
 fn sample(enabled: u64) -> Window { Window { base: 512, order: 8, slice_order: 5, enabled } }
 
+fn bytes(start: Int, end: Int) -> Span { Span { start, end } }
+
 test "a window is aligned to its length" {
   expect Window.around(700, 8, 5) == sample(0)
   expect "{sample(0b110)}" == "256 bytes at 512 [.##.....]"
 }
 
 test "a range touches the slices that have its bytes" {
-  expect sample(0).slices_touching(544, 577) == 0b110
-  expect sample(0).slices_touching(0, 513) == 1
-  expect sample(0).slices_touching(0, 512) == 0 and sample(0).slices_touching(768, 999) == 0
-  expect Window.around(0, 6, 0).slices_touching(0, 64) == u64.max_value()
+  expect sample(0).slices_touching(bytes(544, 577)) == 0b110
+  expect sample(0).slices_touching(bytes(0, 513)) == 1
+  expect sample(0).slices_touching(bytes(0, 512)) == 0
+    and sample(0).slices_touching(bytes(768, 999)) == 0
+  expect Window.around(0, 6, 0).slices_touching(bytes(0, 64)) == u64.max_value()
 }
 
 test "an access faults at its first byte outside the enabled slices" {
@@ -34,4 +37,10 @@ test "runs of slices are found up to the last bit of the mask" {
   }
 
   expect runs == [(0, 3), (62, 64), (0, 64)]
+}
+
+test "a slice that's only partly in a span isn't one of its whole slices" {
+  expect sample(0).whole_slices_in(bytes(513, 639)) == bytes(544, 608)
+  expect sample(0).whole_slices_in(bytes(0, 999)) == bytes(512, 768)
+  expect sample(0).whole_slices_in(bytes(513, 575)).is_empty()
 }

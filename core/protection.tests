@@ -1,0 +1,33 @@
+fn bytes(start: Int, end: Int) -> Span { Span { start, end } }
+
+// Gives a task a block, with a new window of eight slices around it.
+fn give(edit protection: Protection, edit space: Space, block: Span, slice_order: Int) {
+  var window = Window.around(block.start, slice_order + 3, slice_order)
+  window.enable(window.slices_touching(block))
+  protection.load(edit space, protection.windows + [window])
+  _ = space.occupy(space.gap_at(block.start) else panic("the block's bytes are free"), block)
+}
+
+test "a clearing takes in the task's own blocks, and stops at another's" {
+  var space = Space.new(bytes(0, 1024), 2), ours = Protection.new(0), theirs = Protection.new(1)
+  give(edit ours, edit space, bytes(32, 40), 5)
+  give(edit theirs, edit space, bytes(168, 176), 5)
+  expect ours.clearing_around(space, bytes(64, 100)) == bytes(0, 168)
+
+  var slices = List<Span>()
+  expect ours.slices_for(bytes(40, 100), bytes(0, 168), (_, slice) => slices.push(slice))
+  expect slices == [bytes(64, 96), bytes(96, 128)]
+  expect not ours.slices_for(bytes(128, 161), bytes(0, 168), (_, _) => {})
+}
+
+test "a slice goes off once all of it is free, and a window with its last slice" {
+  var space = Space.new(bytes(0, 1024), 1)
+  var ours = Protection.new(0)
+  var window = Window.around(0, 8, 5)
+  window.enable(0b11)
+  ours.load(edit space, [window])
+  ours.trim(edit space, bytes(1, 1024))
+  expect ours.windows.map(each => each.enabled) == [1] and ours.reach.size() == 32
+  ours.trim(edit space, bytes(0, 1024))
+  expect ours.windows.is_empty()
+}

@@ -1,0 +1,59 @@
+// Describes the controller and the memory that the heap manages.
+import ./align { ceil_log2 }
+import ./span { Span }
+import ./window { Window }
+
+// The largest Size.
+const max_offset = 1 << 56
+
+pub data Setup {
+  task_count: Int,  // Tasks are numbered from 0.
+  heap_size: Int,
+  // Where the heap starts. Windows are aligned by offset, so pass the heap's real address.
+  heap_start: Int = 0,
+  windows_per_task: Int = 4,
+  slices_per_window: Int = 8,
+  min_slice: Int = 32,  // The length of the shortest slice that the controller supports.
+  grain: Int = 8,       // Every block starts at a multiple of this, and takes up a multiple of it.
+}
+
+pub table BadSetup  | message: Str {
+  task_count        | "task_count must be at least 1"
+  windows_per_task  | "windows_per_task must be at least 1"
+  slices_per_window | "slices_per_window must be a power of two from 1 to 64"
+  min_slice         | "min_slice must be a power of two, and a window of them at most 2^56 bytes"
+  grain             | "grain must be a power of two, and no more than min_slice"
+  heap_start        | "heap_start must be a multiple of min_slice, from 0 to 2^56"
+  heap_size         | "heap_size must be a positive multiple of min_slice that ends by 2^56"
+}
+
+pub BadSetup is Shown {
+  fn text(self) -> Text { @message }
+}
+
+internal fn Setup.check(self) fails BadSetup {
+  if @task_count < 1 { fail :task_count }
+  if @windows_per_task < 1 { fail :windows_per_task }
+  if not @slices_per_window.is_power_of_two() or @slices_per_window > 64 { fail :slices_per_window }
+  if not @min_slice.is_power_of_two() or @min_slice > max_offset / @slices_per_window {
+    fail :min_slice
+  }
+
+  // Otherwise a block's padding could need a slice of its own.
+  if not @grain.is_power_of_two() or @grain > @min_slice { fail :grain }
+
+  // No window could cover part of a slice without reaching outside the heap.
+  if not 0 <= @heap_start <= max_offset or @heap_start % @min_slice != 0 { fail :heap_start }
+  if not 0 < @heap_size <= max_offset - @heap_start or @heap_size % @min_slice != 0 {
+    fail :heap_size
+  }
+}
+
+internal fn Setup.span(self) -> Span { Span { start: @heap_start, end: @heap_start + @heap_size } }
+
+// Returns the shortest window that contains a span, with every slice off.
+internal fn Setup.shortest_window(self, span: Span) -> Window {
+  count_order = ceil_log2(@slices_per_window)
+  order = max((span.start ^ (span.end - 1)).bit_width(), ceil_log2(@min_slice) + count_order)
+  Window.around(span.start, order, order - count_order)
+}
