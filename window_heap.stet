@@ -1,10 +1,138 @@
 // An allocator that places each task's blocks so that a few aligned protection windows cover all of
 // its memory and nobody else's.
+//
+// It deals only in offsets and settings, and never touches the memory that it manages.
 
 pub module
 
-import ./core/window
+import ./core/align { align_up }
+import ./core/audiences { only }
+import ./core/placement { Request }
+import ./core/protection { Protection }
+import ./core/setup as setups
+import ./core/space { SegmentId, Space }
+import ./core/span { Span }
+import ./core/window as windows
 
-pub type Order = window.Order
+pub type Setup = setups.Setup
+pub type BadSetup = setups.BadSetup
+pub type Window = windows.Window
+pub type Order = windows.Order
 
-pub type Window = window.Window
+// A block's size is what was asked for, rounded up to the grain.
+pub type Block { pub readonly offset: Int, pub readonly size: Int, segment: SegmentId, serial: Int }
+
+pub Block is Equal
+
+pub table Refusal | message: Str {
+  unknown_task    | "there's no such task"
+  bad_size        | "the size must be at least 1"
+  bad_alignment   | "the alignment must be a power of two"
+  out_of_memory   | "no run of free bytes that's out of other tasks' reach is long enough"
+  cannot_cover    | "there's free memory, but no window can be made to cover it safely"
+}
+
+pub Refusal is Shown {
+  fn text(self) -> Text { @message }
+}
+
+pub data NotLive {}
+
+pub NotLive is Shown {
+  fn text(self) -> Text { "the block isn't a live block of this allocator" }
+}
+
+// Where the heap's bytes are. The three add up to its size.
+pub data Usage {
+  in_blocks: Int,
+  wasted: Int,  // Free, but in an enabled slice, so not open to every task.
+  open: Int,    // Free, and in no task's reach.
+}
+
+pub type Allocator { pub readonly setup: Setup, space: Space, protections: List<Protection> }
+
+pub fn Allocator.new(setup: Setup) -> Allocator fails BadSetup {
+  setup.check()
+  span = Span { start: setup.heap_start, end: setup.heap_start + setup.heap_size }
+  Allocator {
+    setup,
+    space: Space.new(span, setup.task_count),
+    protections: List.filled_by(setup.task_count, task => Protection.new(task)),
+  }
+}
+
+// Places a block that only this task can reach. Only that task's settings can change.
+pub fn Allocator.allocate(edit self, task: Int, size: Int, alignment: Int = 1) -> Block
+    fails Refusal {
+  if not @has_task(task) { fail :unknown_task }
+  if size < 1 { fail :bad_size }
+  if not alignment.is_power_of_two() { fail :bad_alignment }
+  if size > @setup.heap_size { fail :out_of_memory }
+
+  request = Request {
+    task,
+    size: align_up(size, @setup.grain),
+    alignment: max(alignment, @setup.grain),
+  }
+
+  if @space.find_gap(only(task), request.size, request.alignment) is some(gap) {
+    start = align_up(@space.segments[gap].span.start, request.alignment)
+    return @occupy(gap, Span { start, end: start + request.size })
+  }
+
+  plan = placement.plan(@setup, @space, @protections[task], request) catch reason {
+    fail match reason {
+      :out_of_memory => Refusal.out_of_memory
+      :cannot_cover => Refusal.cannot_cover
+    }
+  }
+
+  @protections[task].load(edit @space, plan.windows)
+  gap = @space.gap_at(plan.block.start) else panic("a plan's block is in free bytes")
+  if @space.segments[gap].audience != only(task) { panic("just the block's task can reach it") }
+  @occupy(gap, plan.block)
+}
+
+fn Allocator.occupy(edit self, gap: SegmentId, span: Span) -> Block {
+  segment = @space.occupy(gap, span)
+  Block { offset: span.start, size: span.size(), segment, serial: @space.segments[segment].serial }
+}
+
+// Frees a block, and takes the slices that it leaves empty out of its task's reach.
+pub fn Allocator.free(edit self, block: Block) fails NotLive {
+  if not @is_live(block) { fail NotLive {} }
+
+  gap = @space.vacate(block.segment)
+  free = @space.free_run(gap, _ => true)
+  task = @space.audiences.tasks(@space.segments[gap].audience)[0]
+  @protections[task].trim(edit @space, free)
+}
+
+// Whether a block has yet to be freed. A later block at the same offset doesn't count.
+pub fn Allocator.is_live(self, block: Block) -> Bool {
+  @space.segments.get(block.segment) is some(segment)
+    and segment.serial == block.serial
+    and segment.span == Span { start: block.offset, end: block.offset + block.size }
+}
+
+pub fn Allocator.has_task(self, task: Int) -> Bool { 0 <= task < @protections.size }
+
+// Returns the settings to load when this task runs. The controller's other windows should be off.
+pub fn Allocator.windows(self, task: Int) -> [Window] {
+  require @has_task(task)
+
+  @protections[task].windows
+}
+
+// Simulates an access by a task, using only its window settings. Returns the offset of the first
+// byte that the controller would deny, or none if it would allow them all.
+pub fn Allocator.first_fault(self, task: Int, offset: Int, size: Size) -> Int? {
+  require @has_task(task)
+
+  windows.first_fault(@windows(task), offset, size)
+}
+
+pub fn Allocator.usage(self) -> Usage {
+  (in_blocks, open) = (@space.block_bytes, @space.unreached_bytes)
+  Usage { in_blocks, wasted: @setup.heap_size - in_blocks - open, open }
+}

@@ -31,7 +31,7 @@ pub BadSetup is Shown {
   fn text(self) -> Text { @message }
 }
 
-internal fn Setup.check(self) fails BadSetup {
+pub fn Setup.check(self) fails BadSetup {
   if @task_count < 1 { fail :task_count }
   if @windows_per_task < 1 { fail :windows_per_task }
   if not @slices_per_window.is_power_of_two() or @slices_per_window > 64 { fail :slices_per_window }
@@ -48,8 +48,6 @@ internal fn Setup.check(self) fails BadSetup {
     fail :heap_size
   }
 }
-
-internal fn Setup.span(self) -> Span { Span { start: @heap_start, end: @heap_start + @heap_size } }
 
 // Returns the shortest window that contains a span, with every slice off.
 internal fn Setup.shortest_window(self, span: Span) -> Window {

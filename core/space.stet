@@ -34,6 +34,8 @@ fn Segment.is_gap(self) -> Bool { @serial == no_block }
 pub type Space {
   pub readonly segments: List<Segment>,
   pub readonly audiences: Audiences,
+  pub readonly block_bytes: Int = 0,
+  pub readonly unreached_bytes: Int,  // The free bytes that no task can reach.
   vacant: List<SegmentId> = [],
   bins: List<Bins>,  // One for each audience.
   // A block is usually cut from the start of a gap, which leaves the gap's key here as it was.
@@ -55,6 +57,7 @@ pub fn Space.new(span: Span, task_count: Size) -> Space {
   var space = Space {
     segments: [edge, whole],
     audiences: Audiences.new(task_count),
+    unreached_bytes: span.size(),
     bins: List.filled(task_count + 1, Bins.new()),
     gaps_by_end: SortedMap.new(),
   }
@@ -163,6 +166,8 @@ fn Space.change_audience(edit self, task: Task, span: Span, is_granted: Bool) {
     @audiences.hold(audience)
     @audiences.release(was)
     @segments[part].audience = audience
+    if was == nobody { @unreached_bytes -= @segments[part].span.size() }
+    if audience == nobody { @unreached_bytes += @segments[part].span.size() }
     _ = @merge_and_list(part)
     at = whole.end
   }
@@ -173,6 +178,7 @@ pub fn Space.occupy(edit self, gap: SegmentId, span: Span) -> SegmentId {
   require @segments[gap].is_gap(), @segments[gap].span.contains(span), not span.is_empty()
 
   block = @cut_out(gap, span)
+  @block_bytes += span.size()
   @last_serial += 1
   @segments[block].serial = @last_serial
   block
@@ -182,6 +188,7 @@ pub fn Space.occupy(edit self, gap: SegmentId, span: Span) -> SegmentId {
 pub fn Space.vacate(edit self, block: SegmentId) -> SegmentId {
   require block != outside, not @segments[block].is_gap()
 
+  @block_bytes -= @segments[block].span.size()
   @segments[block].serial = no_block
   @merge_and_list(block)
 }

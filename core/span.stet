@@ -11,3 +11,10 @@ pub fn Span.contains(self, inner: Span) -> Bool { @start <= inner.start and inne
 pub fn Span.overlap(self, other: Span) -> Span {
   Span { start: max(@start, other.start), end: min(@end, other.end) }
 }
+
+pub fn Span.meets(self, other: Span) -> Bool { not @overlap(other).is_empty() }
+
+// The least span that contains both.
+pub fn Span.hull(self, other: Span) -> Span {
+  Span { start: min(@start, other.start), end: max(@end, other.end) }
+}

@@ -74,6 +74,11 @@ internal fn Window.whole_slices_in(self, span: Span) -> Span {
   Span { start: align_up(span.start, step), end: align_down(span.end, step) }.overlap(@span())
 }
 
+// Rounds a span that's inside this window out to whole slices.
+internal fn Window.slices_around(self, span: Span) -> Span {
+  Span { start: align_down(span.start, @slice_length()), end: align_up(span.end, @slice_length()) }
+}
+
 // Visits the bytes of each unbroken run of slices in a mask.
 internal fn Window.each_run(self, slices: u64, visit: fn(Span)) {
   var left = slices
@@ -87,12 +92,15 @@ internal fn Window.each_run(self, slices: u64, visit: fn(Span)) {
 
 internal fn Window.enable(edit self, slices: u64) { @enabled |= slices }
 
+// Switches on each slice that has any of these bytes.
+internal fn Window.cover(edit self, span: Span) { @enable(@slices_touching(span)) }
+
 internal fn Window.disable(edit self, slices: u64) { @enabled &= ~slices }
 
-// Simulates an access to the bytes start..end. Returns the first that no window reaches, if any.
-pub fn first_fault(windows: [Window], start: Int, end: Int) -> Int? {
-  var at = start
-  while at < end {
+// Simulates an access. Returns the offset of its first byte that no window reaches, if any.
+pub fn first_fault(windows: [Window], offset: Int, size: Size) -> Int? {
+  var at = offset
+  while at - offset < size {
     window = windows.first_where(each => each.reaches(at)) else return at
     at = window.slice_start(window.slice_at(at) + 1)
   }

@@ -18,15 +18,15 @@ test "a range touches the slices that have its bytes" {
 
 test "an access faults at its first byte outside the enabled slices" {
   windows = [sample(0b110)]
-  expect first_fault(windows, 544, 608) is none
-  expect first_fault(windows, 543, 608) == 543
-  expect first_fault(windows, 544, 609) == 608
-  expect first_fault([], 5, 6) == 5 and first_fault([], 5, 5) is none
+  expect first_fault(windows, 544, 64) is none
+  expect first_fault(windows, 543, 65) == 543
+  expect first_fault(windows, 544, 65) == 608
+  expect first_fault([], 5, 1) == 5 and first_fault([], 5, 0) is none
 }
 
 test "an access may cross windows, and a slice that's off hides no other window" {
   inner = Window { base: 544, order: 5, slice_order: 2, enabled: 0xff }
-  expect first_fault([sample(0b101), inner], 512, 608) is none
+  expect first_fault([sample(0b101), inner], 512, 96) is none
 }
 
 test "runs of slices are found up to the last bit of the mask" {

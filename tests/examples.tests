@@ -1,0 +1,73 @@
+import window_heap { Allocator, NotLive, Setup, Usage }
+
+// Each task has windows of eight slices, which are at least 32 bytes long.
+fn heap_of(size: Int, windows_per_task: Int = 4) -> Allocator {
+  Allocator.new(Setup { task_count: 4, heap_size: size, windows_per_task })
+}
+
+fn settings(heap: Allocator, task: Int) -> Text {
+  heap.windows(task).map(window => "{window}").join(", ")
+}
+
+test "a task fills a slice, and then enables the next" {
+  var heap = heap_of(4096)
+  expect heap.allocate(0, 20).offset == 0 and heap.allocate(0, 8).offset == 24
+  expect settings(heap, 0) == "256 bytes at 0 [#.......]"
+  expect heap.allocate(0, 40).offset == 32
+  expect settings(heap, 0) == "256 bytes at 0 [###.....]"
+  expect heap.usage() == Usage { in_blocks: 72, wasted: 24, open: 4000 }
+}
+
+test "tasks can take turns in the slices of one window's bytes" {
+  var heap = heap_of(256, windows_per_task: 1)
+  for task in [0, 1, 0, 1] { _ = heap.allocate(task, 32) }
+  expect settings(heap, 0) == "256 bytes at 0 [#.#.....]"
+  expect settings(heap, 1) == "256 bytes at 0 [.#.#....]"
+  expect heap.first_fault(0, 0, 32) is none and heap.first_fault(0, 30, 4) == 32
+}
+
+test "freeing switches slices off, and a block can be freed only once" {
+  var heap = heap_of(4096)
+  (first, second) = (heap.allocate(0, 32), heap.allocate(0, 32))
+  heap.free(first)
+  expect settings(heap, 0) == "256 bytes at 0 [.#......]"
+
+  third = heap.allocate(0, 32)
+  expect third.offset == first.offset and not heap.is_live(first)
+  expect heap.free(first) fails NotLive {}
+  heap.free(second)
+  heap.free(third)
+  expect heap.windows(0).is_empty() and heap.usage().open == 4096
+}
+
+test "another allocator's block isn't mistaken for one of this one's" {
+  var heap = heap_of(4096), other = heap_of(4096)
+  _ = heap.allocate(0, 32)
+  expect heap.free(other.allocate(0, 64)) fails NotLive {}
+}
+
+test "a request that makes no sense is refused" {
+  var heap = heap_of(4096)
+  expect heap.allocate(each(-1, 4), 8) fails :unknown_task
+  expect heap.allocate(0, each(0, -1, Int.min_value())) fails :bad_size
+  expect heap.allocate(0, 8, each(0, 3, Int.min_value())) fails :bad_alignment
+  expect heap.allocate(0, each(4097, Int.max_value())) fails :out_of_memory
+}
+
+test "an access at any offset is answered" {
+  var heap = heap_of(4096)
+  _ = heap.allocate(0, 32)
+  offset = each(Int.min_value(), -1, 32, Int.max_value())
+  expect heap.first_fault(0, offset, 1 << 56) == offset and heap.first_fault(0, 0, 1 << 56) == 32
+}
+
+test "the largest heap can be given out whole, or at its very end" {
+  var heap = heap_of(1 << 56)
+  whole = heap.allocate(0, 1 << 56, 1 << 62)
+  expect heap.allocate(1, 1) fails :out_of_memory
+  heap.free(whole)
+
+  heap = Allocator.new(Setup { task_count: 1, heap_start: (1 << 56) - 32, heap_size: 32 })
+  expect heap.allocate(0, 1, 1 << 62) fails :out_of_memory
+  expect heap.allocate(0, 32).offset == (1 << 56) - 32
+}
