@@ -1,0 +1,148 @@
+// A slow, plain account of who holds each byte, written from the spec. It reads the numbers in each
+// window's settings, and calls nothing else of the package's.
+import window_heap { Setup, Window }
+
+pub data Shape { base: Int, length: Int, slice_length: Int }
+
+pub data Settings { shape: Shape, enabled: u64 }
+
+pub data Ask { tasks: List<Int>, size: Int, alignment: Int }
+
+pub fn settings_of(window: Window) -> Settings {
+  Settings {
+    shape: Shape {
+      base: window.base,
+      length: Int(2).pow(window.order),
+      slice_length: Int(2).pow(window.slice_order),
+    },
+    enabled: window.enabled,
+  }
+}
+
+// Offsets are looked up by the grain, since no block or slice ends inside one.
+pub data Model {
+  setup: Setup,
+  holders: List<List<Int>>,       // For each grain of the heap. A free one has no holders.
+  windows: List<List<Settings>>,  // For each task, as last reported.
+}
+
+pub fn Model.new(setup: Setup) -> Model {
+  Model {
+    setup,
+    holders: List.filled(setup.heap_size / setup.grain, List<Int>()),
+    windows: List.filled(setup.task_count, List<Settings>()),
+  }
+}
+
+pub fn Model.grains(self, start: Int, size: Int) -> List<Int> {
+  List.filled_by(size.ceil_div(@setup.grain), n => start + n * @setup.grain)
+}
+
+pub fn Model.heap_grains(self) -> List<Int> { @grains(@setup.heap_start, @setup.heap_size) }
+
+fn Model.is_in_heap(self, start: Int, size: Int) -> Bool {
+  start >= @setup.heap_start and start + size <= @setup.heap_start + @setup.heap_size
+}
+
+pub fn Model.holders_at(self, at: Int) -> [Int] {
+  @holders[(at - @setup.heap_start) / @setup.grain]
+}
+
+pub fn Model.set_holders(edit self, start: Int, size: Int, tasks: [Int]) {
+  for at in @grains(start, size) { @holders[(at - @setup.heap_start) / @setup.grain] = tasks }
+}
+
+pub fn Model.is_free(self, start: Int, size: Int) -> Bool {
+  @is_in_heap(start, size) and @grains(start, size).all(at => @holders_at(at).is_empty())
+}
+
+pub fn Model.reaches(self, task: Int, at: Int) -> Bool {
+  @windows[task].any(window => {
+    Shape { base, length, slice_length } = window.shape
+    base <= at < base + length and (window.enabled >> ((at - base) / slice_length)) % 2 == 1
+  })
+}
+
+fn enabled_slice_starts(window: Settings) -> List<Int> {
+  List
+    .filled_by(64, n => n)
+    .filter(n => (window.enabled >> n) % 2 == 1)
+    .map(n => window.shape.base + n * window.shape.slice_length)
+}
+
+// Checks the rules that hold between any two calls.
+pub fn Model.expect_sound(self) {
+  for task, windows in @windows {
+    expect windows.size <= @setup.windows_per_task
+    for window in windows {
+      Shape { base, length, slice_length } = window.shape
+      expect base % length == 0 and length == slice_length * @setup.slices_per_window
+      expect slice_length >= @setup.min_slice and window.enabled != 0
+
+      // No slice is left on for nothing, or strays outside its window or the heap.
+      for start in enabled_slice_starts(window) {
+        expect start < base + length and @is_in_heap(start, slice_length)
+        expect not @is_free(start, slice_length)
+      }
+    }
+
+    for at in @heap_grains() {
+      holders = @holders_at(at)
+      if not holders.is_empty() { expect @reaches(task, at) == holders.has(task) }
+    }
+  }
+}
+
+// Returns every aligned offset where the block would be in free bytes that no other task reaches.
+pub fn Model.places(self, ask: Ask) -> List<Int> {
+  others = List.filled_by(@setup.task_count, task => task).filter(task => not ask.tasks.has(task))
+  usable = Set.of(@heap_grains().filter(at => {
+    @holders_at(at).is_empty() and not others.any(task => @reaches(task, at))
+  }))
+
+  @heap_grains().filter(start => {
+    start % ask.alignment == 0 and @grains(start, ask.size).all(at => usable.has(at))
+  })
+}
+
+// Whether a window of this shape has a slice for this byte that the task could be let into.
+fn Model.could_enable(self, task: Int, shape: Shape, at: Int) -> Bool {
+  start = at - at % shape.slice_length
+  shape.base <= at < shape.base + shape.length
+    and @is_in_heap(start, shape.slice_length)
+    and @grains(start, shape.slice_length)
+      .all(each => { @holders_at(each).is_empty() or @holders_at(each).has(task) })
+}
+
+pub fn Model.is_in_reach(self, ask: Ask, start: Int) -> Bool {
+  ask.tasks.all(task => @grains(start, ask.size).all(at => @reaches(task, at)))
+}
+
+pub fn Model.is_in_windows(self, ask: Ask, start: Int) -> Bool {
+  ask.tasks.all(task => @windows_could_cover(task, start, ask.size))
+}
+
+fn Model.windows_could_cover(self, task: Int, start: Int, size: Int) -> Bool {
+  @grains(start, size).all(at => @windows[task].any(each => @could_enable(task, each.shape, at)))
+}
+
+// Returns each shape of window that contains this byte, up to the first that has the whole heap.
+fn Model.shapes_around(self, at: Int) -> List<Shape> {
+  var shapes = List<Shape>(), slice_length = @setup.min_slice
+  loop {
+    length = slice_length * @setup.slices_per_window
+    shapes.push(Shape { base: at - at % length, length, slice_length })
+    if length >= @setup.heap_start + @setup.heap_size { return shapes }
+    slice_length *= 2
+  }
+}
+
+// Whether each task could reach the block by making just one change.
+pub fn Model.could_cover(self, ask: Ask, start: Int) -> Bool {
+  ask.tasks.all(task => {
+    @windows_could_cover(task, start, ask.size) or @shapes_around(start).any(shape => {
+      @windows[task].size < @setup.windows_per_task
+        and @grains(start, ask.size).all(at => @could_enable(task, shape, at))
+    })
+  })
+}

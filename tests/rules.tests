@@ -1,0 +1,109 @@
+// Runs random requests on small heaps, and checks each of NOTES.md's rules against the model.
+import random { Rng }
+import window_heap { Allocator, Block, NotLive, Setup }
+import ./model { Ask, Model, Settings, settings_of }
+
+fn reported(heap: Allocator) -> List<List<Settings>> {
+  List.filled_by(heap.setup.task_count, task => heap.windows(task).map(settings_of))
+}
+
+data Given { block: Block, tasks: List<Int> }
+
+type Trial { heap: Allocator, model: Model, live: List<Given> = [] }
+
+fn Trial.new(setup: Setup) -> Trial {
+  Trial { heap: Allocator.new(setup), model: Model.new(setup) }
+}
+
+fn Trial.allocate(edit self, ask: Ask) {
+  places = @model.places(ask)
+  block = @heap.allocate(ask.tasks[0], ask.size, ask.alignment) catch reason {
+    expect reported(@heap) == @model.windows
+    expect reason == if places.is_empty() { :out_of_memory } else { :cannot_cover }
+    expect not places.any(start => @model.could_cover(ask, start))
+    @expect_agreement([])
+    return
+  }
+
+  expect places.has(block.offset) and block.size == ask.size.round_up(@model.setup.grain)
+
+  now = reported(@heap)
+  if places.any(start => @model.is_in_reach(ask, start)) { expect now == @model.windows }
+  if places.any(start => @model.is_in_windows(ask, start)) {
+    for task, windows in now {
+      expect windows.all(window => @model.windows[task].any(was => was.shape == window.shape))
+    }
+  }
+
+  @model.set_holders(block.offset, block.size, ask.tasks)
+  @live.push(Given { block, tasks: ask.tasks })
+  @expect_agreement(ask.tasks)
+}
+
+fn Trial.free(edit self, index: Int) {
+  Given { block, tasks } = @live.swap_remove(index)
+  @heap.free(block)
+  expect @heap.free(block) fails NotLive {}
+  @model.set_holders(block.offset, block.size, [])
+  @expect_agreement(tasks)
+}
+
+// Takes in the new settings, which may differ only for these tasks.
+fn Trial.expect_agreement(edit self, changed: [Int]) {
+  now = reported(@heap)
+  for task, windows in now { expect changed.has(task) or windows == @model.windows[task] }
+  @model.windows = now
+  @model.expect_sound()
+
+  for given in @live {
+    for task in 0..now.size {
+      fault = @heap.first_fault(task, given.block.offset, given.block.size)
+      expect fault == if given.tasks.has(task) { none } else { given.block.offset }
+    }
+  }
+
+  open = @model.places(Ask { tasks: [], size: 1, alignment: 1 }).size * @model.setup.grain
+  expect @heap.usage().open == open
+  expect @heap.usage().in_blocks == @live.sum(given => given.block.size)
+}
+
+fn power_of_two(edit rng: Rng, max_exponent: Int) -> Int { 1 << rng.below(max_exponent + 1) }
+
+fn random_setup(edit rng: Rng) -> Setup {
+  grain = power_of_two(edit rng, 3)
+  min_slice = grain * power_of_two(edit rng, 2)
+  Setup {
+    task_count: 1 + rng.below(4),
+    heap_start: min_slice * rng.below(2) * rng.below(40),
+    heap_size: (grain * (1 + rng.below(128))).round_up(min_slice),
+    windows_per_task: 1 + rng.below(4),
+    slices_per_window: power_of_two(edit rng, if rng.chance(0.2) { 6 } else { 3 }),
+    min_slice,
+    grain,
+  }
+}
+
+fn random_ask(edit rng: Rng, setup: Setup) -> Ask {
+  Ask {
+    tasks: [rng.below(setup.task_count)],
+    size: 1 + rng.below(setup.grain * power_of_two(edit rng, 5)),
+    alignment: if rng.chance(0.2) { power_of_two(edit rng, 7) } else { 1 },
+  }
+}
+
+test "the rules hold through random requests on a random controller" (seed: u64) {
+  set_time_limit(120s)
+  var rng = random.new(seed)
+  setup = random_setup(edit rng)
+  var trial = Trial.new(setup)
+  for _ in 0..60 {
+    if trial.live.is_empty() or rng.chance(0.62) {
+      trial.allocate(random_ask(edit rng, setup))
+    } else {
+      trial.free(rng.below(trial.live.size))
+    }
+  }
+
+  while not trial.live.is_empty() { trial.free(rng.below(trial.live.size)) }
+  expect trial.heap.usage().open == setup.heap_size
+}
