@@ -53,7 +53,7 @@ pub type Allocator { pub readonly setup: Setup, space: Space, protections: List<
 
 pub fn Allocator.new(setup: Setup) -> Allocator fails BadSetup {
   setup.check()
-  span = Span { start: setup.heap_start, end: setup.heap_start + setup.heap_size }
+  span = Span { start: setup.heap_start, end: setup.heap_end() }
   Allocator {
     setup,
     space: Space.new(span, setup.task_count),

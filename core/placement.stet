@@ -1,7 +1,7 @@
 // Chooses where a block goes when no slice that's already on has room for it. It changes nothing.
 import ./align { align_down, align_up }
 import ./audiences { Task, nobody, only }
-import ./protection { Protection }
+import ./protection { Protection, Widening }
 import ./setup { Setup }
 import ./space { Space }
 import ./span { Span }
@@ -16,9 +16,12 @@ pub type NoPlace = out_of_memory | cannot_cover
 pub data Plan { block: Span, windows: List<Window> }
 
 // What a search may do to a task's windows. Each allows the ones before it too.
-type Means = enable | spend
+type Means = enable | widen | spend
 
-type Change = enable | spend(Window)
+type Change = enable | widen(Widening) | spend(Window)
+
+// A task that's to be given the block, and what the current search may do for it.
+type Holder { protection: read Protection, widenings: List<Widening>, can_spend: Bool }
 
 // A way for a task to reach a block. Its cost is the bytes that it brings into reach.
 data Offer { change: Change, cost: Int }
@@ -34,14 +37,19 @@ pub fn plan(setup: Setup, space: Space, protection: Protection, request: Request
   stretches = stretches_for(space, request)
   if stretches.is_empty() { fail NoPlace.out_of_memory }
 
+  var holder = Holder { protection, widenings: [], can_spend: false }
   for means in Means.all {
-    chosen = search(setup, space, protection, request, stretches, means) else continue
-    clearing = protection.clearing_around(space, chosen.stretch)
-    offer = best_offer(setup, protection, chosen.block, clearing, means)
-      else panic("the search found this offer")
+    match means {
+      :enable => {}
+      :widen => holder.widenings =
+        protection.widenings(space, Span { start: setup.heap_start, end: setup.heap_end() })
+      :spend => holder.can_spend = protection.windows.size < setup.windows_per_task
+    }
 
-    windows = changed_windows(protection, offer.change, chosen.block, clearing)
-    return Plan { block: chosen.block, windows }
+    chosen = search(setup, space, holder, request, stretches) else continue
+    clearing = protection.clearing_around(space, chosen.stretch)
+    offer = holder.best_offer(setup, chosen.block, clearing) else panic("the search found one")
+    return Plan { block: chosen.block, windows: holder.after(offer.change, chosen.block, clearing) }
   }
 
   fail NoPlace.cannot_cover
@@ -65,27 +73,25 @@ fn stretches_for(space: Space, request: Request) -> List<Span> {
 fn search(
   setup: Setup,
   space: Space,
-  protection: Protection,
+  holder: Holder,
   request: Request,
   stretches: [Span],
-  means: Means,
 ) -> Candidate? {
   var best: Candidate? = none, offsets = List<Int>()
   for stretch in stretches {
-    can_spend = means == :spend and protection.windows.size < setup.windows_per_task
-    if not can_spend and not protection.windows.any(window => window.span().meets(stretch)) {
-      continue
-    }
+    if not holder.might_cover(stretch) { continue }
 
-    clearing = protection.clearing_around(space, stretch)
+    clearing = holder.protection.clearing_around(space, stretch)
     offsets.clear()
-    add_edges(edit offsets, protection.windows, request, stretch, clearing)
-    if can_spend { add_boundaries(edit offsets, request, stretch) }
+    holder.each_window(
+      window => add_edges(edit offsets, window.whole_slices_in(clearing).overlap(stretch), request)
+    )
+    if holder.can_spend { add_boundaries(edit offsets, stretch, request) }
 
     for offset in offsets {
       block = Span { start: offset, end: offset + request.size }
       if not stretch.contains(block) { continue }
-      offer = best_offer(setup, protection, block, clearing, means) else continue
+      offer = holder.best_offer(setup, block, clearing) else continue
       candidate = Candidate { block, stretch, cost: offer.cost }
       if best is not some(leader) or candidate.beats(leader) { best = candidate }
     }
@@ -94,25 +100,16 @@ fn search(
   best
 }
 
-// Adds the offsets that put the block at either end of what each window could cover. If the windows
+// Adds the offsets that put the block at either end of what a window could cover. If the windows
 // could cover it anywhere in the stretch, the lowest such place is among these.
-fn add_edges(
-  edit offsets: List<Int>,
-  windows: [Window],
-  request: Request,
-  stretch: Span,
-  clearing: Span,
-) {
-  for window in windows {
-    usable = window.whole_slices_in(clearing).overlap(stretch)
-    if usable.is_empty() { continue }
-    _ = offsets.push_unique(align_up(usable.start, request.alignment))
-    _ = offsets.push_unique(align_down(usable.end - request.size, request.alignment))
-  }
+fn add_edges(edit offsets: List<Int>, usable: Span, request: Request) {
+  if usable.is_empty() { return }
+  _ = offsets.push_unique(align_up(usable.start, request.alignment))
+  _ = offsets.push_unique(align_down(usable.end - request.size, request.alignment))
 }
 
 // Adds the stretch's first multiple of each power of two, where a new window or slice could start.
-fn add_boundaries(edit offsets: List<Int>, request: Request, stretch: Span) {
+fn add_boundaries(edit offsets: List<Int>, stretch: Span, request: Request) {
   var offset = align_up(stretch.start, request.alignment)
   while offset + request.size <= stretch.end {
     _ = offsets.push_unique(offset)
@@ -121,35 +118,66 @@ fn add_boundaries(edit offsets: List<Int>, request: Request, stretch: Span) {
   }
 }
 
-fn best_offer(
-  setup: Setup,
-  protection: Protection,
-  block: Span,
-  clearing: Span,
-  means: Means,
-) -> Offer? {
-  var covered = block
-  if protection.slices_for(block, clearing, (_, slice) => { covered = covered.hull(slice) }) {
-    return Offer { change: :enable, cost: protection.reach.missing_size(covered) }
-  }
-
-  if means != :spend or protection.windows.size == setup.windows_per_task { return none }
-  window = setup.shortest_window(block)
-  covered = window.slices_around(block)
-  if not clearing.contains(covered) { return none }
-  Offer { change: :spend(window), cost: protection.reach.missing_size(covered) }
+// Visits the task's windows, and each that one of them may be widened to.
+fn Holder.each_window(self, visit: fn(Window)) {
+  for window in @protection.windows { visit(window) }
+  for widening in @widenings { visit(widening.window) }
 }
 
-fn changed_windows(
-  protection: Protection,
-  change: Change,
-  block: Span,
-  clearing: Span,
-) -> List<Window> {
-  var windows = copy protection.windows
+// A quick test that rules out most stretches.
+fn Holder.might_cover(self, stretch: Span) -> Bool {
+  @can_spend
+    or @protection.windows.any(window => window.span().meets(stretch))
+    or @widenings.any(widening => widening.window.span().meets(stretch))
+}
+
+fn Holder.best_offer(self, setup: Setup, block: Span, clearing: Span) -> Offer? {
+  reach = @protection.reach
+  var covered = block
+  if @protection.slices_for(block, clearing, (_, slice) => { covered = covered.hull(slice) }) {
+    return Offer { change: :enable, cost: reach.missing_size(covered) }
+  }
+
+  var best: Offer? = none
+  for widening in @widenings {
+    window = widening.window
+    if not can_cover(window, block, clearing) { continue }
+    var cost = widening.cost
+    window.each_run(window.slices_touching(block) & ~window.enabled, run => {
+      cost += reach.missing_size(run)
+    })
+
+    if best is not some(other) or cost < other.cost {
+      best = Offer { change: :widen(widening), cost }
+    }
+  }
+
+  if not @can_spend { return best }
+  window = setup.shortest_window(block)
+  if not can_cover(window, block, clearing) { return best }
+  cost = reach.missing_size(window.slices_around(block))
+  if best is some(other) and other.cost <= cost {
+    best
+  } else {
+    Offer { change: :spend(window), cost }
+  }
+}
+
+fn can_cover(window: Window, block: Span, clearing: Span) -> Bool {
+  window.whole_slices_in(clearing).contains(block)
+}
+
+// Returns the task's windows as they will be once they reach the block.
+fn Holder.after(self, change: Change, block: Span, clearing: Span) -> List<Window> {
+  var windows = copy @protection.windows
   match change {
-    :enable =>
-      _ = protection.slices_for(block, clearing, (index, slice) => windows[index].cover(slice))
+    :enable => {
+      _ = @protection.slices_for(block, clearing, (index, slice) => windows[index].cover(slice))
+    }
+    :widen(widening) => {
+      windows[widening.index] = widening.window
+      windows[widening.index].cover(block)
+    }
     :spend(window) => {
       windows.push(window)
       windows[windows.size - 1].cover(block)

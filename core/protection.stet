@@ -52,8 +52,39 @@ pub fn Protection.slices_for(self, block: Span, clearing: Span, visit: fn(Int, S
   true
 }
 
+// A window that could replace the one at this index. The cost is the bytes it brings into reach.
+pub data Widening { index: Int, window: Window, cost: Int }
+
+// Lists every length that each window could safely be widened to, up to one that has the whole
+// heap.
+pub fn Protection.widenings(self, space: Space, heap: Span) -> List<Widening> {
+  var widenings = List<Widening>()
+  for index in 0..@windows.size {
+    var window = @windows[index]
+    while not window.span().contains(heap) {
+      window = window.doubled()
+      cost = @safe_cost(space, window) else break
+      widenings.push(Widening { index, window, cost })
+    }
+  }
+
+  widenings
+}
+
+// Counts the bytes that a window would bring into reach, or returns none unless they're all free.
+fn Protection.safe_cost(self, space: Space, window: Window) -> Int? {
+  var cost = 0, is_safe = true
+  window.each_run(window.enabled, run => @reach.each_missing(run, span => {
+    cost += span.size()
+    is_safe = is_safe and space.is_free(span)
+  }))
+
+  if is_safe { cost } else { none }
+}
+
 // Changes the task's settings, and tells the space which bytes it gains and loses.
 pub fn Protection.load(edit self, edit space: Space, take windows: List<Window>) {
+  drop_needless(edit windows)
   reach = Reach.of(windows)
   reach.each_beyond(@reach, span => space.grant(@task, span))
   @reach.each_beyond(reach, span => space.revoke(@task, span))
@@ -61,14 +92,23 @@ pub fn Protection.load(edit self, edit space: Space, take windows: List<Window>)
   @reach = reach
 }
 
+// Gives back each window that reaches nothing, or nothing that another doesn't.
+fn drop_needless(edit windows: List<Window>) {
+  for index in reverse 0..windows.size {
+    is_needless = windows[index].enabled == 0
+      or windows.size.any_below(other => other != index and windows[other].subsumes(windows[index]))
+
+    if is_needless { _ = windows.remove(index) }
+  }
+}
+
 // Follows the freeing of one of the task's blocks, which is now part of this run of free bytes.
-// Switches off the slices that it left empty, and gives back a window that has none left on.
+// Switches off the slices that it left empty.
 pub fn Protection.trim(edit self, edit space: Space, free: Span) {
   if @windows.all(window => window.enabled & emptied_slices(window, free) == 0) { return }
 
   var windows = copy @windows
   for edit window in windows { window.disable(emptied_slices(window, free)) }
-  windows.retain(window => window.enabled != 0)
   @load(edit space, windows)
 }
 

@@ -20,6 +20,23 @@ test "a clearing takes in the task's own blocks, and stops at another's" {
   expect not ours.slices_for(bytes(128, 161), bytes(0, 168), (_, _) => {})
 }
 
+test "a window can be widened until a slice would take in another task's block" {
+  var space = Space.new(bytes(0, 4096), 2), ours = Protection.new(0), theirs = Protection.new(1)
+  give(edit ours, edit space, bytes(0, 8), 5)
+  give(edit theirs, edit space, bytes(160, 168), 5)
+  widenings = ours.widenings(space, bytes(0, 4096))
+  expect widenings.map(each => (each.window.length(), each.cost)) == [(512, 32), (1024, 96)]
+}
+
+test "a window is given back once another reaches all that it does" {
+  var space = Space.new(bytes(0, 4096), 1), ours = Protection.new(0)
+  give(edit ours, edit space, bytes(0, 8), 5)
+  give(edit ours, edit space, bytes(64, 512), 6)
+  expect ours.windows.size == 2
+  give(edit ours, edit space, bytes(512, 1024), 10)
+  expect ours.windows.map(window => window.length()) == [8192]
+}
+
 test "a slice goes off once all of it is free, and a window with its last slice" {
   var space = Space.new(bytes(0, 1024), 1)
   var ours = Protection.new(0)

@@ -49,6 +49,8 @@ pub fn Setup.check(self) fails BadSetup {
   }
 }
 
+pub fn Setup.heap_end(self) -> Int { @heap_start + @heap_size }
+
 // Returns the shortest window that contains a span, with every slice off.
 internal fn Setup.shortest_window(self, span: Span) -> Window {
   count_order = ceil_log2(@slices_per_window)

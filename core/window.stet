@@ -97,6 +97,21 @@ internal fn Window.cover(edit self, span: Span) { @enable(@slices_touching(span)
 
 internal fn Window.disable(edit self, slices: u64) { @enabled &= ~slices }
 
+// Returns the window of twice the length, whose slices reach all that these do, and perhaps more.
+internal fn Window.doubled(self) -> Window {
+  var wider = Window.around(@base, @order + 1, @slice_order + 1)
+  @each_run(@enabled, run => wider.cover(run))
+  wider
+}
+
+// Whether this window reaches every byte that the other does.
+internal fn Window.subsumes(self, other: Window) -> Bool {
+  if not @span().contains(other.span()) { return false }
+  var needed: u64 = 0
+  other.each_run(other.enabled, run => { needed |= @slices_touching(run) })
+  needed & ~@enabled == 0
+}
+
 // Simulates an access. Returns the offset of its first byte that no window reaches, if any.
 pub fn first_fault(windows: [Window], offset: Int, size: Size) -> Int? {
   var at = offset

@@ -44,3 +44,11 @@ test "a slice that's only partly in a span isn't one of its whole slices" {
   expect sample(0).whole_slices_in(bytes(0, 999)) == bytes(512, 768)
   expect sample(0).whole_slices_in(bytes(513, 575)).is_empty()
 }
+
+test "doubling a window joins its slices in pairs" {
+  var upper = Window.around(768, 8, 5)
+  upper.enable(0b1000_0110)
+  expect "{upper.doubled()}" == "512 bytes at 512 [....##.#]"
+  expect upper.doubled().subsumes(upper) and not upper.subsumes(upper.doubled())
+  expect sample(0b111).subsumes(sample(0b101)) and not sample(0b110).subsumes(sample(0b101))
+}

@@ -26,6 +26,12 @@ test "tasks can take turns in the slices of one window's bytes" {
   expect heap.first_fault(0, 0, 32) is none and heap.first_fault(0, 30, 4) == 32
 }
 
+test "a full window is widened" {
+  var heap = heap_of(4096)
+  for _ in 0..9 { _ = heap.allocate(0, 32) }
+  expect settings(heap, 0) == "512 bytes at 0 [#####...]"
+}
+
 test "freeing switches slices off, and a block can be freed only once" {
   var heap = heap_of(4096)
   (first, second) = (heap.allocate(0, 32), heap.allocate(0, 32))

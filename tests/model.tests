@@ -137,12 +137,20 @@ fn Model.shapes_around(self, at: Int) -> List<Shape> {
   }
 }
 
+// Whether one of the task's windows could take this shape, and still reach what it does now.
+fn Model.could_widen_to(self, task: Int, shape: Shape) -> Bool {
+  @windows[task].any(window => {
+    window.shape.length < shape.length
+      and enabled_slice_starts(window).all(start => @could_enable(task, shape, start))
+  })
+}
+
 // Whether each task could reach the block by making just one change.
 pub fn Model.could_cover(self, ask: Ask, start: Int) -> Bool {
   ask.tasks.all(task => {
     @windows_could_cover(task, start, ask.size) or @shapes_around(start).any(shape => {
-      @windows[task].size < @setup.windows_per_task
-        and @grains(start, ask.size).all(at => @could_enable(task, shape, at))
+      @grains(start, ask.size).all(at => @could_enable(task, shape, at))
+        and (@windows[task].size < @setup.windows_per_task or @could_widen_to(task, shape))
     })
   })
 }
