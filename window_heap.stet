@@ -98,14 +98,14 @@ fn Allocator.occupy(edit self, gap: SegmentId, span: Span) -> Block {
   Block { offset: span.start, size: span.size(), segment, serial: @space.segments[segment].serial }
 }
 
-// Frees a block, and takes the slices that it leaves empty out of its task's reach.
+// Frees a block, and shrinks its task's windows to fit the blocks that are left.
 pub fn Allocator.free(edit self, block: Block) fails NotLive {
   if not @is_live(block) { fail NotLive {} }
 
   gap = @space.vacate(block.segment)
   free = @space.free_run(gap, _ => true)
   task = @space.audiences.tasks(@space.segments[gap].audience)[0]
-  @protections[task].trim(edit @space, free)
+  @protections[task].trim(edit @space, free, @setup.min_slice)
 }
 
 // Whether a block has yet to be freed. A later block at the same offset doesn't count.

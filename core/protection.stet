@@ -103,15 +103,49 @@ fn drop_needless(edit windows: List<Window>) {
 }
 
 // Follows the freeing of one of the task's blocks, which is now part of this run of free bytes.
-// Switches off the slices that it left empty.
-pub fn Protection.trim(edit self, edit space: Space, free: Span) {
-  if @windows.all(window => window.enabled & emptied_slices(window, free) == 0) { return }
+// Switches off the slices that it left empty, and narrows the windows that it left half empty.
+pub fn Protection.trim(edit self, edit space: Space, free: Span, min_slice: Int) {
+  if not @windows.any(window => might_shrink(window, free)) { return }
 
   var windows = copy @windows
-  for edit window in windows { window.disable(emptied_slices(window, free)) }
+  for edit window in windows {
+    if not might_shrink(window, free) { continue }
+    window.disable(emptied_slices(window, free))
+    while window.slice_length() > min_slice and only_used_half(window, space) is some(half) {
+      window = half
+    }
+  }
+
   @load(edit space, windows)
 }
 
 fn emptied_slices(window: Window, free: Span) -> u64 {
   window.slices_touching(window.whole_slices_in(free))
+}
+
+// The second test is for a window that has just one slice, which can narrow without emptying it.
+fn might_shrink(window: Window, free: Span) -> Bool {
+  window.enabled & emptied_slices(window, free) != 0
+    or 2 * free.overlap(window.span()).size() >= window.length()
+}
+
+// If a window's blocks are all in one half of it, returns a window on that half, with shorter
+// slices.
+fn only_used_half(window: Window, space: Space) -> Window? {
+  (lower, upper) = window.halves()
+  is_lower_used = reaches_block_in(window, lower.span(), space)
+  if is_lower_used == reaches_block_in(window, upper.span(), space) { return none }
+
+  var half = if is_lower_used { lower } else { upper }
+  for slice in 0..half.slice_count() {
+    if reaches_block_in(window, half.slice_span(slice), space) { half.enable(u64(1) << slice) }
+  }
+
+  half
+}
+
+// The span is either some whole slices or a part of one.
+fn reaches_block_in(window: Window, span: Span, space: Space) -> Bool {
+  window.enabled & window.slices_touching(span) != 0
+    and (span.size() >= window.slice_length() or not space.is_free(span))
 }

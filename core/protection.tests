@@ -43,8 +43,8 @@ test "a slice goes off once all of it is free, and a window with its last slice"
   var window = Window.around(0, 8, 5)
   window.enable(0b11)
   ours.load(edit space, [window])
-  ours.trim(edit space, bytes(1, 1024))
+  ours.trim(edit space, bytes(1, 1024), 32)
   expect ours.windows.map(each => each.enabled) == [1] and ours.reach.size() == 32
-  ours.trim(edit space, bytes(0, 1024))
+  ours.trim(edit space, bytes(0, 1024), 32)
   expect ours.windows.is_empty()
 }

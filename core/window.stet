@@ -104,6 +104,12 @@ internal fn Window.doubled(self) -> Window {
   wider
 }
 
+// Returns the two windows of half the length that make up this one, with every slice off.
+internal fn Window.halves(self) -> (Window, Window) {
+  lower = Window.around(@base, @order - 1, @slice_order - 1)
+  (lower, Window.around(lower.end(), lower.order, lower.slice_order))
+}
+
 // Whether this window reaches every byte that the other does.
 internal fn Window.subsumes(self, other: Window) -> Bool {
   if not @span().contains(other.span()) { return false }

@@ -32,6 +32,15 @@ test "a full window is widened" {
   expect settings(heap, 0) == "512 bytes at 0 [#####...]"
 }
 
+test "a window is narrowed when its blocks are all in one half" {
+  var heap = heap_of(4096, windows_per_task: 1)
+  _ = heap.allocate(0, 32)
+  large = heap.allocate(0, 3000)
+  expect settings(heap, 0) == "4096 bytes at 0 [######..]"
+  heap.free(large)
+  expect settings(heap, 0) == "256 bytes at 0 [#.......]"
+}
+
 test "freeing switches slices off, and a block can be freed only once" {
   var heap = heap_of(4096)
   (first, second) = (heap.allocate(0, 32), heap.allocate(0, 32))

@@ -84,6 +84,14 @@ pub fn Model.expect_sound(self) {
         expect start < base + length and @is_in_heap(start, slice_length)
         expect not @is_free(start, slice_length)
       }
+
+      // Nor is a window longer than it has to be.
+      used = enabled_slice_starts(window)
+        .flat_map(start => @grains(start, slice_length))
+        .filter(at => not @holders_at(at).is_empty())
+
+      middle = base + length / 2
+      expect slice_length == @setup.min_slice or used[0] < middle <= used[used.size - 1]
     }
 
     for at in @heap_grains() {
