@@ -6,7 +6,6 @@
 pub module
 
 import ./core/align { align_up }
-import ./core/audiences { only }
 import ./core/placement { Request }
 import ./core/protection { Protection }
 import ./core/setup as setups
@@ -25,6 +24,7 @@ pub type Block { pub readonly offset: Int, pub readonly size: Int, segment: Segm
 pub Block is Equal
 
 pub table Refusal | message: Str {
+  no_tasks        | "a block needs at least one task"
   unknown_task    | "there's no such task"
   bad_size        | "the size must be at least 1"
   bad_alignment   | "the alignment must be a power of two"
@@ -64,32 +64,52 @@ pub fn Allocator.new(setup: Setup) -> Allocator fails BadSetup {
 // Places a block that only this task can reach. Only that task's settings can change.
 pub fn Allocator.allocate(edit self, task: Int, size: Int, alignment: Int = 1) -> Block
     fails Refusal {
-  if not @has_task(task) { fail :unknown_task }
+  @place([task], size, alignment)
+}
+
+// Places a block that all of these tasks can reach, and no others. They may be in any order, and
+// one that's named twice counts once. Only their settings can change.
+pub fn Allocator.allocate_shared(edit self, tasks: [Int], size: Int, alignment: Int = 1) -> Block
+    fails Refusal {
+  if tasks.is_empty() { fail :no_tasks }
+  if (tasks.size - 1).all_below(at => tasks[at] < tasks[at + 1]) {
+    return @place(tasks, size, alignment)
+  }
+
+  var ascending = tasks.sorted()
+  ascending.dedup()
+  @place(ascending, size, alignment)
+}
+
+fn Allocator.place(edit self, tasks: [Int], size: Int, alignment: Int) -> Block fails Refusal {
+  if not tasks.all(task => @has_task(task)) { fail :unknown_task }
   if size < 1 { fail :bad_size }
   if not alignment.is_power_of_two() { fail :bad_alignment }
   if size > @setup.heap_size { fail :out_of_memory }
 
   request = Request {
-    task,
+    tasks,
     size: align_up(size, @setup.grain),
     alignment: max(alignment, @setup.grain),
   }
 
-  if @space.find_gap(only(task), request.size, request.alignment) is some(gap) {
+  // Most blocks fit in slices that are already on for just these tasks.
+  if @space.audiences.find(tasks) is some(audience)
+      and @space.find_gap(audience, request.size, request.alignment) is some(gap) {
     start = align_up(@space.segments[gap].span.start, request.alignment)
     return @occupy(gap, Span { start, end: start + request.size })
   }
 
-  plan = placement.plan(@setup, @space, @protections[task], request) catch reason {
+  plan = placement.plan(@setup, @space, @protections, request) catch reason {
     fail match reason {
       :out_of_memory => Refusal.out_of_memory
       :cannot_cover => Refusal.cannot_cover
     }
   }
 
-  @protections[task].load(edit @space, plan.windows)
+  for index, task in tasks { @protections[task].load(edit @space, plan.windows[index]) }
   gap = @space.gap_at(plan.block.start) else panic("a plan's block is in free bytes")
-  if @space.segments[gap].audience != only(task) { panic("just the block's task can reach it") }
+  if @space.tasks_of(gap) != tasks { panic("a new block's tasks can reach it, and no others") }
   @occupy(gap, plan.block)
 }
 
@@ -98,14 +118,17 @@ fn Allocator.occupy(edit self, gap: SegmentId, span: Span) -> Block {
   Block { offset: span.start, size: span.size(), segment, serial: @space.segments[segment].serial }
 }
 
-// Frees a block, and shrinks its task's windows to fit the blocks that are left.
+// Frees a block for all of its tasks, and shrinks their windows to fit the blocks that are left.
 pub fn Allocator.free(edit self, block: Block) fails NotLive {
   if not @is_live(block) { fail NotLive {} }
 
   gap = @space.vacate(block.segment)
   free = @space.free_run(gap, _ => true)
-  task = @space.audiences.tasks(@space.segments[gap].audience)[0]
-  @protections[task].trim(edit @space, free, @setup.min_slice)
+  if not @space.tasks_of(gap).any(task => @protections[task].might_shrink(free)) { return }
+
+  for task in copy @space.tasks_of(gap) {
+    @protections[task].trim(edit @space, free, @setup.min_slice)
+  }
 }
 
 // Whether a block has yet to be freed. A later block at the same offset doesn't count.

@@ -38,6 +38,22 @@ pub fn Audiences.find(self, tasks: [Task]) -> Audience? {
   }
 }
 
+// Whether each of an audience's tasks is one of these.
+pub fn Audiences.is_within(self, audience: Audience, tasks: [Task]) -> Bool {
+  @tasks(audience).all(task => tasks.has(task))
+}
+
+// Visits each audience in use that has some of these tasks, or none, but not all and no others.
+pub fn Audiences.each_smaller(self, tasks: [Task], visit: fn(Audience)) {
+  visit(nobody)
+  if tasks.size == 1 { return }
+  for task in tasks { visit(only(task)) }
+  if tasks.size == 2 { return }
+  for members, audience in @by_tasks {
+    if members.size < tasks.size and @is_within(audience, tasks) { visit(audience) }
+  }
+}
+
 // Returns the audience that has this task as well. If it's new, it lasts until its last release.
 pub fn Audiences.adding(edit self, audience: Audience, task: Task) -> Audience {
   if audience == nobody { return only(task) }

@@ -1,19 +1,19 @@
 // Chooses where a block goes when no slice that's already on has room for it. It changes nothing.
 import ./align { align_down, align_up }
-import ./audiences { Task, nobody, only }
+import ./audiences { Task }
 import ./protection { Protection, Widening }
 import ./setup { Setup }
 import ./space { Space }
 import ./span { Span }
 import ./window { Window }
 
-// The size is a multiple of the grain, and so is the alignment.
-pub data Request { task: Task, size: Int, alignment: Int }
+// The tasks are in ascending order. The size is a multiple of the grain, and so is the alignment.
+pub data Request { tasks: [Task], size: Int, alignment: Int }
 
 pub type NoPlace = out_of_memory | cannot_cover
 
-// Where the block goes, and the windows that the task needs for it.
-pub data Plan { block: Span, windows: List<Window> }
+// Where the block goes, and the windows that each of the request's tasks needs for it.
+pub data Plan { block: Span, windows: List<List<Window>> }
 
 // What a search may do to a task's windows. Each allows the ones before it too.
 type Means = enable | widen | spend
@@ -26,46 +26,45 @@ type Holder { protection: read Protection, widenings: List<Widening>, can_spend:
 // A way for a task to reach a block. Its cost is the bytes that it brings into reach.
 data Offer { change: Change, cost: Int }
 
-// A stretch is a run of free bytes that no other task can reach.
-data Candidate { block: Span, stretch: Span, cost: Int }
+// A stretch is a run of free bytes that no task outside the request can reach.
+data Candidate { block: Span, stretch: Span, cost: i128 }
 
 fn Candidate.beats(self, other: Candidate) -> Bool {
   (@cost, @stretch.size(), @block.start) < (other.cost, other.stretch.size(), other.block.start)
 }
 
-pub fn plan(setup: Setup, space: Space, protection: Protection, request: Request) -> Plan {
+// The protections are those of all the tasks, by number.
+pub fn plan(setup: Setup, space: Space, protections: [Protection], request: Request) -> Plan {
   stretches = stretches_for(space, request)
   if stretches.is_empty() { fail NoPlace.out_of_memory }
 
-  var holder = Holder { protection, widenings: [], can_spend: false }
-  for means in Means.all {
-    match means {
-      :enable => {}
-      :widen => holder.widenings =
-        protection.widenings(space, Span { start: setup.heap_start, end: setup.heap_end() })
-      :spend => holder.can_spend = protection.windows.size < setup.windows_per_task
-    }
+  var holders = List<Holder>()
+  for task in request.tasks {
+    holders.push(Holder { protection: protections[task], widenings: [], can_spend: false })
+  }
 
-    chosen = search(setup, space, holder, request, stretches) else continue
-    clearing = protection.clearing_around(space, chosen.stretch)
-    offer = holder.best_offer(setup, chosen.block, clearing) else panic("the search found one")
-    return Plan { block: chosen.block, windows: holder.after(offer.change, chosen.block, clearing) }
+  for means in Means.all {
+    for edit holder in holders { holder.allow(means, setup, space) }
+    chosen = search(setup, space, holders, request, stretches) else continue
+    windows = holders.map(holder => holder.windows_for(setup, space, chosen))
+    return Plan { block: chosen.block, windows }
   }
 
   fail NoPlace.cannot_cover
 }
 
-// Returns the stretches that have room for the block, apart from those already wholly in reach.
+// Returns the stretches that have room for the block, apart from those that are wholly in reach of
+// all its tasks already.
 fn stretches_for(space: Space, request: Request) -> List<Span> {
   var stretches = List<Span>()
-  space.each_gap(nobody, 1, gap => {
-    stretch = space.free_run(gap, audience => audience == nobody or audience == only(request.task))
+  space.audiences.each_smaller(request.tasks, smaller => space.each_gap(smaller, 1, gap => {
+    stretch = space.free_run(gap, audience => space.audiences.is_within(audience, request.tasks))
     if align_up(stretch.start, request.alignment) + request.size <= stretch.end {
       stretches.push(stretch)
     }
 
     true
-  })
+  }))
 
   stretches
 }
@@ -73,31 +72,46 @@ fn stretches_for(space: Space, request: Request) -> List<Span> {
 fn search(
   setup: Setup,
   space: Space,
-  holder: Holder,
+  holders: [Holder],
   request: Request,
   stretches: [Span],
 ) -> Candidate? {
-  var best: Candidate? = none, offsets = List<Int>()
+  var best: Candidate? = none, offsets = List<Int>(), clearings = List<Span>()
   for stretch in stretches {
-    if not holder.might_cover(stretch) { continue }
+    if not holders.all(holder => holder.might_cover(stretch)) { continue }
 
-    clearing = holder.protection.clearing_around(space, stretch)
     offsets.clear()
-    holder.each_window(
-      window => add_edges(edit offsets, window.whole_slices_in(clearing).overlap(stretch), request)
-    )
-    if holder.can_spend { add_boundaries(edit offsets, stretch, request) }
+    clearings.clear()
+    for holder in holders {
+      clearing = holder.protection.clearing_around(space, stretch)
+      clearings.push(clearing)
+      holder.each_window(window => {
+        add_edges(edit offsets, window.whole_slices_in(clearing).overlap(stretch), request)
+      })
+    }
+
+    if holders.any(holder => holder.can_spend) { add_boundaries(edit offsets, stretch, request) }
 
     for offset in offsets {
       block = Span { start: offset, end: offset + request.size }
       if not stretch.contains(block) { continue }
-      offer = holder.best_offer(setup, block, clearing) else continue
-      candidate = Candidate { block, stretch, cost: offer.cost }
+      cost = total_cost(setup, holders, block, clearings) else continue
+      candidate = Candidate { block, stretch, cost }
       if best is not some(leader) or candidate.beats(leader) { best = candidate }
     }
   }
 
   best
+}
+
+// Returns none if some holder has no way to reach the block.
+fn total_cost(setup: Setup, holders: [Holder], block: Span, clearings: [Span]) -> i128? {
+  var total: i128 = 0
+  for index, holder in holders {
+    total += (try holder.best_offer(setup, block, clearings[index])).cost
+  }
+
+  total
 }
 
 // Adds the offsets that put the block at either end of what a window could cover. If the windows
@@ -115,6 +129,15 @@ fn add_boundaries(edit offsets: List<Int>, stretch: Span, request: Request) {
     _ = offsets.push_unique(offset)
     if offset == 0 { break }
     offset += offset & -offset
+  }
+}
+
+fn Holder.allow(edit self, means: Means, setup: Setup, space: Space) {
+  heap = Span { start: setup.heap_start, end: setup.heap_end() }
+  match means {
+    :enable => {}
+    :widen => @widenings = @protection.widenings(space, heap)
+    :spend => @can_spend = @protection.windows.size < setup.windows_per_task
   }
 }
 
@@ -168,9 +191,11 @@ fn can_cover(window: Window, block: Span, clearing: Span) -> Bool {
 }
 
 // Returns the task's windows as they will be once they reach the block.
-fn Holder.after(self, change: Change, block: Span, clearing: Span) -> List<Window> {
+fn Holder.windows_for(self, setup: Setup, space: Space, chosen: Candidate) -> List<Window> {
+  (block, clearing) = (chosen.block, @protection.clearing_around(space, chosen.stretch))
+  offer = @best_offer(setup, block, clearing) else panic("the search found an offer here")
   var windows = copy @protection.windows
-  match change {
+  match offer.change {
     :enable => {
       _ = @protection.slices_for(block, clearing, (index, slice) => windows[index].cover(slice))
     }

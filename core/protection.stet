@@ -102,11 +102,14 @@ fn drop_needless(edit windows: List<Window>) {
   }
 }
 
+// A quick test of whether `trim` could change anything, which it seldom can.
+pub fn Protection.might_shrink(self, free: Span) -> Bool {
+  @windows.any(window => might_shrink(window, free))
+}
+
 // Follows the freeing of one of the task's blocks, which is now part of this run of free bytes.
 // Switches off the slices that it left empty, and narrows the windows that it left half empty.
 pub fn Protection.trim(edit self, edit space: Space, free: Span, min_slice: Int) {
-  if not @windows.any(window => might_shrink(window, free)) { return }
-
   var windows = copy @windows
   for edit window in windows {
     if not might_shrink(window, free) { continue }

@@ -67,6 +67,9 @@ pub fn Space.new(span: Span, task_count: Size) -> Space {
   space
 }
 
+// Returns the tasks that can reach a segment.
+pub fn Space.tasks_of(self, id: SegmentId) -> [Task] { @audiences.tasks(@segments[id].audience) }
+
 // Returns a gap of this audience that has room for a block, if there is one.
 pub fn Space.find_gap(self, audience: Audience, size: Int, alignment: Int) -> SegmentId? {
   bins = @bins[audience]
@@ -153,7 +156,7 @@ fn Space.change_audience(edit self, task: Task, span: Span, is_granted: Bool) {
     // This is the check that keeps tasks apart, whatever placement has decided.
     gap = @gap_at(at) else panic("a task's reach only changes over free bytes")
     Segment { span: whole, audience: was, .. } = @segments[gap]
-    if @audiences.tasks(was).has(task) == is_granted { panic("the task's reach has changed here") }
+    if @tasks_of(gap).has(task) == is_granted { panic("the task's reach has changed here") }
 
     part = @cut_out(gap, Span { start: at, end: min(whole.end, span.end) })
     audience = if is_granted {

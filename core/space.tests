@@ -32,7 +32,7 @@ test "a steady turnover of blocks needs no more segments" {
 }
 
 fn Space.tasks_at(self, offset: Int) -> [Task] {
-  @audiences.tasks(@segments[@gap_at(offset) else panic("the byte is free")].audience)
+  @tasks_of(@gap_at(offset) else panic("the byte is free"))
 }
 
 test "free bytes are split by who can reach them, and merge again" {

@@ -55,6 +55,38 @@ test "freeing switches slices off, and a block can be freed only once" {
   expect heap.windows(0).is_empty() and heap.usage().open == 4096
 }
 
+test "a shared block is reached by its tasks alone, and opens none of their private blocks" {
+  var heap = heap_of(4096)
+  private = heap.allocate(0, 100)
+  shared = heap.allocate_shared([2, 0, 2], 100)
+  expect [0, 2].all(task => heap.first_fault(task, shared.offset, 100) is none)
+  expect heap.first_fault(1, shared.offset, 1) is not none
+  expect heap.first_fault(2, private.offset + 99, 1) is not none
+
+  heap.free(shared)
+  expect heap.windows(2).is_empty() and settings(heap, 0) == "256 bytes at 0 [####....]"
+}
+
+test "one window can cover what a task shares with each of several others" {
+  var heap = heap_of(4096, windows_per_task: 1)
+  for other in 1..4 { _ = heap.allocate_shared([0, other], 200) }
+  expect heap.windows(0).size == 1 and heap.usage().in_blocks == 600
+}
+
+test "a shared block that one of its tasks can't cover changes nothing for the rest" {
+  var heap = Allocator.new(Setup {
+    task_count: 3,
+    heap_size: 4096,
+    windows_per_task: 1,
+    slices_per_window: 1,
+  })
+
+  for task in [0, 1] { _ = heap.allocate(task, 32) }
+  before = [settings(heap, 0), settings(heap, 1), ""]
+  expect heap.allocate_shared([0, 1, 2], 32) fails :cannot_cover
+  expect [settings(heap, 0), settings(heap, 1), settings(heap, 2)] == before
+}
+
 test "another allocator's block isn't mistaken for one of this one's" {
   var heap = heap_of(4096), other = heap_of(4096)
   _ = heap.allocate(0, 32)
@@ -64,6 +96,8 @@ test "another allocator's block isn't mistaken for one of this one's" {
 test "a request that makes no sense is refused" {
   var heap = heap_of(4096)
   expect heap.allocate(each(-1, 4), 8) fails :unknown_task
+  expect heap.allocate_shared([1, 4], 8) fails :unknown_task
+  expect heap.allocate_shared([], 8) fails :no_tasks
   expect heap.allocate(0, each(0, -1, Int.min_value())) fails :bad_size
   expect heap.allocate(0, 8, each(0, 3, Int.min_value())) fails :bad_alignment
   expect heap.allocate(0, each(4097, Int.max_value())) fails :out_of_memory

@@ -15,9 +15,14 @@ fn Trial.new(setup: Setup) -> Trial {
   Trial { heap: Allocator.new(setup), model: Model.new(setup) }
 }
 
+fn Trial.request(edit self, ask: Ask) -> Block {
+  if ask.tasks is [task] { return @heap.allocate(task, ask.size, ask.alignment) }
+  @heap.allocate_shared(ask.tasks, ask.size, ask.alignment)
+}
+
 fn Trial.allocate(edit self, ask: Ask) {
   places = @model.places(ask)
-  block = @heap.allocate(ask.tasks[0], ask.size, ask.alignment) catch reason {
+  block = @request(ask) catch reason {
     expect reported(@heap) == @model.windows
     expect reason == if places.is_empty() { :out_of_memory } else { :cannot_cover }
     expect not places.any(start => @model.could_cover(ask, start))
@@ -73,7 +78,7 @@ fn random_setup(edit rng: Rng) -> Setup {
   grain = power_of_two(edit rng, 3)
   min_slice = grain * power_of_two(edit rng, 2)
   Setup {
-    task_count: 1 + rng.below(4),
+    task_count: 1 + rng.below(5),
     heap_start: min_slice * rng.below(2) * rng.below(40),
     heap_size: (grain * (1 + rng.below(128))).round_up(min_slice),
     windows_per_task: 1 + rng.below(4),
@@ -84,8 +89,9 @@ fn random_setup(edit rng: Rng) -> Setup {
 }
 
 fn random_ask(edit rng: Rng, setup: Setup) -> Ask {
+  task_count = if rng.chance(0.6) { 1 } else { 2 + rng.below(3) }
   Ask {
-    tasks: [rng.below(setup.task_count)],
+    tasks: List.filled_by(task_count, _ => rng.below(setup.task_count)),
     size: 1 + rng.below(setup.grain * power_of_two(edit rng, 5)),
     alignment: if rng.chance(0.2) { power_of_two(edit rng, 7) } else { 1 },
   }
