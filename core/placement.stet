@@ -1,6 +1,7 @@
 // Chooses where a block goes when no slice that's already on has room for it. It changes nothing.
 import ./align { align_down, align_up }
 import ./audiences { Task }
+import ./pricing { Price }
 import ./protection { Protection, Widening }
 import ./setup { Setup }
 import ./space { Space }
@@ -15,15 +16,14 @@ pub type NoPlace = out_of_memory | cannot_cover
 // Where the block goes, and the windows that each of the request's tasks needs for it.
 pub data Plan { block: Span, windows: List<List<Window>> }
 
-// What a search may do to a task's windows. Each allows the ones before it too.
-type Means = enable | widen | spend
-
 type Change = enable | widen(Widening) | spend(Window)
 
-// A task that's to be given the block, and what the current search may do for it.
-type Holder { protection: read Protection, widenings: List<Widening>, can_spend: Bool }
+// A task that's to be given the block, and what the current search may do for it. It has a price
+// only if it may spend a window.
+type Holder { protection: read Protection, widenings: List<Widening>, price: Price? }
 
-// A way for a task to reach a block. Its cost is the bytes that it brings into reach.
+// A way for a task to reach a block. Its cost is the bytes that it brings into reach, plus the
+// price of any window that it spends.
 data Offer { change: Change, cost: Int }
 
 // A stretch is a run of free bytes that no task outside the request can reach.
@@ -40,17 +40,39 @@ pub fn plan(setup: Setup, space: Space, protections: [Protection], request: Requ
 
   var holders = List<Holder>()
   for task in request.tasks {
-    holders.push(Holder { protection: protections[task], widenings: [], can_spend: false })
+    holders.push(Holder { protection: protections[task], widenings: [], price: none })
   }
 
-  for means in Means.all {
-    for edit holder in holders { holder.allow(means, setup, space) }
-    chosen = search(setup, space, holders, request, stretches) else continue
-    windows = holders.map(holder => holder.windows_for(setup, space, chosen))
-    return Plan { block: chosen.block, windows }
+  chosen = choose(setup, space, edit holders, request, stretches) else fail NoPlace.cannot_cover
+  Plan {
+    block: chosen.block,
+    windows: holders.map(holder => holder.windows_for(setup, space, chosen)),
+  }
+}
+
+// Searches with the windows as they are, then with widened ones too, and then with new ones too.
+fn choose(
+  setup: Setup,
+  space: Space,
+  edit holders: [Holder],
+  request: Request,
+  stretches: [Span],
+) -> Candidate? {
+  if search(setup, space, holders, request, stretches) is some(enabled) { return enabled }
+
+  heap = Span { start: setup.heap_start, end: setup.heap_end() }
+  for edit holder in holders { holder.widenings = holder.protection.widenings(space, heap) }
+  widened = search(setup, space, holders, request, stretches)
+
+  var could_spending_win = false
+  for edit holder in holders {
+    holder.price = Price.of(setup, holder.protection.windows.size, holder.protection.reach.size())
+    if holder.price is some(price) and (widened is not some(rival) or price.least < rival.cost) {
+      could_spending_win = true
+    }
   }
 
-  fail NoPlace.cannot_cover
+  if could_spending_win { search(setup, space, holders, request, stretches) } else { widened }
 }
 
 // Returns the stretches that have room for the block, apart from those that are wholly in reach of
@@ -90,12 +112,14 @@ fn search(
       })
     }
 
-    if holders.any(holder => holder.can_spend) { add_boundaries(edit offsets, stretch, request) }
+    if holders.any(holder => holder.price is not none) {
+      add_boundaries(edit offsets, stretch, request)
+    }
 
     for offset in offsets {
       block = Span { start: offset, end: offset + request.size }
       if not stretch.contains(block) { continue }
-      cost = total_cost(setup, holders, block, clearings) else continue
+      cost = total_cost(setup, holders, block, stretch, clearings) else continue
       candidate = Candidate { block, stretch, cost }
       if best is not some(leader) or candidate.beats(leader) { best = candidate }
     }
@@ -105,10 +129,16 @@ fn search(
 }
 
 // Returns none if some holder has no way to reach the block.
-fn total_cost(setup: Setup, holders: [Holder], block: Span, clearings: [Span]) -> i128? {
+fn total_cost(
+  setup: Setup,
+  holders: [Holder],
+  block: Span,
+  stretch: Span,
+  clearings: [Span],
+) -> i128? {
   var total: i128 = 0
   for index, holder in holders {
-    total += (try holder.best_offer(setup, block, clearings[index])).cost
+    total += (try holder.best_offer(setup, block, stretch, clearings[index])).cost
   }
 
   total
@@ -132,15 +162,6 @@ fn add_boundaries(edit offsets: List<Int>, stretch: Span, request: Request) {
   }
 }
 
-fn Holder.allow(edit self, means: Means, setup: Setup, space: Space) {
-  heap = Span { start: setup.heap_start, end: setup.heap_end() }
-  match means {
-    :enable => {}
-    :widen => @widenings = @protection.widenings(space, heap)
-    :spend => @can_spend = @protection.windows.size < setup.windows_per_task
-  }
-}
-
 // Visits the task's windows, and each that one of them may be widened to.
 fn Holder.each_window(self, visit: fn(Window)) {
   for window in @protection.windows { visit(window) }
@@ -149,12 +170,12 @@ fn Holder.each_window(self, visit: fn(Window)) {
 
 // A quick test that rules out most stretches.
 fn Holder.might_cover(self, stretch: Span) -> Bool {
-  @can_spend
+  @price is not none
     or @protection.windows.any(window => window.span().meets(stretch))
     or @widenings.any(widening => widening.window.span().meets(stretch))
 }
 
-fn Holder.best_offer(self, setup: Setup, block: Span, clearing: Span) -> Offer? {
+fn Holder.best_offer(self, setup: Setup, block: Span, stretch: Span, clearing: Span) -> Offer? {
   reach = @protection.reach
   var covered = block
   if @protection.slices_for(block, clearing, (_, slice) => { covered = covered.hull(slice) }) {
@@ -175,10 +196,10 @@ fn Holder.best_offer(self, setup: Setup, block: Span, clearing: Span) -> Offer? 
     }
   }
 
-  if not @can_spend { return best }
+  price = @price else return best
   window = setup.shortest_window(block)
   if not can_cover(window, block, clearing) { return best }
-  cost = reach.missing_size(window.slices_around(block))
+  cost = reach.missing_size(window.slices_around(block)) + price.at(block.start, stretch)
   if best is some(other) and other.cost <= cost {
     best
   } else {
@@ -193,7 +214,8 @@ fn can_cover(window: Window, block: Span, clearing: Span) -> Bool {
 // Returns the task's windows as they will be once they reach the block.
 fn Holder.windows_for(self, setup: Setup, space: Space, chosen: Candidate) -> List<Window> {
   (block, clearing) = (chosen.block, @protection.clearing_around(space, chosen.stretch))
-  offer = @best_offer(setup, block, clearing) else panic("the search found an offer here")
+  offer =
+    @best_offer(setup, block, chosen.stretch, clearing) else panic("the search found an offer here")
   var windows = copy @protection.windows
   match offer.change {
     :enable => {

@@ -15,6 +15,9 @@ pub data Setup {
   slices_per_window: Int = 8,
   min_slice: Int = 32,  // The length of the shortest slice that the controller supports.
   grain: Int = 8,       // Every block starts at a multiple of this, and takes up a multiple of it.
+  // How many bytes a new window should have free around it, to widen into. Less leaves longer runs
+  // for huge blocks, but tasks run out of windows sooner. The default is half a task's even share.
+  headroom: Int? = none,
 }
 
 pub table BadSetup  | message: Str {
@@ -25,6 +28,7 @@ pub table BadSetup  | message: Str {
   grain             | "grain must be a power of two, and no more than min_slice"
   heap_start        | "heap_start must be a multiple of min_slice, from 0 to 2^56"
   heap_size         | "heap_size must be a positive multiple of min_slice that ends by 2^56"
+  headroom          | "headroom must be from 0 to heap_size"
 }
 
 pub BadSetup is Shown {
@@ -47,6 +51,8 @@ pub fn Setup.check(self) fails BadSetup {
   if not 0 < @heap_size <= max_offset - @heap_start or @heap_size % @min_slice != 0 {
     fail :heap_size
   }
+
+  if @headroom is some(bytes) and not 0 <= bytes <= @heap_size { fail :headroom }
 }
 
 pub fn Setup.heap_end(self) -> Int { @heap_start + @heap_size }

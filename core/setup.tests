@@ -12,6 +12,10 @@ test "each field that the controller couldn't have is named" {
   expect Setup { ..usual, heap_start: 1 << 56 }.check() fails :heap_size
 }
 
+test "headroom can't be negative, or more than the heap" {
+  expect Setup { ..usual, headroom: each(-1, 4097) }.check() fails :headroom
+}
+
 test "a span that crosses a boundary needs a window that has both sides" {
   expect "{usual.shortest_window(Span { start: 300, end: 301 })}" == "256 bytes at 256 [........]"
   expect usual.shortest_window(Span { start: 512, end: 1024 }).length() == 512

@@ -19,7 +19,7 @@ test "a task fills a slice, and then enables the next" {
 }
 
 test "tasks can take turns in the slices of one window's bytes" {
-  var heap = heap_of(256, windows_per_task: 1)
+  var heap = Allocator.new(Setup { task_count: 2, heap_size: 256, headroom: 0 })
   for task in [0, 1, 0, 1] { _ = heap.allocate(task, 32) }
   expect settings(heap, 0) == "256 bytes at 0 [#.#.....]"
   expect settings(heap, 1) == "256 bytes at 0 [.#.#....]"
@@ -30,6 +30,22 @@ test "a full window is widened" {
   var heap = heap_of(4096)
   for _ in 0..9 { _ = heap.allocate(0, 32) }
   expect settings(heap, 0) == "512 bytes at 0 [#####...]"
+}
+
+test "tasks' first windows are set apart, so that each can widen, and half the heap is left whole" {
+  var heap = heap_of(1 << 16)
+  expect [0, 1, 2, 3].map(task => heap.allocate(task, 8).offset) == [0, 8192, 16384, 24576]
+  for task in 0..4 { _ = heap.allocate(task, 8000) }
+  expect [0, 1, 2, 3].all(task => heap.windows(task).size == 1)
+  expect heap.allocate(0, 1 << 15).offset == 1 << 15
+}
+
+test "a window is spent where widening would waste more than its price" {
+  var heap = Allocator.new(Setup { task_count: 2, heap_size: 1 << 20, headroom: 256 })
+  _ = heap.allocate(0, 32)
+  _ = heap.allocate(1, 32)
+  _ = heap.allocate(0, 2048)
+  expect heap.windows(0).size == 2 and heap.usage().wasted == 0
 }
 
 test "a window is narrowed when its blocks are all in one half" {

@@ -77,14 +77,16 @@ fn power_of_two(edit rng: Rng, max_exponent: Int) -> Int { 1 << rng.below(max_ex
 fn random_setup(edit rng: Rng) -> Setup {
   grain = power_of_two(edit rng, 3)
   min_slice = grain * power_of_two(edit rng, 2)
+  heap_size = (grain * (1 + rng.below(128))).round_up(min_slice)
   Setup {
     task_count: 1 + rng.below(5),
     heap_start: min_slice * rng.below(2) * rng.below(40),
-    heap_size: (grain * (1 + rng.below(128))).round_up(min_slice),
+    heap_size,
     windows_per_task: 1 + rng.below(4),
     slices_per_window: power_of_two(edit rng, if rng.chance(0.2) { 6 } else { 3 }),
     min_slice,
     grain,
+    headroom: if rng.chance(0.5) { none } else { rng.below(heap_size + 1) },
   }
 }
 

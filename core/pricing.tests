@@ -1,0 +1,23 @@
+const roomy = Setup { task_count: 2, heap_size: 1 << 16, headroom: 1024 }
+
+test "the room to grow is the longest window that would fit" (a: u8, b: u8, c: u8) {
+  [start, offset, last] = [Int(a), Int(b), Int(c)].sorted() else panic("there are three")
+  stretch = Span { start, end: last + 1 }
+  fitting = List.filled_by(9, order => 1 << order).filter(length => {
+    base = offset - offset % length
+    start <= base and base + length <= stretch.end
+  })
+
+  expect room_to_grow(offset, stretch) == fitting.max()
+}
+
+test "a window costs more as a task runs short of them" {
+  expect [0, 1, 2, 3, 4].map(used => Price.of(roomy, used, 0)?.least)
+    == [512, 682, 1024, 2048, none]
+}
+
+test "a window costs more where it couldn't grow" {
+  price = Price.of(roomy, 0, 0) else panic("the task has windows")
+  stretch = Span { start: 32, end: 1 << 16 }
+  expect [256, 512, 1024, 2048].map(offset => price.at(offset, stretch)) == [1024, 768, 512, 512]
+}
