@@ -4,7 +4,7 @@ import ./audiences { Task }
 import ./pricing { Price }
 import ./protection { Protection, Widening }
 import ./setup { Setup }
-import ./space { Space }
+import ./space { SegmentId, Space }
 import ./span { Span }
 import ./window { Window }
 
@@ -35,7 +35,7 @@ fn Candidate.beats(self, other: Candidate) -> Bool {
 
 // The protections are those of all the tasks, by number.
 pub fn plan(setup: Setup, space: Space, protections: [Protection], request: Request) -> Plan {
-  stretches = stretches_for(space, request)
+  stretches = stretches_for(space, protections, request)
   if stretches.is_empty() { fail NoPlace.out_of_memory }
 
   var holders = List<Holder>()
@@ -76,19 +76,44 @@ fn choose(
 }
 
 // Returns the stretches that have room for the block, apart from those that are wholly in reach of
-// all its tasks already.
-fn stretches_for(space: Space, request: Request) -> List<Span> {
+// all its tasks already. It never looks at the many gaps that are too short and stand alone.
+fn stretches_for(space: Space, protections: [Protection], request: Request) -> List<Span> {
   var stretches = List<Span>()
-  space.audiences.each_smaller(request.tasks, smaller => space.each_gap(smaller, 1, gap => {
-    stretch = space.free_run(gap, audience => space.audiences.is_within(audience, request.tasks))
-    if align_up(stretch.start, request.alignment) + request.size <= stretch.end {
-      stretches.push(stretch)
-    }
 
-    true
-  }))
+  // Wherever two gaps of a stretch meet, the reach of one of its tasks starts or ends.
+  for task in request.tasks {
+    for reached in protections[task].reach.spans {
+      for edge in [reached.start, reached.end] {
+        gap = space.gap_at(edge) else continue
+        if not space.audiences.is_within(space.segments[gap].audience, request.tasks) { continue }
+        stretch = stretch_around(space, gap, request)
+        if stretch.start < edge and request.fits_in(stretch) { _ = stretches.push_unique(stretch) }
+      }
+    }
+  }
+
+  // Every other stretch is a single gap.
+  space.audiences.each_smaller(
+    request.tasks,
+    smaller => space.each_gap(smaller, request.size, gap => {
+      span = space.segments[gap].span
+      if request.fits_in(span) and stretch_around(space, gap, request) == span {
+        stretches.push(span)
+      }
+
+      true
+    }),
+  )
 
   stretches
+}
+
+fn stretch_around(space: Space, gap: SegmentId, request: Request) -> Span {
+  space.free_run(gap, audience => space.audiences.is_within(audience, request.tasks))
+}
+
+fn Request.fits_in(self, span: Span) -> Bool {
+  align_up(span.start, @alignment) + @size <= span.end
 }
 
 fn search(

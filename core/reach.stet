@@ -3,7 +3,7 @@ import ./span { Span }
 import ./window { Window }
 
 // The spans are in order, and no two of them touch.
-pub type Reach { spans: List<Span> = [] }
+pub type Reach { pub readonly spans: List<Span> = [] }
 
 pub fn Reach.of(windows: [Window]) -> Reach {
   var spans = List<Span>()
