@@ -57,13 +57,21 @@ pub fn Allocator.new(setup: Setup) -> Allocator fails BadSetup {
   Allocator {
     setup,
     space: Space.new(span, setup.task_count),
-    protections: List.filled_by(setup.task_count, task => Protection.new(task)),
+    protections: List.filled_by(
+      setup.task_count,
+      task => Protection.new(task, setup.windows_per_task),
+    ),
   }
 }
 
 // Places a block that only this task can reach. Only that task's settings can change.
 pub fn Allocator.allocate(edit self, task: Int, size: Int, alignment: Int = 1) -> Block
     fails Refusal {
+  claim if fails { identical(self, old self) }
+  claim every other in 0..@protections.size {
+    other == task or identical(@protections[other], old @protections[other])
+  }
+
   @place([task], size, alignment)
 }
 
@@ -71,6 +79,11 @@ pub fn Allocator.allocate(edit self, task: Int, size: Int, alignment: Int = 1) -
 // one that's named twice counts once. Only their settings can change.
 pub fn Allocator.allocate_shared(edit self, tasks: [Int], size: Int, alignment: Int = 1) -> Block
     fails Refusal {
+  claim if fails { identical(self, old self) }
+  claim every other in 0..@protections.size {
+    tasks.has(other) or identical(@protections[other], old @protections[other])
+  }
+
   if tasks.is_empty() { fail :no_tasks }
   if (tasks.size - 1).all_below(at => tasks[at] < tasks[at + 1]) {
     return @place(tasks, size, alignment)
@@ -82,6 +95,12 @@ pub fn Allocator.allocate_shared(edit self, tasks: [Int], size: Int, alignment: 
 }
 
 fn Allocator.place(edit self, tasks: [Int], size: Int, alignment: Int) -> Block fails Refusal {
+  claim if fails { identical(self, old self) }
+  claim @protections.size == old @protections.size
+  claim every other in 0..@protections.size {
+    tasks.has(other) or identical(@protections[other], old @protections[other])
+  }
+
   if not tasks.all(task => @has_task(task)) { fail :unknown_task }
   if size < 1 { fail :bad_size }
   if not alignment.is_power_of_two() { fail :bad_alignment }
@@ -120,6 +139,9 @@ fn Allocator.occupy(edit self, gap: SegmentId, span: Span) -> Block {
 
 // Frees a block for all of its tasks, and shrinks their windows to fit the blocks that are left.
 pub fn Allocator.free(edit self, block: Block) fails NotLive {
+  claim fails == not (old self).is_live(block)
+  claim if fails { identical(self, old self) }
+
   if not @is_live(block) { fail NotLive {} }
 
   gap = @space.vacate(block.segment)
@@ -151,6 +173,11 @@ pub fn Allocator.windows(self, task: Int) -> [Window] {
 // byte that the controller would deny, or none if it would allow them all.
 pub fn Allocator.first_fault(self, task: Int, offset: Int, size: Size) -> Int? {
   require @has_task(task)
+  claim if result is some(at) {
+    offset <= at < offset + size and not windows.allows(@windows(task), at)
+  }
+
+  claim every at in offset..(result else offset + size) { windows.allows(@windows(task), at) }
 
   windows.first_fault(@windows(task), offset, size)
 }

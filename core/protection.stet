@@ -8,10 +8,15 @@ import ./space { Space }
 import ./span { Span }
 import ./window { Window }
 
-pub type Protection { task: Task, pub readonly windows: List<Window>, pub readonly reach: Reach }
+pub type Protection {
+  task: Task,
+  max_windows: Int,
+  pub readonly windows: List<Window>,
+  pub readonly reach: Reach,
+} where windows.size <= max_windows
 
-pub fn Protection.new(task: Task) -> Protection {
-  Protection { task, windows: [], reach: Reach.of([]) }
+pub fn Protection.new(task: Task, max_windows: Int) -> Protection {
+  Protection { task, max_windows, windows: [], reach: Reach.of([]) }
 }
 
 // Extends a run of free bytes both ways, as far as the blocks that this task wasn't given.

@@ -47,6 +47,8 @@ pub fn Window.is_enabled(self, slice: Int) -> Bool {
 
 // Whether this window lets its task reach the byte at this offset.
 pub fn Window.reaches(self, offset: Int) -> Bool {
+  claim result == @allows(offset)
+
   @base <= offset < @end() and @is_enabled(@slice_at(offset))
 }
 
@@ -120,11 +122,26 @@ internal fn Window.subsumes(self, other: Window) -> Bool {
 
 // Simulates an access. Returns the offset of its first byte that no window reaches, if any.
 pub fn first_fault(windows: [Window], offset: Int, size: Size) -> Int? {
+  claim if result is some(at) { offset <= at < offset + size and not allows(windows, at) }
+  claim every at in offset..(result else offset + size) { allows(windows, at) }
+
   var at = offset
   while at - offset < size {
+    invariant offset <= at and every done in offset..at { allows(windows, done) }
+
     window = windows.first_where(each => each.reaches(at)) else return at
     at = window.slice_start(window.slice_at(at) + 1)
   }
 
   none
+}
+
+// The controller's rule for one byte, in plain arithmetic.
+pub spec fn Window.allows(self, offset: Int) -> Bool {
+  @base <= offset < @base + (1 << @order)
+    and (@enabled >> ((offset - @base) / (1 << @slice_order))) % 2 == 1
+}
+
+pub spec fn allows(windows: [Window], offset: Int) -> Bool {
+  any window in windows { window.allows(offset) }
 }
