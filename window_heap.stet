@@ -50,6 +50,8 @@ pub data Usage {
 }
 
 pub type Allocator { pub readonly setup: Setup, space: Space, protections: List<Protection> }
+  // No task ever exceeds its window count.
+  claim every protection in @protections { protection.windows.size <= @setup.windows_per_task }
 
 pub fn Allocator.new(setup: Setup) -> Allocator fails BadSetup {
   setup.check()
@@ -57,10 +59,7 @@ pub fn Allocator.new(setup: Setup) -> Allocator fails BadSetup {
   Allocator {
     setup,
     space: Space.new(span, setup.task_count),
-    protections: List.filled_by(
-      setup.task_count,
-      task => Protection.new(task, setup.windows_per_task),
-    ),
+    protections: List.filled_by(setup.task_count, task => Protection.new(task)),
   }
 }
 

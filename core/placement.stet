@@ -22,6 +22,11 @@ type Change = enable | widen(Widening) | spend(Window)
 // only if it may spend a window.
 type Holder { protection: read Protection, widenings: List<Widening>, price: Price? }
 
+// Whether the task would be within its window count even if it spent one that it's allowed to.
+spec fn Holder.is_within_count(self, setup: Setup) -> Bool {
+  @protection.windows.size + Int(@price is not none) <= setup.windows_per_task
+}
+
 // A way for a task to reach a block. Its cost is the bytes that it brings into reach, plus the
 // price of any window that it spends.
 data Offer { change: Change, cost: Int }
@@ -35,6 +40,10 @@ fn Candidate.beats(self, other: Candidate) -> Bool {
 
 // The protections are those of all the tasks, by number.
 pub fn plan(setup: Setup, space: Space, protections: [Protection], request: Request) -> Plan {
+  claim if succeeds and every each in protections { each.windows.size <= setup.windows_per_task } {
+    every windows in result.windows { windows.size <= setup.windows_per_task }
+  }
+
   stretches = stretches_for(space, protections, request)
   if stretches.is_empty() { fail NoPlace.out_of_memory }
 
@@ -58,6 +67,10 @@ fn choose(
   request: Request,
   stretches: [Span],
 ) -> Candidate? {
+  claim if every holder in old holders { holder.is_within_count(setup) } {
+    every holder in holders { holder.is_within_count(setup) }
+  }
+
   if search(setup, space, holders, request, stretches) is some(enabled) { return enabled }
 
   heap = Span { start: setup.heap_start, end: setup.heap_end() }
@@ -201,6 +214,8 @@ fn Holder.might_cover(self, stretch: Span) -> Bool {
 }
 
 fn Holder.best_offer(self, setup: Setup, block: Span, stretch: Span, clearing: Span) -> Offer? {
+  claim if result is some(offer) and offer.change is :spend(_) { @price is not none }
+
   reach = @protection.reach
   var covered = block
   if @protection.slices_for(block, clearing, (_, slice) => { covered = covered.hull(slice) }) {
@@ -238,6 +253,8 @@ fn can_cover(window: Window, block: Span, clearing: Span) -> Bool {
 
 // Returns the task's windows as they will be once they reach the block.
 fn Holder.windows_for(self, setup: Setup, space: Space, chosen: Candidate) -> List<Window> {
+  claim if @is_within_count(setup) { result.size <= setup.windows_per_task }
+
   (block, clearing) = (chosen.block, @protection.clearing_around(space, chosen.stretch))
   offer =
     @best_offer(setup, block, chosen.stretch, clearing) else panic("the search found an offer here")

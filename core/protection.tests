@@ -10,8 +10,8 @@ fn give(edit protection: Protection, edit space: Space, block: Span, slice_order
 
 test "a clearing takes in the task's own blocks, and stops at another's" {
   var space = Space.new(bytes(0, 1024), 2)
-  var ours = Protection.new(0, 4)
-  var theirs = Protection.new(1, 4)
+  var ours = Protection.new(0)
+  var theirs = Protection.new(1)
   give(edit ours, edit space, bytes(32, 40), 5)
   give(edit theirs, edit space, bytes(168, 176), 5)
   expect ours.clearing_around(space, bytes(64, 100)) == bytes(0, 168)
@@ -24,8 +24,8 @@ test "a clearing takes in the task's own blocks, and stops at another's" {
 
 test "a window can be widened until a slice would take in another task's block" {
   var space = Space.new(bytes(0, 4096), 2)
-  var ours = Protection.new(0, 4)
-  var theirs = Protection.new(1, 4)
+  var ours = Protection.new(0)
+  var theirs = Protection.new(1)
   give(edit ours, edit space, bytes(0, 8), 5)
   give(edit theirs, edit space, bytes(160, 168), 5)
   widenings = ours.widenings(space, bytes(0, 4096))
@@ -33,7 +33,7 @@ test "a window can be widened until a slice would take in another task's block" 
 }
 
 test "a window is given back once another reaches all that it does" {
-  var space = Space.new(bytes(0, 4096), 1), ours = Protection.new(0, 4)
+  var space = Space.new(bytes(0, 4096), 1), ours = Protection.new(0)
   give(edit ours, edit space, bytes(0, 8), 5)
   give(edit ours, edit space, bytes(64, 512), 6)
   expect ours.windows.size == 2
@@ -43,7 +43,7 @@ test "a window is given back once another reaches all that it does" {
 
 test "a slice goes off once all of it is free, and a window with its last slice" {
   var space = Space.new(bytes(0, 1024), 1)
-  var ours = Protection.new(0, 4)
+  var ours = Protection.new(0)
   var window = Window.around(0, 8, 5)
   window.enable(0b11)
   ours.load(edit space, [window])
