@@ -63,7 +63,7 @@ pub fn Model.reaches(self, task: Int, at: Int) -> Bool {
   })
 }
 
-fn enabled_slice_starts(window: Settings) -> List<Int> {
+pub fn enabled_slice_starts(window: Settings) -> List<Int> {
   List
     .filled_by(64, n => n)
     .filter(n => (window.enabled >> n) % 2 == 1)

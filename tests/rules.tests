@@ -1,7 +1,7 @@
 // Runs random requests on small heaps, and checks each of NOTES.md's rules against the model.
 import random { Rng }
 import window_heap { Allocator, Block, NotLive, Setup }
-import ./model { Ask, Model, Settings, settings_of }
+import ./model { Ask, Model, Settings, enabled_slice_starts, settings_of }
 
 fn reported(heap: Allocator) -> List<List<Settings>> {
   List.filled_by(heap.setup.task_count, task => heap.windows(task).map(settings_of))
@@ -114,4 +114,53 @@ test "the rules hold through random requests on a random controller" (seed: u64)
 
   while not trial.live.is_empty() { trial.free(rng.below(trial.live.size)) }
   expect trial.heap.usage().open == setup.heap_size
+}
+
+fn any_scale(edit rng: Rng, max_exponent: Int) -> Int {
+  1 + rng.below(power_of_two(edit rng, max_exponent))
+}
+
+// Whether an enabled slice has any byte of the block.
+fn touches(window: Settings, block: Block) -> Bool {
+  enabled_slice_starts(window).any(start => {
+    start < block.offset + block.size and block.offset < start + window.shape.slice_length
+  })
+}
+
+// The model would be too slow for these heaps, so this compares blocks with slices.
+test "tasks are kept apart in heaps of every size, up to the last offset" (seed: u64) {
+  set_time_limit(120s)
+  var rng = random.new(seed)
+  order = 16 + 10 * rng.below(5)
+  heap_start = if rng.chance(0.5) { 0 } else { (1 << 56) - (1 << order) }
+  var heap = Allocator.new(Setup { task_count: 6, heap_start, heap_size: 1 << order })
+  var live = List<Given>()
+  for _ in 0..400 {
+    if not live.is_empty() and rng.chance(0.4) {
+      heap.free(live.swap_remove(rng.below(live.size)).block)
+      continue
+    }
+
+    tasks = List.filled_by(any_scale(edit rng, 2), _ => rng.below(6))
+    alignment = if rng.chance(0.1) { power_of_two(edit rng, 62) } else { 1 }
+    block = heap.allocate_shared(tasks, any_scale(edit rng, order), alignment) catch _ { continue }
+    expect block.offset % alignment == 0
+    live.push(Given { block, tasks })
+  }
+
+  live.sort_by(given => given.block.offset)
+  var end = heap_start
+  for given in live {
+    Given { block, tasks } = given
+    expect block.offset >= end
+    end = block.offset + block.size
+    for task, windows in reported(heap) {
+      expect windows.any(window => touches(window, block)) == tasks.has(task)
+      if tasks.has(task) {
+        expect heap.first_fault(task, block.offset, block.size) is none
+      }
+    }
+  }
+
+  expect end <= heap_start + heap.setup.heap_size
 }
