@@ -6,6 +6,9 @@ import ./window { Window }
 // The largest Size.
 const max_offset = 1 << 56
 
+// Tasks and the groups that share blocks are numbered together, in 32 bits.
+const max_task_count = 1 << 31
+
 pub data Setup {
   task_count: Int,  // Tasks are numbered from 0.
   heap_size: Int,
@@ -21,7 +24,7 @@ pub data Setup {
 }
 
 pub table BadSetup  | message: Str {
-  task_count        | "task_count must be at least 1"
+  task_count        | "task_count must be from 1 to 2^31"
   windows_per_task  | "windows_per_task must be at least 1"
   slices_per_window | "slices_per_window must be a power of two from 1 to 64"
   min_slice         | "min_slice must be a power of two, and a window of them at most 2^56 bytes"
@@ -36,7 +39,7 @@ pub BadSetup is Shown {
 }
 
 pub fn Setup.check(self) fails BadSetup {
-  if @task_count < 1 { fail :task_count }
+  if not 1 <= @task_count <= max_task_count { fail :task_count }
   if @windows_per_task < 1 { fail :windows_per_task }
   if not @slices_per_window.is_power_of_two() or @slices_per_window > 64 { fail :slices_per_window }
   if not @min_slice.is_power_of_two() or @min_slice > max_offset / @slices_per_window {

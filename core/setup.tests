@@ -2,7 +2,7 @@ const usual = Setup { task_count: 2, heap_size: 4096 }
 
 test "each field that the controller couldn't have is named" {
   expect usual.check() succeeds
-  expect Setup { ..usual, task_count: 0 }.check() fails :task_count
+  expect Setup { ..usual, task_count: each(0, 1 << 32) }.check() fails :task_count
   expect Setup { ..usual, windows_per_task: 0 }.check() fails :windows_per_task
   expect Setup { ..usual, slices_per_window: each(0, 3, 128) }.check() fails :slices_per_window
   expect Setup { ..usual, min_slice: each(0, 48, 1 << 54) }.check() fails :min_slice
