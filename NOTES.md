@@ -12,3 +12,12 @@
 4. If a block fits in the windows that its tasks already have, no window is widened or spent.
 5. A refused request changes nothing.
 6. No two live blocks overlap, and freed memory can be used again.
+
+## Other rules
+- A shared block's tasks are fixed when it's allocated. One can't leave it or join it later.
+- `free` doesn't ask which task is calling. The kernel that holds the `Block` decides who may free it.
+- A `Block` belongs to the allocator that returned it. Another allocator refuses it, unless it has handed out an identical one.
+- A task can reach the free bytes in its enabled slices, so an overrun into them doesn't fault.
+- A request for 0 bytes is refused, and an access of 0 bytes is always allowed.
+- Asking for the windows of a task that doesn't exist, or simulating its access, is the caller's bug and panics. `has_task` tests for one.
+- A request never changes other tasks' windows to make room, and widens or spends at most one window for each of its own tasks.
