@@ -59,7 +59,7 @@ bench/main.stet runs random traffic on 20 seeds. Tasks have 4 windows of 8 slice
 
 Wasted bytes aren't lost, since the tasks that reach them use them first. Sharing is what runs tasks out of windows, so a task that shares with several groups needs more than four to fill the heap.
 
-The times are means on a server core, and not bounds. A call that changes settings searches the free runs, which takes longer with more tasks. With 256 tasks and 865,000 live blocks in 1 GiB, the mean is 3 µs, and 6% of requests are refused. The time to place a shared block in new windows grows with the square of its number of tasks, and is over a second for 1,000.
+The times are means on a server core, and not bounds. A call that changes settings searches the free runs, which takes longer with more tasks. With 256 tasks and 865,000 live blocks in 1 GiB, the mean is 2 to 3 µs, and 6% of requests are refused. The time to place a shared block in new windows grows with the square of its number of tasks, and is over a second for 1,000.
 
 ## What's proved and what's tested
 **Proved,** for calls that return:
@@ -68,7 +68,7 @@ The times are means on a server core, and not bounds. A call that changes settin
 - An allocation changes the settings of no task that it isn't for.
 - `first_fault` returns exactly the first byte of an access that's in no enabled slice of the task's windows.
 
-**Checked on every call,** with a panic if it fails:
+**Checked on every call that changes settings,** with a panic if it fails:
 - Each window is a power of two long, and aligned to its length.
 - A task gains or loses only free bytes of the heap, and a block is placed only where its tasks, and no others, can reach. These checks rely on the allocator's own records, which are only tested.
 
