@@ -50,8 +50,9 @@ pub data Usage {
 }
 
 pub type Allocator { pub readonly setup: Setup, space: Space, protections: List<Protection> }
-  // No task ever exceeds its window count.
-  claim every protection in @protections { protection.windows.size <= @setup.windows_per_task }
+  claim @setup.is_valid()
+  // No task ever exceeds its window count, and the controller can load each of its windows.
+  claim every protection in @protections { @setup.can_load_all(protection.windows) }
 
 pub fn Allocator.new(setup: Setup) -> Allocator fails BadSetup {
   setup.check()
@@ -147,9 +148,7 @@ pub fn Allocator.free(edit self, block: Block) fails NotLive {
   free = @space.free_run(gap, _ => true)
   if not @space.tasks_of(gap).any(task => @protections[task].might_shrink(free)) { return }
 
-  for task in copy @space.tasks_of(gap) {
-    @protections[task].trim(edit @space, free, @setup.min_slice)
-  }
+  for task in copy @space.tasks_of(gap) { @protections[task].trim(edit @space, free, @setup) }
 }
 
 // Whether a block has yet to be freed. A later block at the same offset doesn't count.
@@ -164,6 +163,7 @@ pub fn Allocator.has_task(self, task: Int) -> Bool { 0 <= task < @protections.si
 // Returns the settings to load when this task runs. The controller's other windows should be off.
 pub fn Allocator.windows(self, task: Int) -> [Window] {
   require @has_task(task)
+  claim @setup.can_load_all(result)
 
   @protections[task].windows
 }

@@ -22,9 +22,11 @@ type Change = enable | widen(Widening) | spend(Window)
 // only if it may spend a window.
 type Holder { protection: read Protection, widenings: List<Widening>, price: Price? }
 
-// Whether the task would be within its window count even if it spent one that it's allowed to.
-spec fn Holder.is_within_count(self, setup: Setup) -> Bool {
-  @protection.windows.size + Int(@price is not none) <= setup.windows_per_task
+// Whether the controller could load the task's windows after any change that it's allowed.
+spec fn Holder.is_loadable(self, setup: Setup) -> Bool {
+  setup.can_load_all(@protection.windows)
+    and (@price is none or @protection.windows.size < setup.windows_per_task)
+    and every widening in @widenings { setup.can_load(widening.window) }
 }
 
 // A way for a task to reach a block. Its cost is the bytes that it brings into reach, plus the
@@ -40,8 +42,9 @@ fn Candidate.beats(self, other: Candidate) -> Bool {
 
 // The protections are those of all the tasks, by number.
 pub fn plan(setup: Setup, space: Space, protections: [Protection], request: Request) -> Plan {
-  claim if succeeds and every each in protections { each.windows.size <= setup.windows_per_task } {
-    every windows in result.windows { windows.size <= setup.windows_per_task }
+  proved require setup.is_valid(), every each in protections { setup.can_load_all(each.windows) }
+  claim if succeeds {
+    every windows in result.windows { setup.can_load_all(windows) }
   }
 
   stretches = stretches_for(space, protections, request)
@@ -67,14 +70,12 @@ fn choose(
   request: Request,
   stretches: [Span],
 ) -> Candidate? {
-  claim if every holder in old holders { holder.is_within_count(setup) } {
-    every holder in holders { holder.is_within_count(setup) }
-  }
+  proved require every holder in holders { holder.is_loadable(setup) }
+  claim every holder in holders { holder.is_loadable(setup) }
 
   if search(setup, space, holders, request, stretches) is some(enabled) { return enabled }
 
-  heap = Span { start: setup.heap_start, end: setup.heap_end() }
-  for edit holder in holders { holder.widenings = holder.protection.widenings(space, heap) }
+  for edit holder in holders { holder.widenings = holder.protection.widenings(space, setup) }
   widened = search(setup, space, holders, request, stretches)
 
   var could_spending_win = false
@@ -214,7 +215,13 @@ fn Holder.might_cover(self, stretch: Span) -> Bool {
 }
 
 fn Holder.best_offer(self, setup: Setup, block: Span, stretch: Span, clearing: Span) -> Offer? {
-  claim if result is some(offer) and offer.change is :spend(_) { @price is not none }
+  claim if result is some(offer) {
+    match offer.change {
+      :enable => true
+      :widen(widening) => @widenings.has(widening)
+      :spend(window) => @price is not none and (not setup.is_valid() or setup.can_load(window))
+    }
+  }
 
   reach = @protection.reach
   var covered = block
@@ -253,7 +260,7 @@ fn can_cover(window: Window, block: Span, clearing: Span) -> Bool {
 
 // Returns the task's windows as they will be once they reach the block.
 fn Holder.windows_for(self, setup: Setup, space: Space, chosen: Candidate) -> List<Window> {
-  claim if @is_within_count(setup) { result.size <= setup.windows_per_task }
+  claim if setup.is_valid() and @is_loadable(setup) { setup.can_load_all(result) }
 
   (block, clearing) = (chosen.block, @protection.clearing_around(space, chosen.stretch))
   offer =

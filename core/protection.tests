@@ -1,3 +1,5 @@
+const usual = Setup { task_count: 2, heap_size: 4096 }
+
 fn bytes(start: Int, end: Int) -> Span { Span { start, end } }
 
 // Gives a task a block, with a new window of eight slices around it.
@@ -28,7 +30,7 @@ test "a window can be widened until a slice would take in another task's block" 
   var theirs = Protection.new(1)
   give(edit ours, edit space, bytes(0, 8), 5)
   give(edit theirs, edit space, bytes(160, 168), 5)
-  widenings = ours.widenings(space, bytes(0, 4096))
+  widenings = ours.widenings(space, usual)
   expect widenings.map(each => (each.window.length(), each.cost)) == [(512, 32), (1024, 96)]
 }
 
@@ -47,8 +49,8 @@ test "a slice goes off once all of it is free, and a window with its last slice"
   var window = Window.around(0, 8, 5)
   window.enable(0b11)
   ours.load(edit space, [window])
-  ours.trim(edit space, bytes(1, 1024), 32)
+  ours.trim(edit space, bytes(1, 1024), usual)
   expect ours.windows.map(each => each.enabled) == [1] and ours.reach.size() == 32
-  ours.trim(edit space, bytes(0, 1024), 32)
+  ours.trim(edit space, bytes(0, 1024), usual)
   expect ours.windows.is_empty()
 }

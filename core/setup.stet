@@ -38,7 +38,34 @@ pub BadSetup is Shown {
   fn text(self) -> Text { @message }
 }
 
+// What the rest of the package relies on.
+pub spec fn Setup.is_valid(self) -> Bool {
+  1 <= @task_count <= max_task_count
+    and @windows_per_task >= 1
+    and @slices_per_window.is_power_of_two()
+    and @slices_per_window <= 64
+    and @min_slice.is_power_of_two()
+    and @grain.is_power_of_two()
+    and 0 <= @heap_start < @heap_start + @heap_size <= max_offset
+}
+
+// Whether the controller can load a window: it's aligned to its length, and has the controller's
+// number of slices, which aren't too short, and no bit for any other.
+pub spec fn Setup.can_load(self, window: Window) -> Bool {
+  window.base % (1 << window.order) == 0
+    and 1 << (window.order - window.slice_order) == @slices_per_window
+    and 1 << window.slice_order >= @min_slice
+    and window.enabled < 1 << @slices_per_window
+}
+
+// Whether the controller can load all of these as one task's settings.
+pub spec fn Setup.can_load_all(self, windows: [Window]) -> Bool {
+  windows.size <= @windows_per_task and every window in windows { @can_load(window) }
+}
+
 pub fn Setup.check(self) fails BadSetup {
+  claim if succeeds { @is_valid() }
+
   if not 1 <= @task_count <= max_task_count { fail :task_count }
   if @windows_per_task < 1 { fail :windows_per_task }
   if not @slices_per_window.is_power_of_two() or @slices_per_window > 64 { fail :slices_per_window }
@@ -62,6 +89,8 @@ pub fn Setup.heap_end(self) -> Int { @heap_start + @heap_size }
 
 // Returns the shortest window that contains a span, with every slice off.
 internal fn Setup.shortest_window(self, span: Span) -> Window {
+  claim if @is_valid() { @can_load(result) }
+
   count_order = ceil_log2(@slices_per_window)
   order = max((span.start ^ (span.end - 1)).bit_width(), ceil_log2(@min_slice) + count_order)
   Window.around(span.start, order, order - count_order)

@@ -12,6 +12,7 @@ pub type Window {
   pub readonly slice_order: Order,  // Each slice is 1 << slice_order bytes long.
   pub readonly enabled: u64,  // Bit n is set if slice n, counting from the base, is switched on.
 } where slice_order <= order <= slice_order + 6 and base & ((1 << order) - 1) == 0
+  claim @has_slices(@enabled)
 
 Window is Equal
 
@@ -45,6 +46,11 @@ pub fn Window.is_enabled(self, slice: Int) -> Bool {
   (@enabled >> slice) & 1 == 1
 }
 
+// Whether a mask has no bit past this window's last slice.
+internal spec fn Window.has_slices(self, slices: u64) -> Bool {
+  @order - @slice_order == 6 or slices >> (1 << (@order - @slice_order)) == 0
+}
+
 // Whether this window lets its task reach the byte at this offset.
 pub fn Window.reaches(self, offset: Int) -> Bool {
   claim result == @allows(offset)
@@ -64,6 +70,8 @@ internal fn Window.span(self) -> Span { Span { start: @base, end: @end() } }
 
 // Returns a mask of the slices that have any of these bytes.
 internal fn Window.slices_touching(self, span: Span) -> u64 {
+  claim @has_slices(result)
+
   inside = span.overlap(@span())
   if inside.is_empty() { return 0 }
   (first, last) = (@slice_at(inside.start), @slice_at(inside.end - 1))
@@ -92,7 +100,11 @@ internal fn Window.each_run(self, slices: u64, visit: fn(Span)) {
   }
 }
 
-internal fn Window.enable(edit self, slices: u64) { @enabled |= slices }
+internal fn Window.enable(edit self, slices: u64) {
+  proved require @has_slices(slices)
+
+  @enabled |= slices
+}
 
 // Switches on each slice that has any of these bytes.
 internal fn Window.cover(edit self, span: Span) { @enable(@slices_touching(span)) }
@@ -101,6 +113,8 @@ internal fn Window.disable(edit self, slices: u64) { @enabled &= ~slices }
 
 // Returns the window of twice the length, whose slices reach all that these do, and perhaps more.
 internal fn Window.doubled(self) -> Window {
+  claim result.order == @order + 1 and result.slice_order == @slice_order + 1
+
   var wider = Window.around(@base, @order + 1, @slice_order + 1)
   @each_run(@enabled, run => wider.cover(run))
   wider
