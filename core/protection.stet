@@ -7,9 +7,10 @@ import ./reach { Reach }
 import ./setup { Setup }
 import ./space { Space }
 import ./span { Span }
-import ./window { Window }
+import ./window as controller { Window, allows }
 
 pub type Protection { task: Task, pub readonly windows: List<Window>, pub readonly reach: Reach }
+  claim every at: Int { @reach.has(at) == allows(@windows, at) }
 
 pub fn Protection.new(task: Task) -> Protection {
   Protection { task, windows: [], reach: Reach.of([]) }
@@ -98,8 +99,8 @@ pub fn Protection.load(edit self, edit space: Space, take windows: List<Window>)
 
   drop_needless(edit windows)
   reach = Reach.of(windows)
-  reach.each_beyond(@reach, span => space.grant(@task, span))
-  @reach.each_beyond(reach, span => space.revoke(@task, span))
+  for span in reach.beyond(@reach) { space.grant(@task, span) }
+  for span in @reach.beyond(reach) { space.revoke(@task, span) }
   @windows = windows
   @reach = reach
 }

@@ -13,7 +13,7 @@ test "a reach has just the bytes that the controller allows" (ours: [Sketch], th
   (our_windows, their_windows) = (ours.map(draw), theirs.map(draw))
   reach = Reach.of(our_windows)
   var beyond = [false; 256], count = 0
-  reach.each_beyond(Reach.of(their_windows), span => beyond[span.start..span.end].fill(true))
+  for span in reach.beyond(Reach.of(their_windows)) { beyond[span.start..span.end].fill(true) }
 
   for at in 0..256 {
     is_ours = our_windows.any(window => window.reaches(at))

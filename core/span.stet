@@ -18,3 +18,10 @@ pub fn Span.meets(self, other: Span) -> Bool { not @overlap(other).is_empty() }
 pub fn Span.hull(self, other: Span) -> Span {
   Span { start: min(@start, other.start), end: max(@end, other.end) }
 }
+
+pub spec fn Span.has(self, offset: Int) -> Bool { @start <= offset < @end }
+
+// Whether any of these spans has the byte at this offset.
+pub spec fn covers(spans: [Span], offset: Int) -> Bool {
+  any span in spans { span.has(offset) }
+}

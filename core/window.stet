@@ -1,4 +1,6 @@
 // The controller's protection windows, and how it checks an access against them.
+part proofs/window
+
 import ./align { align_down, align_up }
 import ./span { Span }
 
@@ -92,12 +94,44 @@ internal fn Window.slices_around(self, span: Span) -> Span {
 // Visits the bytes of each unbroken run of slices in a mask.
 internal fn Window.each_run(self, slices: u64, visit: fn(Span)) {
   var left = slices
-  while left != 0 {
-    first = left.trailing_zeros()
-    count = (~(left >> first)).trailing_zeros()
-    visit(Span { start: @slice_start(first), end: @slice_start(first + count) })
-    left &= left +% (u64(1) << first)  // The carry clears the run.
+  while left != 0 { visit(@take_run(edit left)) }
+}
+
+// Removes the lowest unbroken run of slices from a mask, and returns its bytes.
+internal fn Window.take_run(self, edit slices: u64) -> Span {
+  proved require slices != 0
+  claim result.start < result.end
+  claim if @has_slices(old slices) { @has_slices(slices) }
+  claim every at: Int {
+    if @has_slices(old slices) {
+      @would_allow(old slices, at) == (result.has(at) or @would_allow(slices, at))
+    }
   }
+
+  (first, count) = take_lowest_ones(edit slices)
+  prove if @has_slices(old slices) { @has_slices(slices) } by { cases @order - @slice_order }
+  prove every at: Int {
+    if @has_slices(old slices) {
+      @would_allow(old slices, at)
+        == (@is_in_slices(first, first + count, at) or @would_allow(slices, at))
+    }
+  } by {
+    run_has_its_slices(self, old slices, slices, first, first + count, at)
+  }
+
+  Span { start: @slice_start(first), end: @slice_start(first + count) }
+}
+
+// Clears the lowest unbroken run of ones, and returns where it started and how many it had.
+fn take_lowest_ones(edit mask: u64) -> (Int, Int) {
+  proved require mask != 0
+  claim 0 <= result.0 and 1 <= result.1 and result.0 + result.1 <= 64 and mask <= old mask
+  claim differ_by_run(old mask, mask, result.0, result.0 + result.1) by bits
+
+  first = mask.trailing_zeros()
+  count = (~(mask >> first)).trailing_zeros()
+  mask &= mask +% (u64(1) << first)  // The carry clears the run.
+  (first, count)
 }
 
 internal fn Window.enable(edit self, slices: u64) {
@@ -151,11 +185,15 @@ pub fn first_fault(windows: [Window], offset: Int, size: Size) -> Int? {
 }
 
 // The controller's rule for one byte, in plain arithmetic.
-pub spec fn Window.allows(self, offset: Int) -> Bool {
+pub spec fn Window.allows(self, offset: Int) -> Bool { @would_allow(@enabled, offset) }
+
+internal spec fn Window.would_allow(self, enabled: u64, offset: Int) -> Bool {
   @base <= offset < @base + (1 << @order)
-    and (@enabled >> ((offset - @base) / (1 << @slice_order))) % 2 == 1
+    and is_set(enabled, (offset - @base) / (1 << @slice_order))
 }
 
 pub spec fn allows(windows: [Window], offset: Int) -> Bool {
   any window in windows { window.allows(offset) }
 }
+
+spec fn is_set(mask: u64, bit: Int) -> Bool { (mask >> bit) % 2 == 1 }
