@@ -50,7 +50,11 @@ pub data Usage {
 }
 
 pub type Allocator { pub readonly setup: Setup, space: Space, protections: List<Protection> }
-  claim @setup.is_valid()
+  claim @setup.is_valid() and @protections.size == @setup.task_count
+  claim @space.heap == Span { start: @setup.heap_start, end: @setup.heap_start + @setup.heap_size }
+  claim every task, protection in @protections {
+    protection.task == task and protection.is_recorded_in(@space)
+  }
   // No task ever exceeds its window count, and the controller can load each of its windows.
   claim every protection in @protections { @setup.can_load_all(protection.windows) }
 

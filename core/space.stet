@@ -3,11 +3,13 @@
 // The heap is a chain of segments in order of address. Each is a live block or a free gap, and has
 // one audience: the tasks that can reach it. Only a gap's audience ever changes, so whoever can
 // reach a block when it's placed is who can reach it until it's freed.
+part proofs/space
+
 import sorted { SortedMap }
 import ./align { align_up }
 import ./audiences { Audience, Audiences, Task, nobody }
 import ./bins { Bins, class_of, no_head }
-import ./span { Span }
+import ./span { Span, covers }
 
 pub type SegmentId = u32
 
@@ -40,10 +42,93 @@ pub type Space {
   bins: List<Bins>,  // One for each audience.
   // A block is usually cut from the start of a gap, which leaves the gap's key here as it was.
   gaps_by_end: SortedMap<Int, SegmentId>,
-  last_serial: Int = 1,  // The first belongs to `outside`.
+  pub readonly last_serial: Int = 1,  // The first belongs to `outside`.
+  pub readonly heap: ProofOnly<Span>,
+}
+  claim are_inside(@segments, @heap) and are_disjoint(@segments) and are_linked(@segments)
+  claim are_vacant(@segments, @vacant) and are_numbered(@segments, @last_serial)
+  claim are_indexed(@segments, @gaps_by_end) and are_counted(@segments, @audiences)
+
+// Whether the records say that a task can reach the byte at this offset.
+pub spec fn Space.is_reached(self, task: Task, offset: Int) -> Bool {
+  any segment in @segments {
+    segment.span.has(offset) and @audiences.includes(segment.audience, task)
+  }
+}
+
+pub spec fn Space.is_block(self, id: SegmentId) -> Bool {
+  outside < id < @segments.size and @segments[id].serial != no_block
+}
+
+pub spec fn Space.is_gap(self, id: SegmentId) -> Bool {
+  id < @segments.size and @segments[id].serial == no_block and is_used(@segments[id])
+}
+
+// Whether a segment was the same block earlier, or else wasn't a block then either.
+pub spec fn Space.keeps_block(self, earlier: Space, id: SegmentId) -> Bool {
+  if not earlier.is_block(id) { return not @is_block(id) }
+  @is_block(id)
+    and @segments[id].span == earlier.segments[id].span
+    and @segments[id].serial == earlier.segments[id].serial
+}
+
+pub spec fn Space.keeps_blocks(self, earlier: Space) -> Bool {
+  @last_serial == earlier.last_serial and every id: SegmentId { @keeps_block(earlier, id) }
+}
+
+pub spec fn Space.keeps_reach(self, earlier: Space) -> Bool {
+  every task: Task {
+    every at: Int { @is_reached(task, at) == earlier.is_reached(task, at) }
+  }
+}
+
+// Whether the only change of reach is that this task has gained or lost these bytes.
+pub spec fn Space.has_changed_reach(
+  self,
+  earlier: Space,
+  task: Task,
+  span: Span,
+  is_granted: Bool,
+) -> Bool {
+  every each: Task {
+    every at: Int {
+      @is_reached(each, at)
+        == if each == task and span.has(at) { is_granted } else { earlier.is_reached(each, at) }
+    }
+  }
+}
+
+// Whether the only changes of reach are this task's, and none of them is in a block.
+pub spec fn Space.has_changed_only_free_reach(self, earlier: Space, task: Task) -> Bool {
+  @keeps_setup(earlier) and @keeps_blocks(earlier) and every each: Task {
+    every at: Int {
+      if each != task or earlier.is_in_block(at) {
+        @is_reached(each, at) == earlier.is_reached(each, at)
+      }
+    }
+  }
+}
+
+pub spec fn Space.is_in_block(self, offset: Int) -> Bool {
+  any id: SegmentId { @is_block(id) and @segments[id].span.has(offset) }
+}
+
+pub spec fn Space.has_no_block_in(self, span: Span) -> Bool {
+  every id: SegmentId { not (@is_block(id) and @segments[id].span.meets(span)) }
+}
+
+pub spec fn Space.keeps_setup(self, earlier: Space) -> Bool {
+  @heap == earlier.heap and @audiences.task_count == earlier.audiences.task_count
 }
 
 pub fn Space.new(span: Span, task_count: Size) -> Space {
+  proved require span.start < span.end
+  claim result.heap == span and result.audiences.task_count == task_count
+  claim every id: SegmentId { not result.is_block(id) }
+  claim every task: Task {
+    every at: Int { not result.is_reached(task, at) }
+  }
+
   edge = Segment {
     span: Span { start: 0, end: 0 },
     audience: nobody,
@@ -60,10 +145,10 @@ pub fn Space.new(span: Span, task_count: Size) -> Space {
     unreached_bytes: span.size(),
     bins: List.filled(task_count + 1, Bins.new()),
     gaps_by_end: SortedMap.new(),
+    heap: proof_only(span),
   }
 
-  _ = space.gaps_by_end.put(span.end, 1)
-  space.add_to_bin(1)
+  space.list_gap(1)
   space
 }
 
@@ -111,6 +196,8 @@ pub fn Space.each_gap(self, audience: Audience, from_size: Int, visit: fn(Segmen
 
 // Returns the gap that has the byte at this offset, or none if that byte isn't free.
 pub fn Space.gap_at(self, offset: Int) -> SegmentId? {
+  claim if result is some(gap) { @is_gap(gap) and @segments[gap].span.has(offset) }
+
   entry = try @gaps_by_end.iter().greater_than(offset).next()
   if @segments[entry.value].span.start <= offset { entry.value } else { none }
 }
@@ -145,40 +232,92 @@ pub fn Space.is_free(self, span: Span) -> Bool {
 }
 
 // Records that a task can now reach these free bytes, which it couldn't before.
-pub fn Space.grant(edit self, task: Task, span: Span) { @change_audience(task, span, true) }
+pub fn Space.grant(edit self, task: Task, spans: [Span]) {
+  proved require 0 <= task < @audiences.task_count
+  claim @has_changed_only_free_reach(old self, task)
+  claim every at: Int {
+    @is_reached(task, at) == ((old self).is_reached(task, at) or covers(spans, at))
+  }
 
-// Records that a task can no longer reach these free bytes.
-pub fn Space.revoke(edit self, task: Task, span: Span) { @change_audience(task, span, false) }
-
-fn Space.change_audience(edit self, task: Task, span: Span, is_granted: Bool) {
-  var at = span.start
-  while at < span.end {
-    // This is the check that keeps tasks apart, whatever placement has decided.
-    gap = @gap_at(at) else panic("a task's reach only changes over free bytes")
-    Segment { span: whole, audience: was, .. } = @segments[gap]
-    if @tasks_of(gap).has(task) == is_granted { panic("the task's reach has changed here") }
-
-    part = @cut_out(gap, Span { start: at, end: min(whole.end, span.end) })
-    audience = if is_granted {
-      @audiences.adding(was, task)
-    } else {
-      @audiences.removing(was, task)
+  for index, span in spans {
+    invariant @has_changed_only_free_reach(old self, task)
+    invariant every at: Int {
+      @is_reached(task, at) == ((old self).is_reached(task, at) or covers(spans[..index], at))
     }
 
-    if audience == @bins.size { @bins.push(Bins.new()) }
-    @audiences.hold(audience)
-    @audiences.release(was)
-    @segments[part].audience = audience
-    if was == nobody { @unreached_bytes -= @segments[part].span.size() }
-    if audience == nobody { @unreached_bytes += @segments[part].span.size() }
-    _ = @merge_and_list(part)
-    at = whole.end
+    @change_audience(task, span, true)
   }
+}
+
+// Records that a task can no longer reach these free bytes.
+pub fn Space.revoke(edit self, task: Task, spans: [Span]) {
+  proved require 0 <= task < @audiences.task_count
+  claim @has_changed_only_free_reach(old self, task)
+  claim every at: Int {
+    @is_reached(task, at) == ((old self).is_reached(task, at) and not covers(spans, at))
+  }
+
+  for index, span in spans {
+    invariant @has_changed_only_free_reach(old self, task)
+    invariant every at: Int {
+      @is_reached(task, at) == ((old self).is_reached(task, at) and not covers(spans[..index], at))
+    }
+
+    @change_audience(task, span, false)
+  }
+}
+
+fn Space.change_audience(edit self, task: Task, span: Span, is_granted: Bool) {
+  proved require 0 <= task < @audiences.task_count
+  claim @keeps_setup(old self) and @keeps_blocks(old self)
+  claim @has_changed_reach(old self, task, span, is_granted) and (old self).has_no_block_in(span)
+
+  var done = span.start
+  while done < span.end {
+    invariant @keeps_setup(old self) and @keeps_blocks(old self) and span.start <= done
+    invariant @has_changed_reach(
+      old self,
+      task,
+      Span { start: span.start, end: min(done, span.end) },
+      is_granted,
+    )
+    invariant (old self).has_no_block_in(Span { start: span.start, end: min(done, span.end) })
+
+    // This is the check that keeps tasks apart, whatever placement has decided.
+    gap = @gap_at(done) else panic("a task's reach only changes over free bytes")
+    if @tasks_of(gap).has(task) == is_granted { panic("the task's reach has changed here") }
+
+    end = min(@segments[gap].span.end, span.end)
+    part = @cut_out(gap, Span { start: done, end })
+    @change_gap_audience(part, task, is_granted)
+    _ = @merge_and_list(part)
+    done = end
+  }
+}
+
+// Takes a gap that's in no list, and adds a task to its audience or removes one.
+fn Space.change_gap_audience(edit self, gap: SegmentId, task: Task, is_granted: Bool) {
+  proved require 0 <= task < @audiences.task_count, @is_loose_gap(gap)
+  claim @keeps_setup(old self) and @keeps_blocks(old self) and @is_loose_gap(gap)
+  claim @has_changed_reach(old self, task, old @segments[gap].span, is_granted)
+
+  Segment { span, audience: was, .. } = @segments[gap]
+  audience = if is_granted { @audiences.adding(was, task) } else { @audiences.removing(was, task) }
+  if audience == @bins.size { @bins.push(Bins.new()) }
+  @audiences.hold(audience)
+  @audiences.release(was)
+  @segments[gap].audience = audience
+  if was == nobody { @unreached_bytes -= span.size() }
+  if audience == nobody { @unreached_bytes += span.size() }
 }
 
 // Makes a block of part of a gap. The block has the gap's audience.
 pub fn Space.occupy(edit self, gap: SegmentId, span: Span) -> SegmentId {
   require @segments[gap].is_gap(), @segments[gap].span.contains(span), not span.is_empty()
+  claim @keeps_setup(old self) and @keeps_reach(old self) and @last_serial == old @last_serial + 1
+  claim @is_block(result) and not (old self).is_block(result)
+  claim @segments[result].span == span and @segments[result].serial == @last_serial
+  claim every id: SegmentId { id == result or @keeps_block(old self, id) }
 
   block = @cut_out(gap, span)
   @block_bytes += span.size()
@@ -190,6 +329,9 @@ pub fn Space.occupy(edit self, gap: SegmentId, span: Span) -> SegmentId {
 // Turns a block back into free space, and returns the gap that it's now part of.
 pub fn Space.vacate(edit self, block: SegmentId) -> SegmentId {
   require block != outside, not @segments[block].is_gap()
+  claim @keeps_setup(old self) and @keeps_reach(old self) and @last_serial == old @last_serial
+  claim @is_gap(result) and @segments[result].span.contains(old @segments[block].span)
+  claim not @is_block(block) and every id: SegmentId { id == block or @keeps_block(old self, id) }
 
   @block_bytes -= @segments[block].span.size()
   @segments[block].serial = no_block
@@ -198,6 +340,9 @@ pub fn Space.vacate(edit self, block: SegmentId) -> SegmentId {
 
 // Makes part of a gap a segment of its own, which is in no list.
 fn Space.cut_out(edit self, gap: SegmentId, span: Span) -> SegmentId {
+  proved require @is_gap(gap), @segments[gap].span.contains(span), span.start < span.end
+  claim @is_rearranged(old self) and @is_loose_gap(result) and @segments[result].span == span
+
   @remove_from_bin(gap)
   if span.start > @segments[gap].span.start { @list_gap(@split(gap, span.start)) }
   if span.end == @segments[gap].span.end {
@@ -212,6 +357,11 @@ fn Space.cut_out(edit self, gap: SegmentId, span: Span) -> SegmentId {
 
 // Cuts a segment in two, and returns the first part, which is new and in no list.
 fn Space.split(edit self, id: SegmentId, at: Int) -> SegmentId {
+  proved require @is_gap(id), @segments[id].span.start < at < @segments[id].span.end
+  claim @is_rearranged(old self) and @is_loose_gap(result) and @is_gap(id)
+  claim @segments[result].span == Span { start: old @segments[id].span.start, end: at }
+  claim @segments[id].span == Span { start: at, end: old @segments[id].span.end }
+
   whole = @segments[id]
   part = Segment { ..whole, span: Span { start: whole.span.start, end: at }, after: id }
   first = @vacant.pop() else u32(@segments.size)
@@ -226,6 +376,10 @@ fn Space.split(edit self, id: SegmentId, at: Int) -> SegmentId {
 
 // Takes a gap that's in no list, joins it to neighbors of its audience, and returns the result.
 fn Space.merge_and_list(edit self, id: SegmentId) -> SegmentId {
+  proved require @is_loose_gap(id)
+  claim @is_rearranged(old self) and @is_gap(result)
+  claim @segments[result].span.contains(old @segments[id].span)
+
   Segment { before, after, audience, .. } = @segments[id]
   if @segments[before].is_gap() and @segments[before].audience == audience {
     @unlist_gap(before)
@@ -243,27 +397,49 @@ fn Space.merge_and_list(edit self, id: SegmentId) -> SegmentId {
   id
 }
 
-// Gives a gap's bytes to the segment after it.
+// Gives a gap's bytes to the segment after it. What's left has no bytes and no audience.
 fn Space.join_to_next(edit self, id: SegmentId) {
+  spec next = old @segments[id].after
+
+  proved require @is_loose_gap(id), @is_gap(@segments[id].after)
+  proved require @segments[@segments[id].after].audience == @segments[id].audience
+  claim @is_rearranged(old self) and identical(@gaps_by_end, old @gaps_by_end)
+  claim @is_gap(next)
+    and @segments[next].span
+      == Span { start: old @segments[id].span.start, end: old @segments[next].span.end }
+
   Segment { span, before, after, audience, .. } = @segments[id]
   @segments[after].span.start = span.start
   @segments[after].before = before
   @segments[before].after = after
+  @segments[id].span.end = span.start
+  @segments[id].audience = nobody
   @audiences.release(audience)
   @vacant.push(id)
 }
 
 fn Space.list_gap(edit self, id: SegmentId) {
+  proved require @is_gap(id)
+  claim @is_relisted(old self)
+
   _ = @gaps_by_end.put(@segments[id].span.end, id)
   @add_to_bin(id)
 }
 
 fn Space.unlist_gap(edit self, id: SegmentId) {
+  proved require @is_gap(id)
+  claim @is_relisted(old self) and @is_loose_gap(id)
+  claim every other: SegmentId {
+    if (old self).is_loose_gap(other) { @is_loose_gap(other) }
+  }
+
   _ = @gaps_by_end.remove(@segments[id].span.end)
   @remove_from_bin(id)
 }
 
 fn Space.add_to_bin(edit self, id: SegmentId) {
+  claim @is_relisted(old self) and identical(@gaps_by_end, old @gaps_by_end)
+
   class = class_of(@segments[id].span.size())
   edit bins = @bins[@segments[id].audience]
   next = bins.head(class)
@@ -274,6 +450,8 @@ fn Space.add_to_bin(edit self, id: SegmentId) {
 }
 
 fn Space.remove_from_bin(edit self, id: SegmentId) {
+  claim @is_relisted(old self) and identical(@gaps_by_end, old @gaps_by_end)
+
   Segment { span, audience, previous_in_bin: previous, next_in_bin: next, .. } = @segments[id]
   if next != no_head { @segments[next].previous_in_bin = previous }
   if previous != no_head {

@@ -37,21 +37,21 @@ fn Space.tasks_at(self, offset: Int) -> [Task] {
 
 test "free bytes are split by who can reach them, and merge again" {
   var space = Space.new(bytes(0, 100), 2)
-  space.grant(0, bytes(10, 50))
-  space.grant(1, bytes(30, 70))
+  space.grant(0, [bytes(10, 50)])
+  space.grant(1, [bytes(30, 70)])
   expect space.tasks_at(9) == [] and space.tasks_at(10) == [0] and space.tasks_at(30) == [0, 1]
   expect space.tasks_at(50) == [1] and space.tasks_at(70) == []
   expect space.find_gap(only(0), 20, 1) is some(gap)
     and space.free_run(gap, audience => audience != only(1)) == bytes(0, 50)
 
-  space.revoke(0, bytes(10, 50))
-  space.revoke(1, bytes(30, 70))
+  space.revoke(0, [bytes(10, 50)])
+  space.revoke(1, [bytes(30, 70)])
   expect space.find_gap(nobody, 100, 1) is not none and space.audiences.find([0, 1]) is none
 }
 
 test "bytes are free whoever can reach them, unless they're in a block or outside the heap" {
   var space = Space.new(bytes(10, 100), 1)
-  space.grant(0, bytes(30, 60))
+  space.grant(0, [bytes(30, 60)])
   _ = space.occupy_at(50, 51)
   expect space.is_free(bytes(10, 50)) and space.is_free(bytes(51, 100))
   expect [bytes(9, 50), bytes(10, 51), bytes(51, 101)].all(span => not space.is_free(span))
