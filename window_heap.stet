@@ -20,6 +20,7 @@ pub type Order = windows.Order
 
 // A block's size is what was asked for, rounded up to the grain.
 pub type Block { pub readonly offset: Int, pub readonly size: Int, segment: SegmentId, serial: Int }
+  claim @segment > 0 and @serial > 0
 
 pub Block is Equal
 
@@ -49,14 +50,73 @@ pub data Usage {
   open: Int,    // Free, and in no task's reach.
 }
 
-pub type Allocator { pub readonly setup: Setup, space: Space, protections: List<Protection> }
-  claim @setup.is_valid() and @protections.size == @setup.task_count
+pub type Allocator {
+  pub readonly setup: Setup,
+  space: Space,
+  protections: List<Protection>,
+  // The tasks that each block was asked for, by its serial.
+  given: ProofOnly<SpecMap<Int, List<Int>>> = proof_only(SpecMap<Int, List<Int>>()),
+}
+  // A task can reach every byte of its live blocks, and no byte of any other live block.
+  claim every block: Block {
+    every task in 0..@protections.size {
+      every at: Int {
+        if @holds(block) and block.has(at) { @reaches(task, at) == @was_given(task, block) }
+      }
+    }
+  }
+  // Nor can it reach anything outside the heap.
+  claim every task in 0..@protections.size {
+    every at: Int {
+      if @reaches(task, at) {
+        @setup.heap_start <= at < @setup.heap_start + @setup.heap_size
+      }
+    }
+  }
+  claim @setup.is_valid() and @protections.size == @space.audiences.task_count == @setup.task_count
   claim @space.heap == Span { start: @setup.heap_start, end: @setup.heap_start + @setup.heap_size }
   claim every task, protection in @protections {
     protection.task == task and protection.is_recorded_in(@space)
   }
   // No task ever exceeds its window count, and the controller can load each of its windows.
   claim every protection in @protections { @setup.can_load_all(protection.windows) }
+
+// Whether a block is live, which is what `is_live` returns.
+pub spec fn Allocator.holds(self, block: Block) -> Bool {
+  @space.is_block(block.segment)
+    and @space.segments[block.segment].serial == block.serial
+    and @space.segments[block.segment].span.start == block.offset
+    and @space.segments[block.segment].span.end == block.offset + block.size
+}
+
+// Whether the controller would let a task at this byte, with the settings that `windows` returns.
+pub spec fn Allocator.reaches(self, task: Int, offset: Int) -> Bool {
+  0 <= task < @protections.size and windows.allows(@protections[task].windows, offset)
+}
+
+// Whether the request that returned this block named this task.
+pub spec fn Allocator.was_given(self, task: Int, block: Block) -> Bool {
+  @given.get(block.serial) is some(tasks) and tasks.has(task)
+}
+
+// Whether a new block is live and given to just these tasks, and every other block is as it was.
+pub spec fn Allocator.has_added(self, earlier: Allocator, block: Block, tasks: [Int]) -> Bool {
+  @holds(block)
+    and not earlier.holds(block)
+    and (every task: Int { @was_given(task, block) == tasks.has(task) })
+    and @keeps_other_blocks(earlier, block)
+}
+
+pub spec fn Allocator.keeps_other_blocks(self, earlier: Allocator, block: Block) -> Bool {
+  every other: Block {
+    other == block
+      or (@holds(other) == earlier.holds(other) and every task: Int {
+        if @holds(other) { @was_given(task, other) == earlier.was_given(task, other) }
+      })
+  }
+}
+
+pub spec fn Block.has(self, offset: Int) -> Bool { @offset <= offset < @offset + @size }
 
 pub fn Allocator.new(setup: Setup) -> Allocator fails BadSetup {
   setup.check()
@@ -72,6 +132,7 @@ pub fn Allocator.new(setup: Setup) -> Allocator fails BadSetup {
 pub fn Allocator.allocate(edit self, task: Int, size: Int, alignment: Int = 1) -> Block
     fails Refusal {
   claim if fails { identical(self, old self) }
+  claim if succeeds { @has_added(old self, result, [task]) }
   claim every other in 0..@protections.size {
     other == task or identical(@protections[other], old @protections[other])
   }
@@ -84,6 +145,7 @@ pub fn Allocator.allocate(edit self, task: Int, size: Int, alignment: Int = 1) -
 pub fn Allocator.allocate_shared(edit self, tasks: [Int], size: Int, alignment: Int = 1) -> Block
     fails Refusal {
   claim if fails { identical(self, old self) }
+  claim if succeeds { @has_added(old self, result, tasks) }
   claim every other in 0..@protections.size {
     tasks.has(other) or identical(@protections[other], old @protections[other])
   }
@@ -100,6 +162,7 @@ pub fn Allocator.allocate_shared(edit self, tasks: [Int], size: Int, alignment: 
 
 fn Allocator.place(edit self, tasks: [Int], size: Int, alignment: Int) -> Block fails Refusal {
   claim if fails { identical(self, old self) }
+  claim if succeeds { @has_added(old self, result, tasks) }
   claim @protections.size == old @protections.size
   claim every other in 0..@protections.size {
     tasks.has(other) or identical(@protections[other], old @protections[other])
@@ -120,7 +183,7 @@ fn Allocator.place(edit self, tasks: [Int], size: Int, alignment: Int) -> Block 
   if @space.audiences.find(tasks) is some(audience)
       and @space.find_gap(audience, request.size, request.alignment) is some(gap) {
     start = align_up(@space.segments[gap].span.start, request.alignment)
-    return @occupy(gap, Span { start, end: start + request.size })
+    return @occupy(gap, Span { start, end: start + request.size }, tasks)
   }
 
   plan = placement.plan(@setup, @space, @protections, request) catch reason {
@@ -130,21 +193,33 @@ fn Allocator.place(edit self, tasks: [Int], size: Int, alignment: Int) -> Block 
     }
   }
 
-  for index, task in tasks { @protections[task].load(edit @space, plan.windows[index]) }
+  for index, task in tasks {
+    invariant @space.keeps_blocks(old @space)
+
+    @protections[task].load(edit @space, plan.windows[index])
+  }
+
   gap = @space.gap_at(plan.block.start) else panic("a plan's block is in free bytes")
-  if @space.tasks_of(gap) != tasks { panic("a new block's tasks can reach it, and no others") }
-  @occupy(gap, plan.block)
+  @occupy(gap, plan.block, tasks)
 }
 
-fn Allocator.occupy(edit self, gap: SegmentId, span: Span) -> Block {
+fn Allocator.occupy(edit self, gap: SegmentId, span: Span, tasks: [Int]) -> Block {
+  claim @has_added(old self, result, tasks)
+
+  if @space.tasks_of(gap) != tasks { panic("a new block's tasks can reach it, and no others") }
   segment = @space.occupy(gap, span)
+  @given = proof_only(@given.with_entry(@space.last_serial, tasks))
   Block { offset: span.start, size: span.size(), segment, serial: @space.segments[segment].serial }
 }
 
 // Frees a block for all of its tasks, and shrinks their windows to fit the blocks that are left.
 pub fn Allocator.free(edit self, block: Block) fails NotLive {
-  claim fails == not (old self).is_live(block)
+  claim fails == not (old self).holds(block)
   claim if fails { identical(self, old self) }
+  claim not @holds(block) and @keeps_other_blocks(old self, block)
+  claim every other in 0..@protections.size {
+    (old self).was_given(other, block) or identical(@protections[other], old @protections[other])
+  }
 
   if not @is_live(block) { fail NotLive {} }
 
@@ -152,11 +227,19 @@ pub fn Allocator.free(edit self, block: Block) fails NotLive {
   free = @space.free_run(gap, _ => true)
   if not @space.tasks_of(gap).any(task => @protections[task].might_shrink(free)) { return }
 
-  for task in copy @space.tasks_of(gap) { @protections[task].trim(edit @space, free, @setup) }
+  tasks = copy @space.tasks_of(gap)
+  prove every task in tasks { (old self).was_given(task, block) } by {
+    prove @space.is_reached(task, block.offset)
+    prove (old self).reaches(task, block.offset)
+  }
+
+  for task in tasks { @protections[task].trim(edit @space, free, @setup) }
 }
 
 // Whether a block has yet to be freed. A later block at the same offset doesn't count.
 pub fn Allocator.is_live(self, block: Block) -> Bool {
+  claim result == @holds(block)
+
   @space.segments.get(block.segment) is some(segment)
     and segment.serial == block.serial
     and segment.span == Span { start: block.offset, end: block.offset + block.size }
