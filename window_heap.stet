@@ -5,7 +5,7 @@
 
 pub module
 
-import ./core/align { align_up }
+import ./core/align { align_up, is_aligned }
 import ./core/placement { Request }
 import ./core/protection { Protection }
 import ./core/setup as setups
@@ -73,6 +73,28 @@ pub type Allocator {
       }
     }
   }
+  // Live blocks are inside the heap, and no two of them overlap.
+  claim every block: Block {
+    if @holds(block) {
+      @setup.heap_start
+        <= block.offset
+        < block.offset + block.size
+        <= @setup.heap_start + @setup.heap_size
+    }
+  }
+  claim every a: Block {
+    every b: Block {
+      if a != b and @holds(a) and @holds(b) {
+        a.offset + a.size <= b.offset or b.offset + b.size <= a.offset
+      }
+    }
+  }
+  // A block that has been freed is never live again.
+  claim every pub method {
+    every block: Block {
+      if (old self).has_freed(block) { @has_freed(block) }
+    }
+  }
   claim @setup.is_valid() and @protections.size == @space.audiences.task_count == @setup.task_count
   claim @space.heap == Span { start: @setup.heap_start, end: @setup.heap_start + @setup.heap_size }
   claim every task, protection in @protections {
@@ -87,6 +109,11 @@ pub spec fn Allocator.holds(self, block: Block) -> Bool {
     and @space.segments[block.segment].serial == block.serial
     and @space.segments[block.segment].span.start == block.offset
     and @space.segments[block.segment].span.end == block.offset + block.size
+}
+
+// Whether a block isn't live, though its serial has been used.
+pub spec fn Allocator.has_freed(self, block: Block) -> Bool {
+  block.serial <= @space.last_serial and not @holds(block)
 }
 
 // Whether the controller would let a task at this byte, with the settings that `windows` returns.
@@ -116,6 +143,17 @@ pub spec fn Allocator.keeps_other_blocks(self, earlier: Allocator, block: Block)
   }
 }
 
+// Whether a block has the size that was asked for, rounded up to the grain, and is aligned both as
+// asked and to the grain.
+pub spec fn Block.answers(self, size: Int, alignment: Int, grain: Int) -> Bool {
+  alignment > 0
+    and grain > 0
+    and size <= @size < size + grain
+    and @size % grain == 0
+    and @offset % alignment == 0
+    and @offset % grain == 0
+}
+
 pub spec fn Block.has(self, offset: Int) -> Bool { @offset <= offset < @offset + @size }
 
 pub fn Allocator.new(setup: Setup) -> Allocator fails BadSetup {
@@ -133,6 +171,7 @@ pub fn Allocator.allocate(edit self, task: Int, size: Int, alignment: Int = 1) -
     fails Refusal {
   claim if fails { identical(self, old self) }
   claim if succeeds { @has_added(old self, result, [task]) }
+  claim if succeeds { result.answers(size, alignment, @setup.grain) }
   claim every other in 0..@protections.size {
     other == task or identical(@protections[other], old @protections[other])
   }
@@ -146,6 +185,7 @@ pub fn Allocator.allocate_shared(edit self, tasks: [Int], size: Int, alignment: 
     fails Refusal {
   claim if fails { identical(self, old self) }
   claim if succeeds { @has_added(old self, result, tasks) }
+  claim if succeeds { result.answers(size, alignment, @setup.grain) }
   claim every other in 0..@protections.size {
     tasks.has(other) or identical(@protections[other], old @protections[other])
   }
@@ -163,6 +203,7 @@ pub fn Allocator.allocate_shared(edit self, tasks: [Int], size: Int, alignment: 
 fn Allocator.place(edit self, tasks: [Int], size: Int, alignment: Int) -> Block fails Refusal {
   claim if fails { identical(self, old self) }
   claim if succeeds { @has_added(old self, result, tasks) }
+  claim if succeeds { result.answers(size, alignment, @setup.grain) }
   claim @protections.size == old @protections.size
   claim every other in 0..@protections.size {
     tasks.has(other) or identical(@protections[other], old @protections[other])
@@ -183,7 +224,9 @@ fn Allocator.place(edit self, tasks: [Int], size: Int, alignment: Int) -> Block 
   if @space.audiences.find(tasks) is some(audience)
       and @space.find_gap(audience, request.size, request.alignment) is some(gap) {
     start = align_up(@space.segments[gap].span.start, request.alignment)
-    return @occupy(gap, Span { start, end: start + request.size }, tasks)
+    block = @occupy(gap, Span { start, end: start + request.size }, tasks)
+    proof meets_request(block, size, alignment, @setup.grain)
+    return block
   }
 
   plan = placement.plan(@setup, @space, @protections, request) catch reason {
@@ -200,11 +243,26 @@ fn Allocator.place(edit self, tasks: [Int], size: Int, alignment: Int) -> Block 
   }
 
   gap = @space.gap_at(plan.block.start) else panic("a plan's block is in free bytes")
-  @occupy(gap, plan.block, tasks)
+  block = @occupy(gap, plan.block, tasks)
+  proof meets_request(block, size, alignment, @setup.grain)
+  block
+}
+
+// The larger of two powers of two is a multiple of the other.
+proof fn meets_request(block: Block, size: Int, alignment: Int, grain: Int) {
+  require alignment.is_power_of_two(), grain.is_power_of_two(), block.offset >= 0
+  require is_aligned(block.offset, max(alignment, grain))
+  require is_aligned(block.size, grain), 1 <= size <= block.size < size + grain
+  claim block.answers(size, alignment, grain)
+
+  align.aligned_is_multiple(block.offset, alignment, max(alignment, grain))
+  align.aligned_is_multiple(block.offset, grain, max(alignment, grain))
+  align.aligned_is_multiple(block.size, grain, grain)
 }
 
 fn Allocator.occupy(edit self, gap: SegmentId, span: Span, tasks: [Int]) -> Block {
   claim @has_added(old self, result, tasks)
+  claim result.offset == span.start >= 0 and result.size == span.end - span.start
 
   if @space.tasks_of(gap) != tasks { panic("a new block's tasks can reach it, and no others") }
   segment = @space.occupy(gap, span)
@@ -216,7 +274,7 @@ fn Allocator.occupy(edit self, gap: SegmentId, span: Span, tasks: [Int]) -> Bloc
 pub fn Allocator.free(edit self, block: Block) fails NotLive {
   claim fails == not (old self).holds(block)
   claim if fails { identical(self, old self) }
-  claim not @holds(block) and @keeps_other_blocks(old self, block)
+  claim if succeeds { @has_freed(block) and @keeps_other_blocks(old self, block) }
   claim every other in 0..@protections.size {
     (old self).was_given(other, block) or identical(@protections[other], old @protections[other])
   }

@@ -1,5 +1,5 @@
 // Chooses where a block goes when no slice that's already on has room for it. It changes nothing.
-import ./align { align_down, align_up }
+import ./align { align_down, align_up, is_aligned, next_boundary }
 import ./audiences { Task }
 import ./pricing { Price }
 import ./protection { Protection, Widening }
@@ -10,6 +10,11 @@ import ./window { Window }
 
 // The tasks are in ascending order. The size is a multiple of the grain, and so is the alignment.
 pub data Request { tasks: [Task], size: Int, alignment: Int }
+
+// Whether a block has the size and the alignment that were asked for.
+pub spec fn Request.is_met_by(self, block: Span) -> Bool {
+  block.end - block.start == @size and is_aligned(block.start, @alignment)
+}
 
 pub type NoPlace = out_of_memory | cannot_cover
 
@@ -43,6 +48,8 @@ fn Candidate.beats(self, other: Candidate) -> Bool {
 // The protections are those of all the tasks, by number.
 pub fn plan(setup: Setup, space: Space, protections: [Protection], request: Request) -> Plan {
   proved require setup.is_valid(), every each in protections { setup.can_load_all(each.windows) }
+  proved require request.alignment.is_power_of_two()
+  claim if succeeds { request.is_met_by(result.block) }
   claim if succeeds {
     every windows in result.windows { setup.can_load_all(windows) }
   }
@@ -71,7 +78,9 @@ fn choose(
   stretches: [Span],
 ) -> Candidate? {
   proved require every holder in holders { holder.is_loadable(setup) }
+  proved require request.alignment.is_power_of_two()
   claim every holder in holders { holder.is_loadable(setup) }
+  claim if result is some(chosen) { request.is_met_by(chosen.block) }
 
   if search(setup, space, holders, request, stretches) is some(enabled) { return enabled }
 
@@ -126,6 +135,10 @@ fn stretch_around(space: Space, gap: SegmentId, request: Request) -> Span {
   space.free_run(gap, audience => space.audiences.is_within(audience, request.tasks))
 }
 
+spec fn Request.allows_all(self, offsets: [Int]) -> Bool {
+  every offset in offsets { is_aligned(offset, @alignment) }
+}
+
 fn Request.fits_in(self, span: Span) -> Bool {
   align_up(span.start, @alignment) + @size <= span.end
 }
@@ -137,16 +150,25 @@ fn search(
   request: Request,
   stretches: [Span],
 ) -> Candidate? {
+  proved require request.alignment.is_power_of_two()
+  claim if result is some(chosen) { request.is_met_by(chosen.block) }
+
   var best: Candidate? = none, offsets = List<Int>(), clearings = List<Span>()
   for stretch in stretches {
+    invariant if best is some(leader) { request.is_met_by(leader.block) }
+
     if not holders.all(holder => holder.might_cover(stretch)) { continue }
 
     offsets.clear()
     clearings.clear()
     for holder in holders {
+      invariant request.allows_all(offsets)
+
       clearing = holder.protection.clearing_around(space, stretch)
       clearings.push(clearing)
       holder.each_window(window => {
+        invariant request.allows_all(offsets)
+
         add_edges(edit offsets, window.whole_slices_in(clearing).overlap(stretch), request)
       })
     }
@@ -156,6 +178,8 @@ fn search(
     }
 
     for offset in offsets {
+      invariant if best is some(leader) { request.is_met_by(leader.block) }
+
       block = Span { start: offset, end: offset + request.size }
       if not stretch.contains(block) { continue }
       cost = total_cost(setup, holders, block, stretch, clearings) else continue
@@ -186,6 +210,9 @@ fn total_cost(
 // Adds the offsets that put the block at either end of what a window could cover. If the windows
 // could cover it anywhere in the stretch, the lowest such place is among these.
 fn add_edges(edit offsets: List<Int>, usable: Span, request: Request) {
+  proved require request.alignment.is_power_of_two(), request.allows_all(offsets)
+  claim request.allows_all(offsets)
+
   if usable.is_empty() { return }
   _ = offsets.push_unique(align_up(usable.start, request.alignment))
   _ = offsets.push_unique(align_down(usable.end - request.size, request.alignment))
@@ -193,11 +220,16 @@ fn add_edges(edit offsets: List<Int>, usable: Span, request: Request) {
 
 // Adds the stretch's first multiple of each power of two, where a new window or slice could start.
 fn add_boundaries(edit offsets: List<Int>, stretch: Span, request: Request) {
+  proved require request.alignment.is_power_of_two(), request.allows_all(offsets)
+  claim request.allows_all(offsets)
+
   var offset = align_up(stretch.start, request.alignment)
   while offset + request.size <= stretch.end {
+    invariant request.allows_all(offsets) and is_aligned(offset, request.alignment)
+
     _ = offsets.push_unique(offset)
     if offset == 0 { break }
-    offset += offset & -offset
+    offset = next_boundary(offset)
   }
 }
 
