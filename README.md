@@ -41,7 +41,7 @@ After an allocation or a free, reload the windows of that block's tasks. Clear a
 
 ## How a block is placed
 1. In slices that are already on for just its tasks. No settings change.
-2. Otherwise by enabling slices in their windows, bringing as few bytes into reach as it can find.
+2. Otherwise by enabling slices in their windows, bringing the fewest bytes into reach.
 3. Otherwise by widening a window or spending a new one, whichever costs less. Both cost the bytes that they bring into reach. A new window also has a price, which rises as the task runs short of them, and where it would have little room to widen.
 
 A free switches off the slices that it empties, narrows a window that's half empty, and gives back one that's no longer needed. Blocks never move, so a request can be refused while memory is free. To leave room to widen, tasks' first windows are spread over about half of the heap. Ask for any larger block first, or lower the setup's `headroom`.
@@ -53,7 +53,7 @@ bench/main.stet runs random traffic on 20 seeds. Tasks have 4 windows of 8 slice
 |-|-:|-:|-:|-:|
 | 64 KiB, 8 tasks, blocks to 512 B | 88% (85%) | 26% | 0% | 0.25 µs |
 | 1 MiB, 16 tasks, blocks to 512 B | 92% (89%) | 16% | 0% | 0.2 µs |
-| 1 MiB, 16 tasks, blocks to 16 KiB | 73% (66%) | 23% | 1% | 0.9 µs |
+| 1 MiB, 16 tasks, blocks to 16 KiB | 73% (66%) | 22% | 1% | 0.9 µs |
 | 1 MiB, 16 tasks, blocks to 2 KiB, 10% shared | 42% (16%) | 38% | 0.5% | 0.4 µs |
 | The same, with 8 windows | 77% (62%) | 35% | 0.004% | 0.5 µs |
 

@@ -39,10 +39,12 @@ spec fn Holder.is_loadable(self, setup: Setup) -> Bool {
 data Offer { change: Change, cost: Int }
 
 // A stretch is a run of free bytes that no task outside the request can reach.
-data Candidate { block: Span, stretch: Span, cost: i128 }
+// An inner place is at neither end of what a window could cover, so it would split that in two.
+data Candidate { block: Span, stretch: Span, cost: i128, is_inner: Bool }
 
 fn Candidate.beats(self, other: Candidate) -> Bool {
-  (@cost, @stretch.size(), @block.start) < (other.cost, other.stretch.size(), other.block.start)
+  (@cost, @is_inner, @stretch.size(), @block.start)
+    < (other.cost, other.is_inner, other.stretch.size(), other.block.start)
 }
 
 // The protections are those of all the tasks, by number.
@@ -154,6 +156,7 @@ fn search(
   claim if result is some(chosen) { request.is_met_by(chosen.block) }
 
   var best: Candidate? = none, offsets = List<Int>(), clearings = List<Span>()
+  is_only_enabling = holders.all(holder => holder.widenings.is_empty() and holder.price is none)
   for stretch in stretches {
     invariant if best is some(leader) { request.is_met_by(leader.block) }
 
@@ -177,13 +180,16 @@ fn search(
       add_boundaries(edit offsets, stretch, request)
     }
 
-    for offset in offsets {
+    first_inner = offsets.size
+    if is_only_enabling { add_slice_starts(edit offsets, holders, stretch, request) }
+
+    for index, offset in offsets {
       invariant if best is some(leader) { request.is_met_by(leader.block) }
 
       block = Span { start: offset, end: offset + request.size }
       if not stretch.contains(block) { continue }
       cost = total_cost(setup, holders, block, stretch, clearings) else continue
-      candidate = Candidate { block, stretch, cost }
+      candidate = Candidate { block, stretch, cost, is_inner: index >= first_inner }
       if best is not some(leader) or candidate.beats(leader) { best = candidate }
     }
   }
@@ -216,6 +222,31 @@ fn add_edges(edit offsets: List<Int>, usable: Span, request: Request) {
   if usable.is_empty() { return }
   _ = offsets.push_unique(align_up(usable.start, request.alignment))
   _ = offsets.push_unique(align_down(usable.end - request.size, request.alignment))
+}
+
+// Adds the first offset in each slice that starts inside the stretch. Moving a block down within
+// its first slice never costs more, so the cheapest place is among these and the edges.
+fn add_slice_starts(edit offsets: List<Int>, holders: [Holder], stretch: Span, request: Request) {
+  proved require request.alignment.is_power_of_two(), request.allows_all(offsets)
+  claim request.allows_all(offsets)
+
+  starts = Span { start: stretch.start + 1, end: stretch.end - request.size + 1 }
+  for holder in holders {
+    invariant request.allows_all(offsets)
+
+    for window in holder.protection.windows {
+      invariant request.allows_all(offsets)
+
+      inside = starts.overlap(window.span())
+      var start = align_up(inside.start, window.slice_length())
+      while start < inside.end {
+        invariant request.allows_all(offsets)
+
+        _ = offsets.push_unique(align_up(start, request.alignment))
+        start += window.slice_length()
+      }
+    }
+  }
 }
 
 // Adds the stretch's first multiple of each power of two, where a new window or slice could start.

@@ -145,20 +145,82 @@ fn Model.shapes_around(self, at: Int) -> List<Shape> {
   }
 }
 
+// Returns each shape of window that could cover all of a block for this task.
+fn Model.shapes_covering(self, task: Int, start: Int, size: Int) -> List<Shape> {
+  @shapes_around(start)
+    .filter(shape => @grains(start, size).all(at => @could_enable(task, shape, at)))
+}
+
 // Whether one of the task's windows could take this shape, and still reach what it does now.
-fn Model.could_widen_to(self, task: Int, shape: Shape) -> Bool {
-  @windows[task].any(window => {
-    window.shape.length < shape.length
-      and enabled_slice_starts(window).all(start => @could_enable(task, shape, start))
-  })
+fn Model.could_widen(self, task: Int, window: Settings, shape: Shape) -> Bool {
+  window.shape.length < shape.length
+    and enabled_slice_starts(window).all(start => @could_enable(task, shape, start))
 }
 
 // Whether each task could reach the block by making just one change.
 pub fn Model.could_cover(self, ask: Ask, start: Int) -> Bool {
   ask.tasks.all(task => {
-    @windows_could_cover(task, start, ask.size) or @shapes_around(start).any(shape => {
-      @grains(start, ask.size).all(at => @could_enable(task, shape, at))
-        and (@windows[task].size < @setup.windows_per_task or @could_widen_to(task, shape))
-    })
+    @windows_could_cover(task, start, ask.size)
+      or @shapes_covering(task, start, ask.size).any(shape => {
+        @windows[task].size < @setup.windows_per_task
+          or @windows[task].any(window => @could_widen(task, window, shape))
+      })
   })
+}
+
+pub fn Model.reach_size(self, task: Int) -> Int {
+  @heap_grains().count(at => @reaches(task, at)) * @setup.grain
+}
+
+// Counts the bytes that a task would gain from these slices, each given by its start and length.
+fn Model.gain(self, task: Int, slices: [(Int, Int)]) -> Int {
+  grains = Set.of(slices.flat_map(((start, length)) => @grains(start, length)))
+  grains.count(at => not @reaches(task, at)) * @setup.grain
+}
+
+fn Shape.slice_at(self, at: Int) -> (Int, Int) { (at - at % @slice_length, @slice_length) }
+
+// The fewest bytes that a task could gain by enabling slices for a block, if that would cover it.
+// Slices that share a byte are nested, so the shortest one for each byte is best.
+pub fn Model.least_by_enabling(self, task: Int, start: Int, size: Int) -> Int? {
+  var slices = List<(Int, Int)>()
+  for at in @grains(start, size) {
+    shapes = @windows[task].map(each => each.shape).filter(shape => @could_enable(task, shape, at))
+    _ = slices.push_unique((try shapes.min_by(shape => shape.slice_length)).slice_at(at))
+  }
+
+  @gain(task, slices)
+}
+
+// The same, by widening one window until it can cover the whole block.
+pub fn Model.least_by_widening(self, task: Int, start: Int, size: Int) -> Int? {
+  var gains = List<Int>()
+  for shape in @shapes_covering(task, start, size) {
+    for window in @windows[task].filter(each => @could_widen(task, each, shape)) {
+      needed = enabled_slice_starts(window) + @grains(start, size)
+      gains.push(@gain(task, needed.map(at => shape.slice_at(at))))
+    }
+  }
+
+  gains.min()
+}
+
+// The same, by spending a window.
+pub fn Model.least_by_spending(self, task: Int, start: Int, size: Int) -> Int? {
+  if @windows[task].size == @setup.windows_per_task { return none }
+  @shapes_covering(task, start, size)
+    .map(shape => @gain(task, @grains(start, size).map(at => shape.slice_at(at))))
+    .min()
+}
+
+// The fewest bytes that all of a block's tasks could gain, if each could cover it without spending
+// a window.
+pub fn Model.least_without_spending(self, ask: Ask, start: Int) -> Int? {
+  var total = 0
+  for task in Set.of(ask.tasks) {
+    total += try (@least_by_enabling(task, start, ask.size)
+      else @least_by_widening(task, start, ask.size))
+  }
+
+  total
 }

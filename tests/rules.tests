@@ -40,9 +40,42 @@ fn Trial.allocate(edit self, ask: Ask) {
     }
   }
 
+  expect_least_waste(@model, Model { ..@model, windows: now }, ask, block.offset)
   @model.set_holders(block.offset, block.size, ask.tasks)
   @live.push(Given { block, tasks: ask.tasks })
   @expect_agreement(ask.tasks)
+}
+
+// Compares the bytes that a block brought into reach with what the other choices would have.
+fn expect_least_waste(before: Model, after: Model, ask: Ask, offset: Int) {
+  var total = 0
+  for task in Set.of(ask.tasks) {
+    gained = after.reach_size(task) - before.reach_size(task)
+    total += gained
+
+    // Where the block is, a task takes the fewest bytes. It only spends a window to take fewer.
+    if before.least_by_enabling(task, offset, ask.size) is some(least) {
+      expect gained == least
+    } else {
+      widening = before.least_by_widening(task, offset, ask.size) else Int.max_value()
+      expect gained == widening
+        or (gained < widening and gained == before.least_by_spending(task, offset, ask.size))
+    }
+  }
+
+  // If enabling slices would do, there's no cheaper place at all.
+  places = before.places(ask)
+  in_windows = places.filter(start => before.is_in_windows(ask, start))
+  if not in_windows.is_empty() {
+    expect total == in_windows.filter_map(start => before.least_without_spending(ask, start)).min()
+    return
+  }
+
+  // Otherwise there's none at the start of any run of places that widening would cover.
+  step = max(ask.alignment, before.setup.grain)
+  costs =
+    Map.of_pairs(places.filter_map(start => (start, try before.least_without_spending(ask, start))))
+  for start, cost in costs { expect costs.has(start - step) or total <= cost }
 }
 
 fn Trial.free(edit self, index: Int) {
@@ -99,8 +132,7 @@ fn random_ask(edit rng: Rng, setup: Setup) -> Ask {
   }
 }
 
-test "the rules hold through random requests on a random controller" (seed: u64) {
-  set_time_limit(120s)
+fn run_small_trial(seed: u64) {
   var rng = random.new(seed)
   setup = random_setup(edit rng)
   var trial = Trial.new(setup)
@@ -114,6 +146,15 @@ test "the rules hold through random requests on a random controller" (seed: u64)
 
   while not trial.live.is_empty() { trial.free(rng.below(trial.live.size)) }
   expect trial.heap.usage().open == setup.heap_size
+}
+
+test "the rules hold through random requests on a random controller" (seed: u64) {
+  set_time_limit(120s)
+  run_small_trial(seed)
+}
+
+test "the rules hold where a block was once put at an edge that wasted more" {
+  run_small_trial(each(12_982, 55_621))
 }
 
 fn any_scale(edit rng: Rng, max_exponent: Int) -> Int {

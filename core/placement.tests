@@ -1,0 +1,46 @@
+fn bytes(start: Int, end: Int) -> Span { Span { start, end } }
+
+// One task, whose windows and blocks a test lays out by hand.
+type Scene { setup: Setup, space: Space, protection: Protection = Protection.new(0) }
+
+fn Scene.new(start: Int, end: Int) -> Scene {
+  setup = Setup { task_count: 1, heap_start: start, heap_size: end - start, min_slice: 8, grain: 2 }
+  Scene { setup, space: Space.new(bytes(start, end), 1) }
+}
+
+// Adds a block, with a new window of eight slices around it.
+fn Scene.give(edit self, block: Span, slice_order: Int) {
+  var window = Window.around(block.start, slice_order + 3, slice_order)
+  window.cover(block)
+  @protection.load(edit @space, @protection.windows + [window])
+  _ = @space.occupy(@space.gap_at(block.start) else panic("the block's bytes are free"), block)
+}
+
+fn Scene.place(self, size: Int) -> Text {
+  chosen = plan(@setup, @space, [@protection], Request { tasks: [0], size, alignment: 2 })
+  "{chosen.block.start}: {chosen.windows[0].map(window => "{window}").join(", ")}"
+}
+
+test "a block goes in the window whose slices waste less, though the other has a tighter gap" {
+  var scene = Scene.new(0, 1024)
+  scene.give(bytes(0, 448), 6)
+  scene.give(bytes(512, 576), 5)
+  scene.give(bytes(768, 1024), 5)
+  expect scene.place(32)
+    == "576: 512 bytes at 0 [#######.], 256 bytes at 512 [###.....], 256 bytes at 768 [########]"
+}
+
+test "where two windows have a byte, the shorter slice is enabled" {
+  var scene = Scene.new(0, 512)
+  scene.give(bytes(0, 8), 3)
+  scene.give(bytes(64, 512), 6)
+  expect scene.place(8) == "8: 64 bytes at 0 [##......], 512 bytes at 0 [.#######]"
+}
+
+// At either end of the free bytes it would take 32.
+test "a block straddles two windows if that wastes less" {
+  var scene = Scene.new(208, 312)
+  scene.give(bytes(208, 224), 4)
+  scene.give(bytes(272, 312), 3)
+  expect scene.place(22) == "240: 128 bytes at 128 [.....#.#], 64 bytes at 256 [#.#####.]"
+}
