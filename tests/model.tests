@@ -1,6 +1,6 @@
 // A slow, plain account of who holds each byte, written from the spec. It reads the numbers in each
 // window's settings, and calls nothing else of the package's.
-import window_heap { Setup, Window }
+import window_heap { Allocator, Setup, Window }
 
 pub data Shape { base: Int, length: Int, slice_length: Int }
 
@@ -8,7 +8,7 @@ pub data Settings { shape: Shape, enabled: u64 }
 
 pub data Ask { tasks: List<Int>, size: Int, alignment: Int }
 
-pub fn settings_of(window: Window) -> Settings {
+fn settings_of(window: Window) -> Settings {
   Settings {
     shape: Shape {
       base: window.base,
@@ -17,6 +17,10 @@ pub fn settings_of(window: Window) -> Settings {
     },
     enabled: window.enabled,
   }
+}
+
+pub fn reported(heap: Allocator) -> List<List<Settings>> {
+  List.filled_by(heap.setup.task_count, task => heap.windows(task).map(settings_of))
 }
 
 // Offsets are looked up by the grain, since no block or slice ends inside one.
@@ -65,7 +69,7 @@ pub fn Model.reaches(self, task: Int, at: Int) -> Bool {
 
 pub fn enabled_slice_starts(window: Settings) -> List<Int> {
   List
-    .filled_by(64, n => n)
+    .filled_by(window.enabled.bit_width(), n => n)
     .filter(n => (window.enabled >> n) % 2 == 1)
     .map(n => window.shape.base + n * window.shape.slice_length)
 }

@@ -1,11 +1,8 @@
 // Runs random requests on small heaps, and checks each of NOTES.md's rules against the model.
 import random { Rng }
 import window_heap { Allocator, Block, NotLive, Setup }
-import ./model { Ask, Model, Settings, enabled_slice_starts, settings_of }
-
-fn reported(heap: Allocator) -> List<List<Settings>> {
-  List.filled_by(heap.setup.task_count, task => heap.windows(task).map(settings_of))
-}
+import ./model { Ask, Model, reported }
+import ./run_model { Held, Run, RunModel }
 
 data Given { block: Block, tasks: List<Int> }
 
@@ -22,6 +19,7 @@ fn Trial.request(edit self, ask: Ask) -> Block {
 
 fn Trial.allocate(edit self, ask: Ask) {
   places = @model.places(ask)
+  @expect_models_agree(ask, places)
   block = @request(ask) catch reason {
     expect reported(@heap) == @model.windows
     expect reason == if places.is_empty() { :out_of_memory } else { :cannot_cover }
@@ -44,6 +42,20 @@ fn Trial.allocate(edit self, ask: Ask) {
   @model.set_holders(block.offset, block.size, ask.tasks)
   @live.push(Given { block, tasks: ask.tasks })
   @expect_agreement(ask.tasks)
+}
+
+// The large heaps are judged by the model of runs, so this checks it against the model of bytes.
+fn Trial.expect_models_agree(self, ask: Ask, places: [Int]) {
+  blocks = @live.map(given => {
+    run = Run { start: given.block.offset, end: given.block.offset + given.block.size }
+    Held { run, tasks: given.tasks }
+  })
+
+  runs = RunModel { setup: @model.setup, blocks, windows: @model.windows }
+  expect runs.fits_anywhere(ask) == not places.is_empty()
+  expect runs.fits_in_reach(ask) == places.any(start => @model.is_in_reach(ask, start))
+  expect runs.fits_in_windows(ask) == places.any(start => @model.is_in_windows(ask, start))
+  expect runs.fits_by_one_change(ask) == places.any(start => @model.could_cover(ask, start))
 }
 
 // Compares the bytes that a block brought into reach with what the other choices would have.
@@ -155,53 +167,4 @@ test "the rules hold through random requests on a random controller" (seed: u64)
 
 test "the rules hold where a block was once put at an edge that wasted more" {
   run_small_trial(each(12_982, 55_621))
-}
-
-fn any_scale(edit rng: Rng, max_exponent: Int) -> Int {
-  1 + rng.below(power_of_two(edit rng, max_exponent))
-}
-
-// Whether an enabled slice has any byte of the block.
-fn touches(window: Settings, block: Block) -> Bool {
-  enabled_slice_starts(window).any(start => {
-    start < block.offset + block.size and block.offset < start + window.shape.slice_length
-  })
-}
-
-// The model would be too slow for these heaps, so this compares blocks with slices.
-test "tasks are kept apart in heaps of every size, up to the last offset" (seed: u64) {
-  set_time_limit(120s)
-  var rng = random.new(seed)
-  order = 16 + 10 * rng.below(5)
-  heap_start = if rng.chance(0.5) { 0 } else { (1 << 56) - (1 << order) }
-  var heap = Allocator.new(Setup { task_count: 6, heap_start, heap_size: 1 << order })
-  var live = List<Given>()
-  for _ in 0..400 {
-    if not live.is_empty() and rng.chance(0.4) {
-      heap.free(live.swap_remove(rng.below(live.size)).block)
-      continue
-    }
-
-    tasks = List.filled_by(any_scale(edit rng, 2), _ => rng.below(6))
-    alignment = if rng.chance(0.1) { power_of_two(edit rng, 62) } else { 1 }
-    block = heap.allocate_shared(tasks, any_scale(edit rng, order), alignment) catch _ { continue }
-    expect block.offset % alignment == 0
-    live.push(Given { block, tasks })
-  }
-
-  live.sort_by(given => given.block.offset)
-  var end = heap_start
-  for given in live {
-    Given { block, tasks } = given
-    expect block.offset >= end
-    end = block.offset + block.size
-    for task, windows in reported(heap) {
-      expect windows.any(window => touches(window, block)) == tasks.has(task)
-      if tasks.has(task) {
-        expect heap.first_fault(task, block.offset, block.size) is none
-      }
-    }
-  }
-
-  expect end <= heap_start + heap.setup.heap_size
 }

@@ -1,0 +1,136 @@
+// Runs random requests on heaps of up to 2^56 bytes, and checks every answer and every state.
+import random { Rng }
+import window_heap { Allocator, Block, Setup }
+import ./model { Ask, reported }
+import ./run_model { Held, Run, RunModel }
+
+// The kinds of answer that the model tells apart.
+type Outcome = in_reach | in_windows | new_shape | out_of_memory | cannot_cover
+
+// The model's blocks are in the same order as `live`.
+type Trial { heap: Allocator, model: RunModel, live: List<Block> = [], seen: Set<Outcome> = Set() }
+
+fn Trial.new(setup: Setup) -> Trial {
+  heap = Allocator.new(setup)
+  Trial { model: RunModel { setup, blocks: [], windows: reported(heap) }, heap }
+}
+
+fn Trial.allocate(edit self, ask: Ask) {
+  block = @heap.allocate_shared(ask.tasks, ask.size, ask.alignment) catch reason {
+    has_room = @model.fits_anywhere(ask)
+    expect reason == if has_room { :cannot_cover } else { :out_of_memory }
+    expect not (has_room and @model.fits_by_one_change(ask))
+    @seen.add(if has_room { :cannot_cover } else { :out_of_memory })
+    @expect_agreement([])
+    return
+  }
+
+  expect @model.is_place(ask, block.offset) and block.size == ask.size.round_up(@model.setup.grain)
+
+  now = reported(@heap)
+  if @model.fits_in_reach(ask) {
+    expect now == @model.windows
+    @seen.add(:in_reach)
+  } else if @model.fits_in_windows(ask) {
+    for task, windows in now {
+      expect windows.all(window => @model.windows[task].any(was => was.shape == window.shape))
+    }
+
+    @seen.add(:in_windows)
+  } else {
+    @seen.add(:new_shape)
+  }
+
+  @live.push(block)
+  run = Run { start: block.offset, end: block.offset + block.size }
+  @model.blocks.push(Held { run, tasks: ask.tasks })
+  @expect_agreement(ask.tasks)
+}
+
+fn Trial.free(edit self, index: Int) {
+  @heap.free(@live.swap_remove(index))
+  held = @model.blocks.swap_remove(index)
+  @expect_agreement(held.tasks)
+}
+
+// Takes in the new settings, which may differ only for these tasks.
+fn Trial.expect_agreement(edit self, changed: [Int]) {
+  now = reported(@heap)
+  for task, windows in now { expect changed.has(task) or windows == @model.windows[task] }
+  @model.windows = now
+  @model.expect_sound()
+  expect @heap.usage().open == @model.open_size()
+  expect @heap.usage().in_blocks == @live.sum(block => block.size)
+}
+
+fn Trial.expect_accesses(self) {
+  for held in @model.blocks {
+    for task in 0..@model.setup.task_count {
+      fault = @heap.first_fault(task, held.run.start, held.run.end - held.run.start)
+      expect fault == if held.tasks.has(task) { none } else { held.run.start }
+    }
+  }
+}
+
+fn power_of_two(edit rng: Rng, max_exponent: Int) -> Int { 1 << rng.below(max_exponent + 1) }
+
+fn any_scale(edit rng: Rng, max_exponent: Int) -> Int {
+  1 + rng.below(power_of_two(edit rng, max_exponent))
+}
+
+// Blocks are of any scale up to 1 << size_order, times the unit. Returns the outcomes that it met.
+fn run_trial(edit rng: Rng, setup: Setup, unit: Int, size_order: Int) -> Set<Outcome> {
+  var trial = Trial.new(setup)
+  for _ in 0..400 {
+    if not trial.live.is_empty() and rng.chance(0.4) {
+      trial.free(rng.below(trial.live.size))
+      continue
+    }
+
+    trial.allocate(Ask {
+      tasks: List.filled_by(any_scale(edit rng, 2), _ => rng.below(setup.task_count)),
+      size: unit * any_scale(edit rng, size_order),
+      alignment: if rng.chance(0.1) { power_of_two(edit rng, 62) } else { 1 },
+    })
+  }
+
+  trial.expect_accesses()
+  while not trial.live.is_empty() { trial.free(rng.below(trial.live.size)) }
+  expect trial.heap.usage().open == setup.heap_size
+  trial.seen
+}
+
+test "the rules hold in heaps of every size, up to the last offset" (seed: u64) {
+  set_time_limit(120s)
+  var rng = random.new(seed)
+  order = 16 + 10 * rng.below(5)
+  heap_start = if rng.chance(0.5) { 0 } else { (1 << 56) - (1 << order) }
+  _ = run_trial(edit rng, Setup { task_count: 6, heap_start, heap_size: 1 << order }, 1, order)
+}
+
+// Blocks of like sizes, which crowd the heap, compete for the same slices far more often.
+test "the rules hold in a crowded large heap on a random controller" (seed: u64) {
+  set_time_limit(120s)
+  var rng = random.new(seed)
+  min_slice = power_of_two(edit rng, 8)
+  unit = min_slice * power_of_two(edit rng, 32)
+  setup = Setup {
+    task_count: 1 + rng.below(6),
+    heap_start: min_slice * rng.below(2) * any_scale(edit rng, 40),
+    heap_size: unit * (256 + rng.below(4096)),
+    windows_per_task: 1 + rng.below(6),
+    slices_per_window: power_of_two(edit rng, if rng.chance(0.2) { 6 } else { 3 }),
+    min_slice,
+    grain: max(min_slice >> rng.below(4), 1),
+    headroom: if rng.chance(0.5) { none } else { unit * rng.below(256) },
+  }
+
+  _ = run_trial(edit rng, setup, unit, 8)
+}
+
+test "a large trial meets every kind of answer" {
+  var rng = random.new(1)
+  seen =
+    run_trial(edit rng, Setup { task_count: 6, heap_size: 1 << 36, windows_per_task: 2 }, 1, 36)
+  expect seen == Set.of(Outcome.all)
+}

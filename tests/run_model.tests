@@ -1,0 +1,184 @@
+// Answers the model's questions by runs of bytes, so that it suits a heap of any size. It too calls
+// nothing of the package's, and on small heaps the two models are checked against each other.
+import window_heap { Setup }
+import ./model { Ask, Settings, Shape, enabled_slice_starts }
+
+pub data Run { start: Int, end: Int }
+
+fn Run.contains(self, inner: Run) -> Bool { @start <= inner.start and inner.end <= @end }
+
+fn Run.meets(self, other: Run) -> Bool { @start < other.end and other.start < @end }
+
+fn is_inside(run: Run, runs: [Run]) -> Bool { runs.any(each => each.contains(run)) }
+
+pub data Held { run: Run, tasks: List<Int> }
+
+pub data RunModel { setup: Setup, blocks: List<Held>, windows: List<List<Settings>> }
+
+fn RunModel.heap(self) -> Run {
+  Run { start: @setup.heap_start, end: @setup.heap_start + @setup.heap_size }
+}
+
+// Returns the unbroken runs of the heap's bytes that are in none of these.
+fn RunModel.without(self, runs: [Run]) -> List<Run> {
+  var rest = List<Run>(), at = @heap().start
+  for run in runs.sorted_by(each => each.start) {
+    if at < run.start { rest.push(Run { start: at, end: run.start }) }
+    at = max(at, run.end)
+  }
+
+  if at < @heap().end { rest.push(Run { start: at, end: @heap().end }) }
+  rest
+}
+
+fn enabled_slices(window: Settings) -> List<Run> {
+  enabled_slice_starts(window).map(start => Run { start, end: start + window.shape.slice_length })
+}
+
+fn RunModel.reached(self, task: Int) -> List<Run> { @windows[task].flat_map(enabled_slices) }
+
+// The bytes that a task could be let into, which are those in nobody else's block.
+fn RunModel.harmless(self, task: Int) -> List<Run> {
+  @without(@blocks.filter(block => not block.tasks.has(task)).map(block => block.run))
+}
+
+// Checks the rules that hold between any two calls.
+pub fn RunModel.expect_sound(self) {
+  for task, windows in @windows {
+    expect windows.size <= @setup.windows_per_task
+    for window in windows {
+      Shape { base, length, slice_length } = window.shape
+      expect base % length == 0 and length == slice_length * @setup.slices_per_window
+      expect slice_length >= @setup.min_slice and window.enabled != 0
+    }
+
+    (reached, harmless) = (@reached(task), @harmless(task))
+    own = @blocks.filter(block => block.tasks.has(task)).map(block => block.run)
+    expect reached.all(slice => is_inside(slice, harmless) and own.any(run => run.meets(slice)))
+    expect not @without(reached).any(denied => own.any(run => run.meets(denied)))
+  }
+}
+
+// The bytes that are in a block, or in reach of a task that isn't one of these.
+fn RunModel.barred(self, tasks: [Int]) -> List<Run> {
+  var runs = @blocks.map(block => block.run)
+  for task in 0..@setup.task_count {
+    if not tasks.has(task) { runs.append(@reached(task)) }
+  }
+
+  runs
+}
+
+pub fn RunModel.open_size(self) -> Int { @without(@barred([])).sum(run => run.end - run.start) }
+
+pub fn RunModel.is_place(self, ask: Ask, start: Int) -> Bool {
+  start % max(ask.alignment, @setup.grain) == 0
+    and is_inside(@block_at(ask, start), @without(@barred(ask.tasks)))
+}
+
+fn RunModel.block_at(self, ask: Ask, start: Int) -> Run {
+  Run { start, end: start + ask.size.round_up(@setup.grain) }
+}
+
+// Whether the block has a place that also avoids these runs.
+fn RunModel.fits_avoiding(self, ask: Ask, runs: [Run]) -> Bool {
+  @without(@barred(ask.tasks) + runs).any(run => {
+    run.contains(@block_at(ask, run.start.round_up(ask.alignment)))
+  })
+}
+
+pub fn RunModel.fits_anywhere(self, ask: Ask) -> Bool { @fits_avoiding(ask, []) }
+
+pub fn RunModel.fits_in_reach(self, ask: Ask) -> Bool {
+  @fits_avoiding(ask, ask.tasks.flat_map(task => @without(@reached(task))))
+}
+
+pub fn RunModel.fits_in_windows(self, ask: Ask) -> Bool {
+  @fits_avoiding(ask, ask.tasks.flat_map(task => @beyond_windows(task)))
+}
+
+// The bytes that a task couldn't reach even if it enabled every harmless slice.
+fn RunModel.beyond_windows(self, task: Int) -> List<Run> {
+  harmless = @harmless(task)
+  all_on = u64.max_value() >> (64 - @setup.slices_per_window)
+  slices = @windows[task].flat_map(window => enabled_slices(Settings { ..window, enabled: all_on }))
+  @without(slices.filter(slice => is_inside(slice, harmless)))
+}
+
+fn rounded_out(run: Run, step: Int) -> Run {
+  Run { start: run.start - run.start % step, end: run.end.round_up(step) }
+}
+
+// Every length of slice, up to that of the first window that has the whole heap.
+fn RunModel.slice_lengths(self) -> List<Int> {
+  var lengths: List<Int> = [@setup.min_slice]
+  while lengths[lengths.size - 1] * @setup.slices_per_window < @heap().end {
+    lengths.push(lengths[lengths.size - 1] * 2)
+  }
+
+  lengths
+}
+
+// Returns each shape that one of a task's windows could be widened to.
+fn RunModel.wider_shapes(self, task: Int) -> List<Shape> {
+  harmless = @harmless(task)
+  var shapes = List<Shape>()
+  for window in @windows[task] {
+    slices = enabled_slices(window)
+    for slice_length in @slice_lengths().filter(each => each > window.shape.slice_length) {
+      if not slices.all(slice => is_inside(rounded_out(slice, slice_length), harmless)) { break }
+      length = slice_length * @setup.slices_per_window
+      shapes.push(Shape {
+        base: window.shape.base - window.shape.base % length,
+        length,
+        slice_length,
+      })
+    }
+  }
+
+  shapes
+}
+
+// The shortest window that has a block has the shortest slices, so no other new one could do
+// better.
+fn RunModel.shortest_shape(self, block: Run) -> Shape {
+  for slice_length in @slice_lengths() {
+    length = slice_length * @setup.slices_per_window
+    base = block.start - block.start % length
+    if block.end <= base + length { return Shape { base, length, slice_length } }
+  }
+
+  panic("the longest window has the whole heap")
+}
+
+// Whether the block has a place where each task could reach it by making just one change.
+pub fn RunModel.fits_by_one_change(self, ask: Ask) -> Bool {
+  wider = ask.tasks.map(task => @wider_shapes(task))
+
+  // The lowest such place is where a run, a slice or a window starts.
+  bases = (wider.join([]) + @windows.join([]).map(each => each.shape)).map(shape => shape.base)
+  var blocks = List<Run>()
+  for run in @without(@barred(ask.tasks)).filter(each => each.end - each.start >= ask.size) {
+    for start in bases + List.filled_by(57, order => run.start.round_up(1 << order)) {
+      block = @block_at(ask, start.round_up(ask.alignment))
+      if run.contains(block) { _ = blocks.push_unique(block) }
+    }
+  }
+
+  for index, task in ask.tasks {
+    (beyond, harmless) = (@beyond_windows(task), @harmless(task))
+    has_spare = @windows[task].size < @setup.windows_per_task
+    blocks.retain(block => {
+      not beyond.any(run => run.meets(block))
+        or wider[index].any(shape => could_cover(shape, block, harmless))
+        or (has_spare and could_cover(@shortest_shape(block), block, harmless))
+    })
+  }
+
+  not blocks.is_empty()
+}
+
+fn could_cover(shape: Shape, block: Run, harmless: [Run]) -> Bool {
+  Run { start: shape.base, end: shape.base + shape.length }.contains(block)
+    and is_inside(rounded_out(block, shape.slice_length), harmless)
+}
