@@ -16,8 +16,8 @@ fn Scene.give(edit self, block: Span, slice_order: Int) {
   _ = @space.occupy(@space.gap_at(block.start) else panic("the block's bytes are free"), block)
 }
 
-fn Scene.place(self, size: Int) -> Text {
-  chosen = plan(@setup, @space, [@protection], Request { tasks: [0], size, alignment: 2 })
+fn Scene.place(self, size: Int, alignment: Int = 2) -> Text {
+  chosen = plan(@setup, @space, [@protection], Request { tasks: [0], size, alignment })
   "{chosen.block.start}: {chosen.windows[0].map(window => "{window}").join(", ")}"
 }
 
@@ -43,4 +43,36 @@ test "a block straddles two windows if that wastes less" {
   scene.give(bytes(208, 224), 4)
   scene.give(bytes(272, 312), 3)
   expect scene.place(22) == "240: 128 bytes at 128 [.....#.#], 64 bytes at 256 [#.#####.]"
+}
+
+test "of two places that waste the same, a block takes the one in the tighter gap" {
+  var scene = Scene.new(0, 512)
+  scene.give(bytes(128, 256), 5)
+  scene.give(bytes(320, 512), 5)
+  expect scene.place(32).starts_with("256:")
+}
+
+// At 160 it would waste the same, but leave free bytes on both sides.
+test "a block goes at the far end of a gap if that wastes less than the near end" {
+  var scene = Scene.new(0, 256)
+  scene.give(bytes(248, 256), 5)
+  expect scene.place(72) == "176: 256 bytes at 0 [.....###]"
+}
+
+// Widening takes 448 bytes. Spending takes 8, and a window's price is two thirds of the headroom.
+test "a window is spent only if that's cheaper than widening" {
+  var scene = Scene.new(0, 4096)
+  scene.give(bytes(0, 64), 3)
+  scene.setup.headroom = 659
+  expect scene.place(8, 1024) == "1024: 64 bytes at 0 [########], 64 bytes at 1024 [#.......]"
+  scene.setup.headroom = 660
+  expect scene.place(8, 1024) == "1024: 2048 bytes at 0 [#...#...]"
+}
+
+// Widening is best at 512, for 192 bytes. A window at 1024 has room to grow, and costs 180 + 8.
+test "a window is spent in its own best place, and not where widening would have been" {
+  var scene = Scene.new(0, 4096)
+  scene.give(bytes(0, 64), 3)
+  scene.setup = Setup { ..scene.setup, windows_per_task: 13, headroom: 1080 }
+  expect scene.place(8, 512) == "1024: 64 bytes at 0 [########], 64 bytes at 1024 [#.......]"
 }

@@ -21,3 +21,9 @@ test "a window costs more where it couldn't grow" {
   stretch = Span { start: 32, end: 1 << 16 }
   expect [256, 512, 1024, 2048].map(offset => price.at(offset, stretch)) == [1024, 768, 512, 512]
 }
+
+test "a task's last window needs four times the room" {
+  stretch = Span { start: 32, end: 1 << 16 }
+  price = Price.of(roomy, 3, 0) else panic("the task has a window left")
+  expect [2048, 4096].map(offset => price.at(offset, stretch)) == [3072, 2048]
+}

@@ -1,6 +1,6 @@
 // Runs random requests on small heaps, and checks each of NOTES.md's rules against the model.
 import random { Rng }
-import window_heap { Allocator, Block, NotLive, Setup }
+import window_heap { Allocator, Block, NotLive, Setup, Usage }
 import ./model { Ask, Model, reported }
 import ./run_model { Held, Run, RunModel }
 
@@ -113,8 +113,12 @@ fn Trial.expect_agreement(edit self, changed: [Int]) {
   }
 
   open = @model.places(Ask { tasks: [], size: 1, alignment: 1 }).size * @model.setup.grain
-  expect @heap.usage().open == open
-  expect @heap.usage().in_blocks == @live.sum(given => given.block.size)
+  wasted = @model.heap_grains().count(at => {
+    @model.holders_at(at).is_empty() and now.size.any_below(task => @model.reaches(task, at))
+  })
+
+  in_blocks = @live.sum(given => given.block.size)
+  expect @heap.usage() == Usage { in_blocks, wasted: wasted * @model.setup.grain, open }
 }
 
 fn power_of_two(edit rng: Rng, max_exponent: Int) -> Int { 1 << rng.below(max_exponent + 1) }

@@ -9,6 +9,10 @@ fn Run.contains(self, inner: Run) -> Bool { @start <= inner.start and inner.end 
 
 fn Run.meets(self, other: Run) -> Bool { @start < other.end and other.start < @end }
 
+fn Run.overlap(self, other: Run) -> Run {
+  Run { start: max(@start, other.start), end: min(@end, other.end) }
+}
+
 fn is_inside(run: Run, runs: [Run]) -> Bool { runs.any(each => each.contains(run)) }
 
 pub data Held { run: Run, tasks: List<Int> }
@@ -56,6 +60,16 @@ pub fn RunModel.expect_sound(self) {
     own = @blocks.filter(block => block.tasks.has(task)).map(block => block.run)
     expect reached.all(slice => is_inside(slice, harmless) and own.any(run => run.meets(slice)))
     expect not @without(reached).any(denied => own.any(run => run.meets(denied)))
+
+    // No window is longer than it has to be, so one that could be halved has blocks in both halves.
+    for window in windows.filter(each => each.shape.slice_length > @setup.min_slice) {
+      middle = window.shape.base + window.shape.length / 2
+      used = enabled_slices(window).flat_map(slice => {
+        own.filter(run => run.meets(slice)).map(run => run.overlap(slice))
+      })
+
+      expect used.any(run => run.start < middle) and used.any(run => run.end > middle)
+    }
   }
 }
 
