@@ -68,18 +68,13 @@ pub type Allocator {
   // Nor can it reach anything outside the heap.
   claim every task in 0..@protections.size {
     every at: Int {
-      if @reaches(task, at) {
-        @setup.heap_start <= at < @setup.heap_start + @setup.heap_size
-      }
+      if @reaches(task, at) { @is_in_heap(at) }
     }
   }
   // Live blocks are inside the heap, and no two of them overlap.
   claim every block: Block {
     if @holds(block) {
-      @setup.heap_start
-        <= block.offset
-        < block.offset + block.size
-        <= @setup.heap_start + @setup.heap_size
+      @is_in_heap(block.offset) and @is_in_heap(block.offset + block.size - 1)
     }
   }
   claim every a: Block {
@@ -90,73 +85,23 @@ pub type Allocator {
     }
   }
   // A block that has been freed is never live again.
-  claim every pub method {
-    every block: Block {
-      if (old self).has_freed(block) { @has_freed(block) }
-    }
-  }
+  claim every method { @keeps_freed_blocks(old self) }
+  // No task ever exceeds its window count, and the controller can load each of its windows.
+  claim every protection in @protections { @setup.can_load_all(protection.windows) }
+  // The limits that those claims name are always the ones that the caller gave.
+  claim every method { @setup == old @setup }
+  // The records agree with the setup and with each task's windows.
   claim @setup.is_valid() and @protections.size == @space.audiences.task_count == @setup.task_count
   claim @space.heap == Span { start: @setup.heap_start, end: @setup.heap_start + @setup.heap_size }
   claim every task, protection in @protections {
     protection.task == task and protection.is_recorded_in(@space)
   }
-  // No task ever exceeds its window count, and the controller can load each of its windows.
-  claim every protection in @protections { @setup.can_load_all(protection.windows) }
-
-// Whether a block is live, which is what `is_live` returns.
-pub spec fn Allocator.holds(self, block: Block) -> Bool {
-  @space.is_block(block.segment)
-    and @space.segments[block.segment].serial == block.serial
-    and @space.segments[block.segment].span.start == block.offset
-    and @space.segments[block.segment].span.end == block.offset + block.size
-}
-
-// Whether a block isn't live, though its serial has been used.
-pub spec fn Allocator.has_freed(self, block: Block) -> Bool {
-  block.serial <= @space.last_serial and not @holds(block)
-}
-
-// Whether the controller would let a task at this byte, with the settings that `windows` returns.
-pub spec fn Allocator.reaches(self, task: Int, offset: Int) -> Bool {
-  0 <= task < @protections.size and windows.allows(@protections[task].windows, offset)
-}
-
-// Whether the request that returned this block named this task.
-pub spec fn Allocator.was_given(self, task: Int, block: Block) -> Bool {
-  @given.get(block.serial) is some(tasks) and tasks.has(task)
-}
-
-// Whether a new block is live and given to just these tasks, and every other block is as it was.
-pub spec fn Allocator.has_added(self, earlier: Allocator, block: Block, tasks: [Int]) -> Bool {
-  @holds(block)
-    and not earlier.holds(block)
-    and (every task: Int { @was_given(task, block) == tasks.has(task) })
-    and @keeps_other_blocks(earlier, block)
-}
-
-pub spec fn Allocator.keeps_other_blocks(self, earlier: Allocator, block: Block) -> Bool {
-  every other: Block {
-    other == block
-      or (@holds(other) == earlier.holds(other) and every task: Int {
-        if @holds(other) { @was_given(task, other) == earlier.was_given(task, other) }
-      })
-  }
-}
-
-// Whether a block has the size that was asked for, rounded up to the grain, and is aligned both as
-// asked and to the grain.
-pub spec fn Block.answers(self, size: Int, alignment: Int, grain: Int) -> Bool {
-  alignment > 0
-    and grain > 0
-    and size <= @size < size + grain
-    and @size % grain == 0
-    and @offset % alignment == 0
-    and @offset % grain == 0
-}
-
-pub spec fn Block.has(self, offset: Int) -> Bool { @offset <= offset < @offset + @size }
 
 pub fn Allocator.new(setup: Setup) -> Allocator fails BadSetup {
+  claim if succeeds {
+    result.setup == setup and every block: Block { not result.holds(block) }
+  }
+
   setup.check()
   span = Span { start: setup.heap_start, end: setup.heap_end() }
   Allocator {
@@ -197,6 +142,10 @@ pub fn Allocator.allocate_shared(edit self, tasks: [Int], size: Int, alignment: 
 
   var ascending = tasks.sorted()
   ascending.dedup()
+
+  // Sorting and dropping repeats leaves the same tasks.
+  prove every task: Int { ascending.has(task) == tasks.has(task) }
+
   @place(ascending, size, alignment)
 }
 
@@ -248,18 +197,6 @@ fn Allocator.place(edit self, tasks: [Int], size: Int, alignment: Int) -> Block 
   block
 }
 
-// The larger of two powers of two is a multiple of the other.
-proof fn meets_request(block: Block, size: Int, alignment: Int, grain: Int) {
-  require alignment.is_power_of_two(), grain.is_power_of_two(), block.offset >= 0
-  require is_aligned(block.offset, max(alignment, grain))
-  require is_aligned(block.size, grain), 1 <= size <= block.size < size + grain
-  claim block.answers(size, alignment, grain)
-
-  align.aligned_is_multiple(block.offset, alignment, max(alignment, grain))
-  align.aligned_is_multiple(block.offset, grain, max(alignment, grain))
-  align.aligned_is_multiple(block.size, grain, grain)
-}
-
 fn Allocator.occupy(edit self, gap: SegmentId, span: Span, tasks: [Int]) -> Block {
   claim @has_added(old self, result, tasks)
   claim result.offset == span.start >= 0 and result.size == span.end - span.start
@@ -309,6 +246,7 @@ pub fn Allocator.has_task(self, task: Int) -> Bool { 0 <= task < @protections.si
 pub fn Allocator.windows(self, task: Int) -> [Window] {
   require @has_task(task)
   claim @setup.can_load_all(result)
+  claim every at: Int { windows.allows(result, at) == @reaches(task, at) }
 
   @protections[task].windows
 }
@@ -329,4 +267,84 @@ pub fn Allocator.first_fault(self, task: Int, offset: Int, size: Size) -> Int? {
 pub fn Allocator.usage(self) -> Usage {
   (in_blocks, open) = (@space.block_bytes, @space.unreached_bytes)
   Usage { in_blocks, wasted: @setup.heap_size - in_blocks - open, open }
+}
+
+// The rest of this file defines the terms that the claims use.
+
+// Whether a block is live, which is what `is_live` returns.
+pub spec fn Allocator.holds(self, block: Block) -> Bool {
+  @space.is_block(block.segment)
+    and @space.segments[block.segment].serial == block.serial
+    and @space.segments[block.segment].span.start == block.offset
+    and @space.segments[block.segment].span.end == block.offset + block.size
+}
+
+// Whether a block isn't live, though its serial has been used.
+pub spec fn Allocator.has_freed(self, block: Block) -> Bool {
+  block.serial <= @space.last_serial and not @holds(block)
+}
+
+pub spec fn Allocator.keeps_freed_blocks(self, earlier: Allocator) -> Bool {
+  opaque
+  every block: Block {
+    if earlier.has_freed(block) { @has_freed(block) }
+  }
+}
+
+// Whether the controller would let a task at this byte, with the settings that `windows` returns.
+pub spec fn Allocator.reaches(self, task: Int, offset: Int) -> Bool {
+  0 <= task < @protections.size and windows.allows(@protections[task].windows, offset)
+}
+
+pub spec fn Allocator.is_in_heap(self, offset: Int) -> Bool {
+  @setup.heap_start <= offset < @setup.heap_start + @setup.heap_size
+}
+
+// Whether the request that returned this block named this task.
+pub spec fn Allocator.was_given(self, task: Int, block: Block) -> Bool {
+  @given.get(block.serial) is some(tasks) and tasks.has(task)
+}
+
+// Whether a new block is live and given to just these tasks, and every other block is as it was.
+pub spec fn Allocator.has_added(self, earlier: Allocator, block: Block, tasks: [Int]) -> Bool {
+  @holds(block)
+    and not earlier.holds(block)
+    and (every task: Int { @was_given(task, block) == tasks.has(task) })
+    and @keeps_other_blocks(earlier, block)
+}
+
+// Whether every other block is live just if it was earlier, and has the same tasks.
+pub spec fn Allocator.keeps_other_blocks(self, earlier: Allocator, block: Block) -> Bool {
+  opaque
+  every other: Block {
+    other == block
+      or (@holds(other) == earlier.holds(other) and every task: Int {
+        if @holds(other) { @was_given(task, other) == earlier.was_given(task, other) }
+      })
+  }
+}
+
+// Whether a block has the size that was asked for, rounded up to the grain, and is aligned both as
+// asked and to the grain.
+pub spec fn Block.answers(self, size: Int, alignment: Int, grain: Int) -> Bool {
+  alignment > 0
+    and grain > 0
+    and size <= @size < size + grain
+    and @size % grain == 0
+    and @offset % alignment == 0
+    and @offset % grain == 0
+}
+
+pub spec fn Block.has(self, offset: Int) -> Bool { @offset <= offset < @offset + @size }
+
+// The larger of two powers of two is a multiple of the other.
+proof fn meets_request(block: Block, size: Int, alignment: Int, grain: Int) {
+  require alignment.is_power_of_two(), grain.is_power_of_two(), block.offset >= 0
+  require is_aligned(block.offset, max(alignment, grain))
+  require is_aligned(block.size, grain), 1 <= size <= block.size < size + grain
+  claim block.answers(size, alignment, grain)
+
+  align.aligned_is_multiple(block.offset, alignment, max(alignment, grain))
+  align.aligned_is_multiple(block.offset, grain, max(alignment, grain))
+  align.aligned_is_multiple(block.size, grain, grain)
 }

@@ -49,78 +49,6 @@ pub type Space {
   claim are_vacant(@segments, @vacant) and are_numbered(@segments, @last_serial)
   claim are_indexed(@segments, @gaps_by_end) and are_counted(@segments, @audiences)
 
-// Whether the records say that a task can reach the byte at this offset.
-pub spec fn Space.is_reached(self, task: Task, offset: Int) -> Bool {
-  any segment in @segments {
-    segment.span.has(offset) and @audiences.includes(segment.audience, task)
-  }
-}
-
-pub spec fn Space.is_block(self, id: SegmentId) -> Bool {
-  outside < id < @segments.size and @segments[id].serial != no_block
-}
-
-pub spec fn Space.is_gap(self, id: SegmentId) -> Bool {
-  id < @segments.size and @segments[id].serial == no_block and is_used(@segments[id])
-}
-
-// Whether a segment was the same block earlier, or else wasn't a block then either.
-pub spec fn Space.keeps_block(self, earlier: Space, id: SegmentId) -> Bool {
-  if not earlier.is_block(id) { return not @is_block(id) }
-  @is_block(id)
-    and @segments[id].span == earlier.segments[id].span
-    and @segments[id].serial == earlier.segments[id].serial
-}
-
-pub spec fn Space.keeps_blocks(self, earlier: Space) -> Bool {
-  @last_serial == earlier.last_serial and every id: SegmentId { @keeps_block(earlier, id) }
-}
-
-pub spec fn Space.keeps_reach(self, earlier: Space) -> Bool {
-  every task: Task {
-    every at: Int { @is_reached(task, at) == earlier.is_reached(task, at) }
-  }
-}
-
-// Whether the only change of reach is that this task has gained or lost these bytes.
-pub spec fn Space.has_changed_reach(
-  self,
-  earlier: Space,
-  task: Task,
-  span: Span,
-  is_granted: Bool,
-) -> Bool {
-  every each: Task {
-    every at: Int {
-      @is_reached(each, at)
-        == if each == task and span.has(at) { is_granted } else { earlier.is_reached(each, at) }
-    }
-  }
-}
-
-// Whether the only changes of reach are this task's, and none of them is in a block.
-pub spec fn Space.has_changed_only_free_reach(self, earlier: Space, task: Task) -> Bool {
-  @keeps_setup(earlier) and @keeps_blocks(earlier) and every each: Task {
-    every at: Int {
-      if each != task or earlier.is_in_block(at) {
-        @is_reached(each, at) == earlier.is_reached(each, at)
-      }
-    }
-  }
-}
-
-pub spec fn Space.is_in_block(self, offset: Int) -> Bool {
-  any id: SegmentId { @is_block(id) and @segments[id].span.has(offset) }
-}
-
-pub spec fn Space.has_no_block_in(self, span: Span) -> Bool {
-  every id: SegmentId { not (@is_block(id) and @segments[id].span.meets(span)) }
-}
-
-pub spec fn Space.keeps_setup(self, earlier: Space) -> Bool {
-  @heap == earlier.heap and @audiences.task_count == earlier.audiences.task_count
-}
-
 pub fn Space.new(span: Span, task_count: Size) -> Space {
   proved require span.start < span.end
   claim result.heap == span and result.audiences.task_count == task_count
@@ -459,4 +387,58 @@ fn Space.remove_from_bin(edit self, id: SegmentId) {
   } else {
     @bins[audience].set_head(class_of(span.size()), next)
   }
+}
+
+// The rest of this file defines the terms that callers' proofs use.
+
+// Whether the records say that a task can reach the byte at this offset.
+pub spec fn Space.is_reached(self, task: Task, offset: Int) -> Bool {
+  any segment in @segments {
+    segment.span.has(offset) and @audiences.includes(segment.audience, task)
+  }
+}
+
+pub spec fn Space.is_block(self, id: SegmentId) -> Bool {
+  outside < id < @segments.size and @segments[id].serial != no_block
+}
+
+pub spec fn Space.is_gap(self, id: SegmentId) -> Bool {
+  id < @segments.size and @segments[id].serial == no_block and is_used(@segments[id])
+}
+
+// Whether a segment was the same block earlier, or else wasn't a block then either.
+pub spec fn Space.keeps_block(self, earlier: Space, id: SegmentId) -> Bool {
+  if not earlier.is_block(id) { return not @is_block(id) }
+  @is_block(id)
+    and @segments[id].span == earlier.segments[id].span
+    and @segments[id].serial == earlier.segments[id].serial
+}
+
+pub spec fn Space.keeps_blocks(self, earlier: Space) -> Bool {
+  @last_serial == earlier.last_serial and every id: SegmentId { @keeps_block(earlier, id) }
+}
+
+pub spec fn Space.keeps_reach(self, earlier: Space) -> Bool {
+  every task: Task {
+    every at: Int { @is_reached(task, at) == earlier.is_reached(task, at) }
+  }
+}
+
+// Whether the only changes of reach are this task's, and none of them is in a block.
+pub spec fn Space.has_changed_only_free_reach(self, earlier: Space, task: Task) -> Bool {
+  @keeps_setup(earlier) and @keeps_blocks(earlier) and every each: Task {
+    every at: Int {
+      if each != task or earlier.is_in_block(at) {
+        @is_reached(each, at) == earlier.is_reached(each, at)
+      }
+    }
+  }
+}
+
+pub spec fn Space.is_in_block(self, offset: Int) -> Bool {
+  any id: SegmentId { @is_block(id) and @segments[id].span.has(offset) }
+}
+
+pub spec fn Space.keeps_setup(self, earlier: Space) -> Bool {
+  @heap == earlier.heap and @audiences.task_count == earlier.audiences.task_count
 }

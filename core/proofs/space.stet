@@ -1,5 +1,5 @@
 // What holds of the chain of segments between any two steps. Nothing is claimed of the free lists,
-// since a gap that comes from one is checked before it's used.
+// since a gap that comes from one is checked before a block is put in it.
 part of space
 
 // The segments with no bytes are `outside` and the vacant ones.
@@ -101,4 +101,24 @@ spec fn Space.is_relisted(self, earlier: Space) -> Bool {
         and segment.before == was.before
         and segment.after == was.after
     }
+}
+
+// Whether the only change of reach is that this task has gained or lost these bytes.
+spec fn Space.has_changed_reach(
+  self,
+  earlier: Space,
+  task: Task,
+  span: Span,
+  is_granted: Bool,
+) -> Bool {
+  every each: Task {
+    every at: Int {
+      @is_reached(each, at)
+        == if each == task and span.has(at) { is_granted } else { earlier.is_reached(each, at) }
+    }
+  }
+}
+
+spec fn Space.has_no_block_in(self, span: Span) -> Bool {
+  every id: SegmentId { not (@is_block(id) and @segments[id].span.meets(span)) }
 }
