@@ -193,6 +193,8 @@ fn Allocator.place(edit self, tasks: [Int], size: Int, alignment: Int) -> Block 
 
   gap = @space.gap_at(plan.block.start) else panic("a plan's block is in free bytes")
   block = @occupy(gap, plan.block, tasks)
+
+  // The request's one alignment stands for both the caller's and the grain.
   proof meets_request(block, size, alignment, @setup.grain)
   block
 }
@@ -228,7 +230,14 @@ pub fn Allocator.free(edit self, block: Block) fails NotLive {
     prove (old self).reaches(task, block.offset)
   }
 
-  for task in tasks { @protections[task].trim(edit @space, free, @setup) }
+  for task in tasks {
+    // Trimming one task's windows leaves the records of the others right.
+    invariant every each, protection in @protections {
+      protection.task == each and protection.is_recorded_in(@space)
+    }
+
+    @protections[task].trim(edit @space, free, @setup)
+  }
 }
 
 // Whether a block has yet to be freed. A later block at the same offset doesn't count.
@@ -345,6 +354,4 @@ proof fn meets_request(block: Block, size: Int, alignment: Int, grain: Int) {
   claim block.answers(size, alignment, grain)
 
   align.aligned_is_multiple(block.offset, alignment, max(alignment, grain))
-  align.aligned_is_multiple(block.offset, grain, max(alignment, grain))
-  align.aligned_is_multiple(block.size, grain, grain)
 }

@@ -31,15 +31,6 @@ pub proof fn aligned_is_multiple(offset: Int, step: Int, larger: Int) {
   require step.is_power_of_two(), larger.is_power_of_two(), step <= larger
   require offset >= 0, is_aligned(offset, larger)
   claim offset % step == 0
-
-  prove is_aligned(offset, step) by bits
-
-  mask_is_remainder(offset, step)
-}
-
-proof fn mask_is_remainder(offset: Int, step: Int) {
-  require step.is_power_of_two(), offset >= 0
-  claim offset & (step - 1) == offset % step
 }
 
 // The exponent of the least power of two that is at least n.

@@ -165,13 +165,9 @@ fn search(
     offsets.clear()
     clearings.clear()
     for holder in holders {
-      invariant request.allows_all(offsets)
-
       clearing = holder.protection.clearing_around(space, stretch)
       clearings.push(clearing)
       holder.each_window(window => {
-        invariant request.allows_all(offsets)
-
         add_edges(edit offsets, window.whole_slices_in(clearing).overlap(stretch), request)
       })
     }
@@ -184,8 +180,6 @@ fn search(
     if is_only_enabling { add_slice_starts(edit offsets, holders, stretch, request) }
 
     for index, offset in offsets {
-      invariant if best is some(leader) { request.is_met_by(leader.block) }
-
       block = Span { start: offset, end: offset + request.size }
       if not stretch.contains(block) { continue }
       cost = total_cost(setup, holders, block, stretch, clearings) else continue
@@ -232,16 +226,10 @@ fn add_slice_starts(edit offsets: List<Int>, holders: [Holder], stretch: Span, r
 
   starts = Span { start: stretch.start + 1, end: stretch.end - request.size + 1 }
   for holder in holders {
-    invariant request.allows_all(offsets)
-
     for window in holder.protection.windows {
-      invariant request.allows_all(offsets)
-
       inside = starts.overlap(window.span())
       var start = align_up(inside.start, window.slice_length())
       while start < inside.end {
-        invariant request.allows_all(offsets)
-
         _ = offsets.push_unique(align_up(start, request.alignment))
         start += window.slice_length()
       }

@@ -84,6 +84,10 @@ pub fn Protection.widenings(self, space: Space, setup: Setup) -> List<Widening> 
       invariant every widening in widenings { setup.can_load(widening.window) }
 
       window = window.doubled()
+
+      // Doubling keeps the number of slices, and makes them longer.
+      prove setup.can_load(window)
+
       cost = @safe_cost(space, window) else break
       widenings.push(Widening { index, window, cost })
     }

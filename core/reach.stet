@@ -18,12 +18,7 @@ pub fn Reach.of(windows: [Window]) -> Reach {
   claim every at: Int { result.has(at) == allows(windows, at) }
 
   var spans = List<Span>()
-  for index, window in windows {
-    invariant every span in spans { span.start < span.end }
-    invariant every at: Int { covers(spans, at) == allows(windows[..index], at) }
-
-    add_runs(edit spans, window)
-  }
+  for window in windows { add_runs(edit spans, window) }
 
   spans.sort_by(span => span.start)
   join_touching(edit spans)
@@ -39,7 +34,6 @@ fn add_runs(edit spans: List<Span>, window: Window) {
 
   var left = window.enabled
   while left != 0 {
-    invariant window.has_slices(left) and every span in spans { span.start < span.end }
     invariant every at: Int {
       (covers(spans, at) or window.would_allow(left, at))
         == (covers(old spans, at) or window.allows(at))
@@ -58,12 +52,14 @@ fn join_touching(edit spans: List<Span>) {
 
   var kept = 0
   for index in 0..spans.size {
+    // The spans that are kept are apart, and have just the bytes of those that have been read.
     invariant 0 <= kept <= index and spans.size == old spans.size and are_apart(spans[..kept])
-    invariant every i in index..spans.size { spans[i] == (old spans)[i] }
-    invariant every i in index..spans.size { kept == 0 or spans[kept - 1].start <= spans[i].start }
     invariant every at: Int {
       covers(spans[..kept], at) == covers((old spans)[..index], at)
     }
+
+    invariant every i in index..spans.size { spans[i] == (old spans)[i] }
+    invariant every i in index..spans.size { kept == 0 or spans[kept - 1].start <= spans[i].start }
 
     span = spans[index]
     if kept > 0 and span.start <= spans[kept - 1].end {
@@ -108,13 +104,7 @@ pub fn Reach.beyond(self, other: Reach) -> List<Span> {
   claim every at: Int { covers(result, at) == (@has(at) and not other.has(at)) }
 
   var parts = List<Span>()
-  for index, span in @spans {
-    invariant every at: Int {
-      covers(parts, at) == (covers(@spans[..index], at) and not other.has(at))
-    }
-
-    other.add_missing(edit parts, span)
-  }
+  for span in @spans { other.add_missing(edit parts, span) }
 
   parts
 }

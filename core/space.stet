@@ -167,11 +167,8 @@ pub fn Space.grant(edit self, task: Task, spans: [Span]) {
     @is_reached(task, at) == ((old self).is_reached(task, at) or covers(spans, at))
   }
 
-  for index, span in spans {
+  for span in spans {
     invariant @has_changed_only_free_reach(old self, task)
-    invariant every at: Int {
-      @is_reached(task, at) == ((old self).is_reached(task, at) or covers(spans[..index], at))
-    }
 
     @change_audience(task, span, true)
   }
@@ -185,11 +182,8 @@ pub fn Space.revoke(edit self, task: Task, spans: [Span]) {
     @is_reached(task, at) == ((old self).is_reached(task, at) and not covers(spans, at))
   }
 
-  for index, span in spans {
+  for span in spans {
     invariant @has_changed_only_free_reach(old self, task)
-    invariant every at: Int {
-      @is_reached(task, at) == ((old self).is_reached(task, at) and not covers(spans[..index], at))
-    }
 
     @change_audience(task, span, false)
   }

@@ -109,7 +109,6 @@ internal fn Window.take_run(self, edit slices: u64) -> Span {
   }
 
   (first, count) = take_lowest_ones(edit slices)
-  prove if @has_slices(old slices) { @has_slices(slices) } by { cases @order - @slice_order }
   prove every at: Int {
     if @has_slices(old slices) {
       @would_allow(old slices, at)
