@@ -62,21 +62,31 @@ Wasted bytes aren't lost, since the tasks that reach them use them first. Sharin
 The times are means on a server core, and not bounds. A call that changes settings searches the free runs, which takes longer with more tasks. With 256 tasks and 865,000 live blocks in 1 GiB, the mean is 2 to 3 µs, and 6% of requests are refused. The time to place a shared block in new windows grows with the square of its number of tasks, and is over a second for 1,000.
 
 ## What's proved and what's tested
-**Proved,** for calls that return:
-- No task ever has more windows than its count.
+The proofs are about calls that return, so they don't show that a call ends or never panics. They don't show that any request is accepted, either. The claims are in window_heap.stet.
+
+**Proved:**
+- No task ever has more windows than its count. Each window has the controller's number of slices, none shorter than `min_slice`, and no bit in its mask past the last.
+- An allocation returns a new, live block for just the tasks that were named. Its size is what was asked for, rounded up to the grain, and it's aligned as asked and to the grain.
+- A free succeeds just when the block is live, and that block is never live again. No call frees another block, or changes who it was given to.
+- An allocation or a free changes the settings of no task but the block's own.
 - A refused request changes nothing at all. Nor does a free that fails.
-- An allocation changes the settings of no task that it isn't for.
 - `first_fault` returns exactly the first byte of an access that's in no enabled slice of the task's windows.
 
-**Checked on every call that changes settings,** with a panic if it fails:
-- Each window is a power of two long, and aligned to its length.
-- A task gains or loses only free bytes of the heap, and a block is placed only where its tasks, and no others, can reach. These checks rely on the allocator's own records, which are only tested.
+**Checked on every call, by checks that are proved to be enough:**
+- A task can reach every byte of its live blocks, no byte of any other live block, and nothing outside the heap.
+- Live blocks are inside the heap, and don't overlap.
+- Each window is aligned to its length, which is a power of two.
 
-**Only tested,** mostly against a model of every byte, on random controllers:
-- A task can reach all of its live blocks, no other block, and nothing outside the heap.
-- Blocks are aligned and don't overlap, and freed memory can be used again.
-- If a block fits in its tasks' windows, none is widened or spent.
-- A request isn't refused if each of its tasks could cover the block by enabling slices, widening one window or spending one.
-- A free changes only the settings of the block's tasks, and leaves no empty slice on.
+The search for a place, the free lists and the narrowing of windows aren't proved to choose safely. So a call panics if it would give or take a byte that isn't free, put a block anywhere but in free bytes that just its tasks reach, or make a window that isn't aligned. The records that those checks read are proved to match the windows, so no call can return with one of these rules broken. That the checks never fail is only tested. An allocator that has panicked may be half changed, so don't use it again.
+
+**Only tested,** after each call of random traffic on random controllers. Small heaps are compared with a model of every byte, and heaps of up to 2^56 bytes with a model of runs of bytes.
+- If a block fits in slices that are on, no settings change. If it fits in its tasks' windows, none is widened or spent.
+- A request isn't refused if each of its tasks could cover the block by enabling slices, widening one window or spending one. So freed memory can be used again.
+- A free leaves no empty slice on, and no window that could be halved.
+- `usage` counts correctly.
+
+**Waste is only tested,** on small heaps and by examples:
+- If enabling slices will do, no place brings fewer bytes into reach.
+- Otherwise, each task takes the fewest bytes for its kind of change at the chosen place, and spends a window only if widening would take more. The place is no worse than the start of any run that widening could cover.
 
 The choice between widening and spending is a heuristic. It's measured, and doesn't always waste the least that's possible.
