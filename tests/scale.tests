@@ -16,3 +16,22 @@ test "freed blocks are soon found again behind many that are a little shorter" {
   offsets = longer.map(_ => heap.allocate(0, 136).offset)
   expect offsets.sorted() == longer.map(block => block.offset)
 }
+
+// A decoy is a gap that's nearly right for the request, but is too short or in the wrong place.
+test "no kind of request is slowed by many gaps that it can't use" {
+  (size, alignment, decoy_size) = each((4600, 1, 4096), (64, 64, 64), (4096, 4096, 4200))
+  tasks = List.filled_by(each(1, 2), task => task)
+  (count, period) = (1 << 17, 4 << (size - 1).bit_width())
+  var heap = Allocator.new(Setup { task_count: 2, heap_size: count * period })
+  var wanted = List<Block>(), decoys = List<Block>()
+  for _ in 0..count {
+    wanted.push(heap.allocate_shared(tasks, size, alignment))
+    _ = heap.allocate_shared(tasks, 8)
+    decoys.push(heap.allocate_shared(tasks, decoy_size))
+    _ = heap.allocate_shared(tasks, period - size - 8 - decoy_size)
+  }
+
+  for block in wanted + decoys { heap.free(block) }
+  offsets = wanted.map(_ => heap.allocate_shared(tasks, size, alignment).offset)
+  expect offsets.sorted() == wanted.map(block => block.offset)
+}
