@@ -84,7 +84,10 @@ pub fn Space.new(span: Span, task_count: Size) -> Space {
 pub fn Space.tasks_of(self, id: SegmentId) -> [Task] { @audiences.tasks(@segments[id].audience) }
 
 // Returns a gap of this audience that has room for a block, if there is one.
-pub fn Space.find_gap(self, audience: Audience, size: Int, alignment: Int) -> SegmentId? {
+pub fn Space.find_gap(edit self, audience: Audience, size: Int, alignment: Int) -> SegmentId? {
+  claim @keeps_setup(old self) and @keeps_blocks(old self) and @keeps_reach(old self)
+  claim if result is none { identical(self, old self) }
+
   bins = @bins[audience]
   var class = class_of(size)
   while bins.next_in_use(class) is some(found) {
@@ -92,14 +95,25 @@ pub fn Space.find_gap(self, audience: Audience, size: Int, alignment: Int) -> Se
     class = found + 1
   }
 
-  // No list starts with a gap that fits, but one that barely does may be further along.
-  var fitting: SegmentId? = none
+  // No list starts with a gap that fits, but one that barely does may be further along. So that
+  // the next requests needn't pass the same gaps, this goes as far again after the first that
+  // fits, and moves all that do to the front.
+  var fitting = List<SegmentId>(), credit = 0
   @each_gap(audience, size, id => {
-    if @has_room(id, size, alignment) { fitting = id }
-    fitting is none
+    if @has_room(id, size, alignment) { fitting.push(id) }
+    credit += if fitting.is_empty() { 1 } else { -1 }
+    credit > 0
   })
 
-  fitting
+  first = try fitting.first()
+  for id in fitting {
+    invariant @is_rearranged(old self)
+
+    @remove_from_bin(id)
+    @add_to_bin(id)
+  }
+
+  first
 }
 
 fn Space.has_room(self, id: SegmentId, size: Int, alignment: Int) -> Bool {

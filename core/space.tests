@@ -22,7 +22,8 @@ test "a gap that fits is found behind one of its class that doesn't" {
   blocks = [space.occupy_at(0, 70), space.occupy_at(70, 72), space.occupy_at(72, 140)]
   larger = space.vacate(blocks[0])
   _ = space.vacate(blocks[2])
-  expect space.find_gap(nobody, 69, 1) == larger and space.find_gap(nobody, 68, 16) == larger
+  (size, alignment) = each((69, 1), (68, 16))
+  expect space.find_gap(nobody, size, alignment) == larger
 }
 
 test "a steady turnover of blocks needs no more segments" {
