@@ -48,6 +48,14 @@ test "a window is spent where widening would waste more than its price" {
   expect heap.windows(0).size == 2 and heap.usage().wasted == 0
 }
 
+// No one window could cover the second block without reaching past the end of the heap.
+test "a block can start in a window that its task has, and end in a new one" {
+  var heap = heap_of(4096 + 32)
+  _ = heap.allocate(0, 4000)
+  expect heap.allocate(0, 128).offset == 4000
+  expect settings(heap, 0) == "4096 bytes at 0 [########], 256 bytes at 4096 [#.......]"
+}
+
 test "a window is narrowed when its blocks are all in one half" {
   var heap = heap_of(4096, windows_per_task: 1)
   _ = heap.allocate(0, 32)
