@@ -149,12 +149,6 @@ fn Model.shapes_around(self, at: Int) -> List<Shape> {
   }
 }
 
-// Returns each shape of window that could cover all of a block for this task.
-fn Model.shapes_covering(self, task: Int, start: Int, size: Int) -> List<Shape> {
-  @shapes_around(start)
-    .filter(shape => @grains(start, size).all(at => @could_enable(task, shape, at)))
-}
-
 // Whether one of the task's windows could take this shape, and still reach what it does now.
 fn Model.could_widen(self, task: Int, window: Settings, shape: Shape) -> Bool {
   window.shape.length < shape.length
@@ -165,10 +159,8 @@ fn Model.could_widen(self, task: Int, window: Settings, shape: Shape) -> Bool {
 pub fn Model.could_cover(self, ask: Ask, start: Int) -> Bool {
   ask.tasks.all(task => {
     @windows_could_cover(task, start, ask.size)
-      or @shapes_covering(task, start, ask.size).any(shape => {
-        @windows[task].size < @setup.windows_per_task
-          or @windows[task].any(window => @could_widen(task, window, shape))
-      })
+      or @least_by_widening(task, start, ask.size) is not none
+      or @least_by_spending(task, start, ask.size) is not none
   })
 }
 
@@ -184,36 +176,52 @@ fn Model.gain(self, task: Int, slices: [(Int, Int)]) -> Int {
 
 fn Shape.slice_at(self, at: Int) -> (Int, Int) { (at - at % @slice_length, @slice_length) }
 
-// The fewest bytes that a task could gain by enabling slices for a block, if that would cover it.
+fn Model.shapes(self, task: Int) -> List<Shape> { @windows[task].map(each => each.shape) }
+
+// Returns the slices of these windows that cover a block with the fewest bytes, if any cover it.
 // Slices that share a byte are nested, so the shortest one for each byte is best.
-pub fn Model.least_by_enabling(self, task: Int, start: Int, size: Int) -> Int? {
+fn Model.least_slices(
+  self,
+  task: Int,
+  shapes: [Shape],
+  start: Int,
+  size: Int,
+) -> List<(Int, Int)>? {
   var slices = List<(Int, Int)>()
   for at in @grains(start, size) {
-    shapes = @windows[task].map(each => each.shape).filter(shape => @could_enable(task, shape, at))
-    _ = slices.push_unique((try shapes.min_by(shape => shape.slice_length)).slice_at(at))
+    usable = shapes.filter(shape => @could_enable(task, shape, at))
+    _ = slices.push_unique((try usable.min_by(shape => shape.slice_length)).slice_at(at))
   }
 
-  @gain(task, slices)
+  slices
 }
 
-// The same, by widening one window until it can cover the whole block.
+// The fewest bytes that a task could gain by enabling slices for a block, if that would cover it.
+pub fn Model.least_by_enabling(self, task: Int, start: Int, size: Int) -> Int? {
+  @gain(task, try @least_slices(task, @shapes(task), start, size))
+}
+
+// The same, once one of its windows has been widened.
 pub fn Model.least_by_widening(self, task: Int, start: Int, size: Int) -> Int? {
   var gains = List<Int>()
-  for shape in @shapes_covering(task, start, size) {
-    for window in @windows[task].filter(each => @could_widen(task, each, shape)) {
-      needed = enabled_slice_starts(window) + @grains(start, size)
-      gains.push(@gain(task, needed.map(at => shape.slice_at(at))))
+  for index, window in @windows[task] {
+    var shapes = @shapes(task)
+    for shape in @shapes_around(window.shape.base) {
+      if not @could_widen(task, window, shape) { continue }
+      shapes[index] = shape
+      slices = @least_slices(task, shapes, start, size) else continue
+      gains.push(@gain(task, slices + enabled_slice_starts(window).map(at => shape.slice_at(at))))
     }
   }
 
   gains.min()
 }
 
-// The same, by spending a window.
+// The same, once it has spent a window.
 pub fn Model.least_by_spending(self, task: Int, start: Int, size: Int) -> Int? {
   if @windows[task].size == @setup.windows_per_task { return none }
-  @shapes_covering(task, start, size)
-    .map(shape => @gain(task, @grains(start, size).map(at => shape.slice_at(at))))
+  Set.of(@grains(start, size).flat_map(at => @shapes_around(at)))
+    .filter_map(shape => @gain(task, try @least_slices(task, @shapes(task) + [shape], start, size)))
     .min()
 }
 

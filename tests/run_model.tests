@@ -108,14 +108,15 @@ pub fn RunModel.fits_in_reach(self, ask: Ask) -> Bool {
 }
 
 pub fn RunModel.fits_in_windows(self, ask: Ask) -> Bool {
-  @fits_avoiding(ask, ask.tasks.flat_map(task => @beyond_windows(task)))
+  @fits_avoiding(ask, ask.tasks.flat_map(task => @beyond(@shapes(task), @harmless(task))))
 }
 
-// The bytes that a task couldn't reach even if it enabled every harmless slice.
-fn RunModel.beyond_windows(self, task: Int) -> List<Run> {
-  harmless = @harmless(task)
+fn RunModel.shapes(self, task: Int) -> List<Shape> { @windows[task].map(each => each.shape) }
+
+// The bytes that windows of these shapes couldn't reach even with every harmless slice enabled.
+fn RunModel.beyond(self, shapes: [Shape], harmless: [Run]) -> List<Run> {
   all_on = u64.max_value() >> (64 - @setup.slices_per_window)
-  slices = @windows[task].flat_map(window => enabled_slices(Settings { ..window, enabled: all_on }))
+  slices = shapes.flat_map(shape => enabled_slices(Settings { shape, enabled: all_on }))
   @without(slices.filter(slice => is_inside(slice, harmless)))
 }
 
@@ -133,24 +134,23 @@ fn RunModel.slice_lengths(self) -> List<Int> {
   lengths
 }
 
-// Returns each shape that one of a task's windows could be widened to.
-fn RunModel.wider_shapes(self, task: Int) -> List<Shape> {
+// Returns the shapes that a task's windows would have after each way of widening one.
+fn RunModel.widenings(self, task: Int) -> List<List<Shape>> {
   harmless = @harmless(task)
-  var shapes = List<Shape>()
-  for window in @windows[task] {
+  var widenings = List<List<Shape>>()
+  for index, window in @windows[task] {
+    var shapes = @shapes(task)
     slices = enabled_slices(window)
     for slice_length in @slice_lengths().filter(each => each > window.shape.slice_length) {
       if not slices.all(slice => is_inside(rounded_out(slice, slice_length), harmless)) { break }
       length = slice_length * @setup.slices_per_window
-      shapes.push(Shape {
-        base: window.shape.base - window.shape.base % length,
-        length,
-        slice_length,
-      })
+      base = window.shape.base - window.shape.base % length
+      shapes[index] = Shape { base, length, slice_length }
+      widenings.push(shapes)
     }
   }
 
-  shapes
+  widenings
 }
 
 // The shortest window that has a block has the shortest slices, so no other new one could do
@@ -167,10 +167,10 @@ fn RunModel.shortest_shape(self, block: Run) -> Shape {
 
 // Whether the block has a place where each task could reach it by making just one change.
 pub fn RunModel.fits_by_one_change(self, ask: Ask) -> Bool {
-  wider = ask.tasks.map(task => @wider_shapes(task))
+  choices = ask.tasks.map(task => [@shapes(task)] + @widenings(task))
 
   // The lowest such place is where a run, a slice or a window starts.
-  bases = (wider.join([]) + @windows.join([]).map(each => each.shape)).map(shape => shape.base)
+  bases = choices.join([]).join([]).map(shape => shape.base)
   var blocks = List<Run>()
   for run in @without(@barred(ask.tasks)).filter(each => each.end - each.start >= ask.size) {
     for start in bases + List.filled_by(57, order => run.start.round_up(1 << order)) {
@@ -180,16 +180,23 @@ pub fn RunModel.fits_by_one_change(self, ask: Ask) -> Bool {
   }
 
   for index, task in ask.tasks {
-    (beyond, harmless) = (@beyond_windows(task), @harmless(task))
+    harmless = @harmless(task)
+    beyond_each = choices[index].map(shapes => @beyond(shapes, harmless))
     has_spare = @windows[task].size < @setup.windows_per_task
     blocks.retain(block => {
-      not beyond.any(run => run.meets(block))
-        or wider[index].any(shape => could_cover(shape, block, harmless))
-        or (has_spare and could_cover(@shortest_shape(block), block, harmless))
+      rest = part_in(block, beyond_each[0]) else return true
+      beyond_each.any(beyond => part_in(block, beyond) is none)
+        or (has_spare and could_cover(@shortest_shape(rest), rest, harmless))
     })
   }
 
   not blocks.is_empty()
+}
+
+// Returns a block's bytes from the first that's in one of these ordered runs to the last.
+fn part_in(block: Run, runs: [Run]) -> Run? {
+  met = runs.filter(run => run.meets(block))
+  block.overlap(Run { start: (try met.first()).start, end: (try met.last()).end })
 }
 
 fn could_cover(shape: Shape, block: Run, harmless: [Run]) -> Bool {
