@@ -2,7 +2,7 @@
 import ./align { align_down, align_up, is_aligned, next_boundary }
 import ./audiences { Task }
 import ./pricing { Price }
-import ./protection { Protection, Widening }
+import ./protection { Change, Protection }
 import ./setup { Setup }
 import ./space { SegmentId, Space }
 import ./span { Span }
@@ -21,22 +21,20 @@ pub type NoPlace = out_of_memory | cannot_cover
 // Where the block goes, and the windows that each of the request's tasks needs for it.
 pub data Plan { block: Span, windows: List<List<Window>> }
 
-type Change = enable | widen(Widening) | spend(Window)
-
 // A task that's to be given the block, and what the current search may do for it. It has a price
 // only if it may spend a window.
-type Holder { protection: read Protection, widenings: List<Widening>, price: Price? }
+type Holder { protection: read Protection, widenings: List<Change>, price: Price? }
 
 // Whether the controller could load the task's windows after any change that it's allowed.
 spec fn Holder.is_loadable(self, setup: Setup) -> Bool {
   setup.can_load_all(@protection.windows)
     and (@price is none or @protection.windows.size < setup.windows_per_task)
-    and every widening in @widenings { setup.can_load(widening.window) }
+    and every widening in @widenings { widening.is_loadable(setup) }
 }
 
-// A way for a task to reach a block. Its cost is the bytes that it brings into reach, plus the
-// price of any window that it spends.
-data Offer { change: Change, cost: Int }
+// A way for a task to reach a block, which has no change if enabling slices will do. Its cost is
+// the bytes that it brings into reach, plus the price of any window that it spends.
+data Offer { change: Change?, cost: Int }
 
 // A stretch is a run of free bytes that no task outside the request can reach.
 // An inner place is at neither end of what a window could cover, so it would split that in two.
@@ -265,48 +263,57 @@ fn Holder.might_cover(self, stretch: Span) -> Bool {
     or @widenings.any(widening => widening.window.span().meets(stretch))
 }
 
+// A widened or new window only has to cover the part of the block that the task's windows can't.
 fn Holder.best_offer(self, setup: Setup, block: Span, stretch: Span, clearing: Span) -> Offer? {
-  claim if result is some(offer) {
-    match offer.change {
-      :enable => true
-      :widen(widening) => @widenings.has(widening)
-      :spend(window) => @price is not none and (not setup.is_valid() or setup.can_load(window))
-    }
+  claim if setup.is_valid() and @is_loadable(setup) and result?.change is some(change) {
+    change.is_loadable(setup)
   }
 
-  reach = @protection.reach
-  var covered = block
-  if @protection.slices_for(block, clearing, (_, slice) => { covered = covered.hull(slice) }) {
-    return Offer { change: :enable, cost: reach.missing_size(covered) }
+  rest = @protection.beyond_windows(block, clearing)
+  if rest.is_empty() {
+    cost = @protection.cost_of(none, block, clearing) else panic("the windows cover the block")
+    return Offer { change: none, cost }
   }
 
   var best: Offer? = none
-  for widening in @widenings {
-    window = widening.window
-    if not can_cover(window, block, clearing) { continue }
-    var cost = widening.cost
-    window.each_run(window.slices_touching(block) & ~window.enabled, run => {
-      cost += reach.missing_size(run)
-    })
-
-    if best is not some(other) or cost < other.cost {
-      best = Offer { change: :widen(widening), cost }
-    }
+  for change in @widenings {
+    if not can_cover(change.window, rest, clearing) { continue }
+    cost = @protection.cost_of(change, block, clearing) else continue
+    if best is not some(other) or cost < other.cost { best = Offer { change, cost } }
   }
 
   price = @price else return best
-  window = setup.shortest_window(block)
-  if not can_cover(window, block, clearing) { return best }
-  cost = reach.missing_size(window.slices_around(block)) + price.at(block.start, stretch)
-  if best is some(other) and other.cost <= cost {
-    best
-  } else {
-    Offer { change: :spend(window), cost }
-  }
+  spent = @new_window_offer(setup, block, rest, clearing) else return best
+  cost = spent.cost + price.at(rest.start, stretch)
+  if best is some(other) and other.cost <= cost { best } else { Offer { ..spent, cost } }
 }
 
-fn can_cover(window: Window, block: Span, clearing: Span) -> Bool {
-  window.whole_slices_in(clearing).contains(block)
+// Returns the cheapest new window for the rest of a block, before its price. That's the shortest,
+// unless a longer one saves enabling a long slice of another window.
+fn Holder.new_window_offer(self, setup: Setup, block: Span, rest: Span, clearing: Span) -> Offer? {
+  claim if setup.is_valid() and result?.change is some(change) {
+    change.index == @protection.windows.size and setup.can_load(change.window)
+  }
+
+  var best: Offer? = none, window = setup.shortest_window(rest)
+  while can_cover(window, rest, clearing) {
+    invariant if setup.is_valid() { setup.can_load(window) }
+    invariant if setup.is_valid() and best?.change is some(made) {
+      made.index == @protection.windows.size and setup.can_load(made.window)
+    }
+
+    change = Change { index: @protection.windows.size, window, cost: 0 }
+    cost = @protection.cost_of(change, block, clearing) else panic("this window covers the rest")
+    if best is not some(other) or cost < other.cost { best = Offer { change, cost } }
+    if window.span().contains(block) { break }
+    window = window.doubled()
+  }
+
+  best
+}
+
+fn can_cover(window: Window, span: Span, clearing: Span) -> Bool {
+  window.whole_slices_in(clearing).contains(span)
 }
 
 // Returns the task's windows as they will be once they reach the block.
@@ -317,19 +324,17 @@ fn Holder.windows_for(self, setup: Setup, space: Space, chosen: Candidate) -> Li
   offer =
     @best_offer(setup, block, chosen.stretch, clearing) else panic("the search found an offer here")
   var windows = copy @protection.windows
-  match offer.change {
-    :enable => {
-      _ = @protection.slices_for(block, clearing, (index, slice) => windows[index].cover(slice))
-    }
-    :widen(widening) => {
-      windows[widening.index] = widening.window
-      windows[widening.index].cover(block)
-    }
-    :spend(window) => {
-      windows.push(window)
-      windows[windows.size - 1].cover(block)
+  if offer.change is some(change) {
+    if change.index == windows.size {
+      windows.push(change.window)
+    } else {
+      windows[change.index] = change.window
     }
   }
+
+  _ = @protection.slices_for(offer.change, block, clearing, (index, slice) => {
+    windows[index].cover(slice)
+  })
 
   windows
 }

@@ -76,3 +76,12 @@ test "a window is spent in its own best place, and not where widening would have
   scene.setup = Setup { ..scene.setup, windows_per_task: 13, headroom: 1080 }
   expect scene.place(8, 512) == "1024: 64 bytes at 0 [########], 64 bytes at 1024 [#.......]"
 }
+
+// The shortest window for the last 32 bytes would leave the rest to a slice of 256.
+test "a new window takes more of a block if that saves enabling a long slice" {
+  var scene = Scene.new(0, 704)
+  scene.give(bytes(0, 256), 8)
+  holder = Holder { protection: scene.protection, widenings: [], price: none }
+  offer = holder.new_window_offer(scene.setup, bytes(448, 544), bytes(512, 544), bytes(0, 704))
+  expect offer?.cost == 256
+}

@@ -38,9 +38,46 @@ fn Protection.harmless_run_at(self, space: Space, offset: Int) -> Span? {
   @reach.run_at(offset) else space.segments[try space.gap_at(offset)].span
 }
 
-// Visits the slices to enable for a block, by their window's index and their bytes. It takes the
-// shortest that stay inside the clearing, and returns false if they can't cover the block.
-pub fn Protection.slices_for(self, block: Span, clearing: Span, visit: fn(Int, Span)) -> Bool {
+// Returns a block's bytes from the first to the last that no slice inside the clearing has. It's
+// empty if enabling slices could cover the block.
+pub fn Protection.beyond_windows(self, block: Span, clearing: Span) -> Span {
+  var rest = block
+  while @usable_run_at(rest.start, clearing) is some(run) { rest.start = run.end }
+  while not rest.is_empty() and @usable_run_at(rest.end - 1, clearing) is some(run) {
+    rest.end = run.start
+  }
+
+  rest
+}
+
+fn Protection.usable_run_at(self, offset: Int, clearing: Span) -> Span? {
+  for window in @windows {
+    run = window.whole_slices_in(clearing)
+    if run.start <= offset < run.end { return run }
+  }
+
+  none
+}
+
+// A window that could replace the one at this index, or else follow the last. The cost is the bytes
+// that it brings into reach before any slice is enabled for a block.
+pub data Change { index: Int, window: Window, cost: Int }
+
+// Whether the controller has a window at that index, and could load this one into it.
+pub spec fn Change.is_loadable(self, setup: Setup) -> Bool {
+  @index < setup.windows_per_task and setup.can_load(@window)
+}
+
+// Visits the slices to enable for a block after any change, by their window's index and their
+// bytes. It takes the shortest that stay inside the clearing, and returns false if they can't cover
+// the block.
+pub fn Protection.slices_for(
+  self,
+  change: Change?,
+  block: Span,
+  clearing: Span,
+  visit: fn(Int, Span),
+) -> Bool {
   var at = block.start
   while at < block.end {
     if @reach.run_at(at) is some(run) {
@@ -49,12 +86,12 @@ pub fn Protection.slices_for(self, block: Span, clearing: Span, visit: fn(Int, S
     }
 
     var best: (Int, Span)? = none
-    for index, window in @windows {
-      if not window.base <= at < window.end() { continue }
+    @each_window_after(change, (index, window) => {
+      if not window.base <= at < window.end() { return }
       slice = window.slice_span(window.slice_at(at))
       is_shorter = best is not some((_, other)) or slice.size() < other.size()
       if is_shorter and clearing.contains(slice) { best = (index, slice) }
-    }
+    })
 
     (index, slice) = best else return false
     visit(index, slice)
@@ -64,24 +101,43 @@ pub fn Protection.slices_for(self, block: Span, clearing: Span, visit: fn(Int, S
   true
 }
 
-// A window that could replace the one at this index. The cost is the bytes it brings into reach.
-pub data Widening { index: Int, window: Window, cost: Int }
+fn Protection.each_window_after(self, change: Change?, visit: fn(Int, Window)) {
+  if change is some(made) { visit(made.index, made.window) }
+  for index, window in @windows {
+    if change?.index != index { visit(index, window) }
+  }
+}
+
+// Counts the bytes that come into reach with any change and the slices for a block, if they'd do.
+pub fn Protection.cost_of(self, change: Change?, block: Span, clearing: Span) -> Int? {
+  var covered = block
+  fits = @slices_for(change, block, clearing, (_, slice) => { covered = covered.hull(slice) })
+  if not fits { return none }
+
+  var cost = @reach.missing_size(covered)
+  made = change else return cost
+  made.window.each_run(made.window.enabled, run => {
+    cost -= @reach.missing_size(run.overlap(covered))  // The change's own cost counts these.
+  })
+
+  cost + made.cost
+}
 
 // Lists every length that each window could safely be widened to, up to one that has the whole
 // heap.
-pub fn Protection.widenings(self, space: Space, setup: Setup) -> List<Widening> {
+pub fn Protection.widenings(self, space: Space, setup: Setup) -> List<Change> {
   proved require setup.can_load_all(@windows)
-  claim every widening in result { setup.can_load(widening.window) }
+  claim every widening in result { widening.is_loadable(setup) }
 
   heap = Span { start: setup.heap_start, end: setup.heap_end() }
-  var widenings = List<Widening>()
+  var widenings = List<Change>()
   for index in 0..@windows.size {
-    invariant every widening in widenings { setup.can_load(widening.window) }
+    invariant every widening in widenings { widening.is_loadable(setup) }
 
     var window = @windows[index]
     while not window.span().contains(heap) {
       invariant setup.can_load(window)
-      invariant every widening in widenings { setup.can_load(widening.window) }
+      invariant every widening in widenings { widening.is_loadable(setup) }
 
       window = window.doubled()
 
@@ -89,7 +145,7 @@ pub fn Protection.widenings(self, space: Space, setup: Setup) -> List<Widening> 
       prove setup.can_load(window)
 
       cost = @safe_cost(space, window) else break
-      widenings.push(Widening { index, window, cost })
+      widenings.push(Change { index, window, cost })
     }
   }
 
