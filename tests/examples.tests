@@ -48,6 +48,12 @@ test "a window is spent where widening would waste more than its price" {
   expect heap.windows(0).size == 2 and heap.usage().wasted == 0
 }
 
+test "a block that widens a window needn't be at either end of the free bytes" {
+  var heap = Allocator.new(Setup { task_count: 1, heap_size: 1024, headroom: 0 })
+  expect [8, 320, 200].map(size => heap.allocate(0, size).offset) == [0, 8, 416]
+  expect heap.usage().wasted == 48
+}
+
 // No one window could cover the second block without reaching past the end of the heap.
 test "a block can start in a window that its task has, and end in a new one" {
   var heap = heap_of(4096 + 32)
