@@ -83,11 +83,10 @@ fn expect_least_waste(before: Model, after: Model, ask: Ask, offset: Int) {
     return
   }
 
-  // Otherwise there's none at the start of any run of places that widening would cover.
-  step = max(ask.alignment, before.setup.grain)
-  costs =
-    Map.of_pairs(places.filter_map(start => (start, try before.least_without_spending(ask, start))))
-  for start, cost in costs { expect costs.has(start - step) or total <= cost }
+  // Otherwise there's none where widening would be cheaper.
+  for start in places {
+    if before.least_without_spending(ask, start) is some(cost) { expect total <= cost }
+  }
 }
 
 fn Trial.free(edit self, index: Int) {
@@ -170,5 +169,5 @@ test "the rules hold through random requests on a random controller" (seed: u64)
 }
 
 test "the rules hold where a block was once put at an edge that wasted more" {
-  run_small_trial(each(12_982, 55_621))
+  run_small_trial(each(136, 12_982, 55_621))
 }
