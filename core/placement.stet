@@ -154,7 +154,6 @@ fn search(
   claim if result is some(chosen) { request.is_met_by(chosen.block) }
 
   var best: Candidate? = none, offsets = List<Int>(), clearings = List<Span>()
-  is_only_enabling = holders.all(holder => holder.widenings.is_empty() and holder.price is none)
   for stretch in stretches {
     invariant if best is some(leader) { request.is_met_by(leader.block) }
 
@@ -175,12 +174,12 @@ fn search(
     }
 
     first_inner = offsets.size
-    if is_only_enabling { add_slice_starts(edit offsets, holders, stretch, request) }
+    add_slice_starts(edit offsets, holders, stretch, request)
 
     for index, offset in offsets {
       block = Span { start: offset, end: offset + request.size }
       if not stretch.contains(block) { continue }
-      cost = total_cost(setup, holders, block, stretch, clearings) else continue
+      cost = total_cost(setup, holders, block, stretch, clearings, best?.cost) else continue
       candidate = Candidate { block, stretch, cost, is_inner: index >= first_inner }
       if best is not some(leader) or candidate.beats(leader) { best = candidate }
     }
@@ -189,17 +188,19 @@ fn search(
   best
 }
 
-// Returns none if some holder has no way to reach the block.
+// Returns none if some holder has no way to reach the block, or as soon as it's over the limit.
 fn total_cost(
   setup: Setup,
   holders: [Holder],
   block: Span,
   stretch: Span,
   clearings: [Span],
+  limit: i128?,
 ) -> i128? {
   var total: i128 = 0
   for index, holder in holders {
     total += (try holder.best_offer(setup, block, stretch, clearings[index])).cost
+    if limit is some(most) and total > most { return none }
   }
 
   total
@@ -224,14 +225,14 @@ fn add_slice_starts(edit offsets: List<Int>, holders: [Holder], stretch: Span, r
 
   starts = Span { start: stretch.start + 1, end: stretch.end - request.size + 1 }
   for holder in holders {
-    for window in holder.protection.windows {
+    holder.each_window(window => {
       inside = starts.overlap(window.span())
       var start = align_up(inside.start, window.slice_length())
       while start < inside.end {
         _ = offsets.push_unique(align_up(start, request.alignment))
         start += window.slice_length()
       }
-    }
+    })
   }
 }
 
@@ -277,6 +278,7 @@ fn Holder.best_offer(self, setup: Setup, block: Span, stretch: Span, clearing: S
 
   var best: Offer? = none
   for change in @widenings {
+    if best is some(other) and other.cost <= change.cost { continue }
     if not can_cover(change.window, rest, clearing) { continue }
     cost = @protection.cost_of(change, block, clearing) else continue
     if best is not some(other) or cost < other.cost { best = Offer { change, cost } }
