@@ -44,6 +44,19 @@ test "a window is given back once another reaches all that it does" {
   expect ours.windows.map(window => window.length()) == [8192]
 }
 
+test "a window is given back once two others reach all that it does between them" {
+  var windows: List<Window> = [
+    Window.around(0, 11, 8),
+    Window.around(0, 12, 9),
+    Window.around(0, 13, 10),
+  ]
+  for index, slices in [u64(0b11_1100), 0b1111_0100, 0b1_0001] { windows[index].enable(slices) }
+
+  var space = Space.new(bytes(0, 8192), 1), ours = Protection.new(0)
+  ours.load(edit space, windows)
+  expect ours.windows.map(window => window.length()) == [4096, 8192]
+}
+
 test "a slice goes off once all of it is free, and a window with its last slice" {
   var space = Space.new(bytes(0, 1024), 1)
   var ours = Protection.new(0)
