@@ -68,3 +68,25 @@ test "a slice goes off once all of it is free, and a window with its last slice"
   ours.trim(edit space, bytes(0, 1024), usual)
   expect ours.windows.is_empty()
 }
+
+// Describes a window of eight slices in the first 256 bytes.
+data Sketch { offset: u8, slice_order: Int where 2 <= it <= 5, enabled: u8 }
+
+test "the windows that are kept reach the same bytes, and each is needed" (sketches: [Sketch]) {
+  windows = sketches.map(sketch => {
+    var window = Window.around(sketch.offset, sketch.slice_order + 3, sketch.slice_order)
+    window.enable(sketch.enabled)
+    window
+  })
+
+  var space = Space.new(bytes(0, 256), 1), ours = Protection.new(0)
+  ours.load(edit space, windows)
+  counts = List.filled_by(256, at => ours.windows.count(window => window.reaches(at)))
+  for at, count in counts {
+    expect (count > 0) == windows.any(window => window.reaches(at))
+  }
+
+  for kept in ours.windows {
+    expect counts.size.any_below(at => counts[at] == 1 and kept.reaches(at))
+  }
+}
