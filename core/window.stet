@@ -159,12 +159,15 @@ internal fn Window.halves(self) -> (Window, Window) {
   (lower, Window.around(lower.end(), lower.order, lower.slice_order))
 }
 
-// Whether this window reaches every byte that the other does.
-internal fn Window.subsumes(self, other: Window) -> Bool {
-  if not @span().contains(other.span()) { return false }
-  var needed: u64 = 0
-  other.each_run(other.enabled, run => { needed |= @slices_touching(run) })
-  needed & ~@enabled == 0
+// Whether this window reaches a byte that none of the others does.
+internal fn Window.reaches_beyond(self, others: [Window]) -> Bool {
+  var left = @enabled
+  while left != 0 {
+    run = @take_run(edit left)
+    if first_fault(others, run.start, run.size()) is not none { return true }
+  }
+
+  false
 }
 
 // Simulates an access. Returns the offset of its first byte that no window reaches, if any.

@@ -49,6 +49,7 @@ test "doubling a window joins its slices in pairs" {
   var upper = Window.around(768, 8, 5)
   upper.enable(0b1000_0110)
   expect "{upper.doubled()}" == "512 bytes at 512 [....##.#]"
-  expect upper.doubled().subsumes(upper) and not upper.subsumes(upper.doubled())
-  expect sample(0b111).subsumes(sample(0b101)) and not sample(0b110).subsumes(sample(0b101))
+  expect upper.doubled().reaches_beyond([upper]) and not upper.reaches_beyond([upper.doubled()])
+  expect sample(0b101).reaches_beyond([sample(0b110)])
+  expect not sample(0b101).reaches_beyond([sample(0b111)])
 }
