@@ -117,6 +117,8 @@ pub fn Allocator.allocate(edit self, task: Int, size: Int, alignment: Int = 1) -
   claim if fails { identical(self, old self) }
   claim if succeeds { @has_added(old self, result, [task]) }
   claim if succeeds { result.answers(size, alignment, @setup.grain) }
+  claim @makes_sense([task], size, alignment)
+    == (succeeds or fails :out_of_memory or fails :cannot_cover)
   claim every other in 0..@protections.size {
     other == task or identical(@protections[other], old @protections[other])
   }
@@ -131,6 +133,8 @@ pub fn Allocator.allocate_shared(edit self, tasks: [Int], size: Int, alignment: 
   claim if fails { identical(self, old self) }
   claim if succeeds { @has_added(old self, result, tasks) }
   claim if succeeds { result.answers(size, alignment, @setup.grain) }
+  claim @makes_sense(tasks, size, alignment)
+    == (succeeds or fails :out_of_memory or fails :cannot_cover)
   claim every other in 0..@protections.size {
     tasks.has(other) or identical(@protections[other], old @protections[other])
   }
@@ -150,9 +154,12 @@ pub fn Allocator.allocate_shared(edit self, tasks: [Int], size: Int, alignment: 
 }
 
 fn Allocator.place(edit self, tasks: [Int], size: Int, alignment: Int) -> Block fails Refusal {
+  proved require not tasks.is_empty()
   claim if fails { identical(self, old self) }
   claim if succeeds { @has_added(old self, result, tasks) }
   claim if succeeds { result.answers(size, alignment, @setup.grain) }
+  claim @makes_sense(tasks, size, alignment)
+    == (succeeds or fails :out_of_memory or fails :cannot_cover)
   claim @protections.size == old @protections.size
   claim every other in 0..@protections.size {
     tasks.has(other) or identical(@protections[other], old @protections[other])
@@ -307,6 +314,14 @@ pub spec fn Allocator.reaches(self, task: Int, offset: Int) -> Bool {
 
 pub spec fn Allocator.is_in_heap(self, offset: Int) -> Bool {
   @setup.heap_start <= offset < @setup.heap_start + @setup.heap_size
+}
+
+// Whether a request can only be refused for lack of a place.
+pub spec fn Allocator.makes_sense(self, tasks: [Int], size: Int, alignment: Int) -> Bool {
+  tasks.size > 0
+    and size > 0
+    and alignment.is_power_of_two()
+    and every task in tasks { 0 <= task < @setup.task_count }
 }
 
 // Whether the request that returned this block named this task.
