@@ -1,6 +1,9 @@
 # Notes
 
 ## Open questions about the spec
+- Does "room inside its existing windows is tried first" hold for each task of a shared block, when only some of them have room? Here it doesn't: once any of them needs a change, the cheapest place wins. So in 64 KiB with 4 tasks, `allocate(0, 32)` and then `allocate_shared([0, 1], 32)` widens task 0's window, though seven of its slices are free, and wastes 1,984 bytes. The alternative is to change as few tasks' windows as possible. The benchmark's shared workloads are then first refused at 18% and 56% full, and not at 42% and 77%.
+- May one request widen or spend several of a task's windows? Here it may not, so an empty heap of 63 KiB at 0x2000_0400 refuses a block of over 56 KiB, which two windows could cover. The alternative lets one block use up a task's windows.
+- Will a program mix up the blocks of two allocators with the same offsets, as it might after starting a heap afresh? Here that can free the wrong block (see below). The alternative is an id for each allocator, which the caller would have to give, or else grant the package random numbers.
 - It gives no numbers for the controller. So the caller gives them: how many windows a task has, how many slices a window has, and how short a slice can be.
 - It doesn't say what happens where a task's windows overlap. Here a byte can be reached if any of them has it in an enabled slice, and one access may cross from one window to another.
 - It doesn't mention read-only access. Every task that's given a block has the same access to it.
@@ -16,11 +19,12 @@
 7. A block is inside the heap, and has the size and the alignment that were asked for.
 8. An allocation or a free changes only the settings of the block's tasks.
 9. If a block fits in its tasks' windows, it goes where it brings the fewest bytes into reach.
+10. A request isn't refused if each of its tasks could cover the block with all of its windows together, after widening or spending at most one.
 
 ## Other rules
 - A shared block's tasks are fixed when it's allocated. One can't leave it or join it later.
 - `free` doesn't ask which task is calling. The kernel that holds the `Block` decides who may free it.
-- A `Block` belongs to the allocator that returned it. Another allocator refuses it, unless it has handed out an identical one.
+- A `Block` belongs to the allocator that returned it. Another allocator refuses it, unless it has handed out an identical one, which it then frees, whoever that was given to. Heaps whose offsets don't overlap never have identical blocks.
 - A task can reach the free bytes in its enabled slices, so an overrun into them doesn't fault.
 - A request for 0 bytes is refused, and an access of 0 bytes is always allowed.
 - Asking for the windows of a task that doesn't exist, or simulating its access, is the caller's bug and panics. `has_task` tests for one.

@@ -37,29 +37,29 @@ demo/main.stet is a longer example, which shows windows being spent, widened and
 
 A `Setup` needs `task_count` and `heap_size`. By default a task has 4 windows of 8 slices, a slice is at least 32 bytes, and sizes are rounded up to 8. If the heap doesn't start at 0, give its real address as `heap_start`, since windows are aligned by offset. core/setup.stet describes every field.
 
-After an allocation or a free, reload the windows of that block's tasks. Clear a block before you free it if its contents are secret, since its bytes can come into another task's reach at any later call.
+After an allocation or a free, reload the windows of that block's tasks. Clear a block before you free it if its contents are secret, since its bytes can come into another task's reach at any later call. A new block isn't cleared, and another task may have written to its bytes while they were free.
 
 ## How a block is placed
 1. In slices that are already on for just its tasks. No settings change.
 2. Otherwise by enabling slices in their windows, bringing the fewest bytes into reach.
-3. Otherwise by widening a window or spending a new one, whichever costs less. Both cost the bytes that they bring into reach. A new window also has a price, which rises as the task runs short of them, and where it would have little room to widen.
+3. Otherwise by widening a window or spending a new one, whichever costs less. That window only has to cover what the task's others can't. Both cost the bytes that they bring into reach. A new window also has a price, which rises as the task runs short of them, and where it would have little room to widen.
 
-A free switches off the slices that it empties, narrows a window that's half empty, and gives back one that's no longer needed. Blocks never move, so a request can be refused while memory is free. To leave room to widen, tasks' first windows are spread over about half of the heap. Ask for any larger block first, or lower the setup's `headroom`.
+A free switches off the slices that it empties, narrows a window that's half empty, and gives back one that reaches nothing that the task's others don't. Blocks never move, so a request can be refused while memory is free. To leave room to widen, tasks' first windows are spread over about half of the heap, or all of it if each has just one. Ask for any larger block first, or lower the setup's `headroom`.
 
 ## How well it does
 bench/main.stet runs random traffic on 20 seeds. Tasks have 4 windows of 8 slices unless it says otherwise, and shared blocks go to neighbors in a ring. The last three columns are for a heap that's kept half full.
 
 | Workload | Full at first refusal: mean (least) | Heap wasted | Requests refused | An allocation and a free |
 |-|-:|-:|-:|-:|
-| 64 KiB, 8 tasks, blocks to 512 B | 88% (85%) | 26% | 0% | 0.25 µs |
+| 64 KiB, 8 tasks, blocks to 512 B | 88% (85%) | 27% | 0% | 0.25 µs |
 | 1 MiB, 16 tasks, blocks to 512 B | 92% (89%) | 16% | 0% | 0.2 µs |
-| 1 MiB, 16 tasks, blocks to 16 KiB | 73% (66%) | 22% | 1% | 0.9 µs |
+| 1 MiB, 16 tasks, blocks to 16 KiB | 73% (66%) | 22% | 1% | 1 µs |
 | 1 MiB, 16 tasks, blocks to 2 KiB, 10% shared | 42% (16%) | 38% | 0.5% | 0.4 µs |
-| The same, with 8 windows | 77% (62%) | 35% | 0.004% | 0.5 µs |
+| The same, with 8 windows | 77% (62%) | 36% | 0.003% | 0.6 µs |
 
 Wasted bytes aren't lost, since the tasks that reach them use them first. Sharing is what runs tasks out of windows, so a task that shares with several groups needs more than four to fill the heap.
 
-The times are means on a server core, and not bounds. A call that changes settings searches the free runs, which takes longer with more tasks. With 256 tasks and 865,000 live blocks in 1 GiB, the mean is 2 to 3 µs, and 6% of requests are refused. The time to place a shared block in new windows grows with the square of its number of tasks, and is over a second for 1,000.
+The times are means on a server core, and not bounds. A call that changes settings or is refused searches the free runs, which takes longer with more tasks, and with more gaps that the block nearly fits. With 256 tasks and 865,000 live blocks in 1 GiB, the mean is about 3 µs, and 6% of requests are refused. The time to place a shared block in new windows grows with the square of its number of tasks, and is about 30 ms for 100 and 3 s for 1,000. `Allocator.new` takes about 200 bytes for each task, whether or not it's ever used.
 
 ## What's proved and what's tested
 The proofs are about calls that return, so they don't show that a call ends or never panics. They don't show that any request is accepted, either. The claims are in window_heap.stet.
@@ -67,6 +67,7 @@ The proofs are about calls that return, so they don't show that a call ends or n
 **Proved:**
 - No task ever has more windows than its count. Each window has the controller's number of slices, none shorter than `min_slice`, and no bit in its mask past the last.
 - An allocation returns a new, live block for just the tasks that were named. Its size is what was asked for, rounded up to the grain, and it's aligned as asked and to the grain.
+- A request is refused as making no sense just when it has no tasks, an unknown task, a size below 1 or an alignment that isn't a power of two. Any other succeeds, or fails with `out_of_memory` or `cannot_cover`.
 - A free succeeds just when the block is live, and that block is never live again. No call frees another block, or changes who it was given to.
 - An allocation or a free changes the settings of no task but the block's own.
 - A refused request changes nothing at all. Nor does a free that fails.
@@ -81,12 +82,12 @@ The search for a place, the free lists and the narrowing of windows aren't prove
 
 **Only tested,** after each call of random traffic on random controllers. Small heaps are compared with a model of every byte, and heaps of up to 2^56 bytes with a model of runs of bytes.
 - If a block fits in slices that are on, no settings change. If it fits in its tasks' windows, none is widened or spent.
-- A request isn't refused if each of its tasks could cover the block by enabling slices, widening one window or spending one. So freed memory can be used again.
+- A request isn't refused if each of its tasks could cover the block by enabling slices, after widening or spending at most one window. So freed memory can be used again.
 - A free leaves no empty slice on, and no window that could be halved.
 - `usage` counts correctly.
 
 **Waste is only tested,** on small heaps and by examples:
 - If enabling slices will do, no place brings fewer bytes into reach.
-- Otherwise, each task takes the fewest bytes for its kind of change at the chosen place, and spends a window only if widening would take more. The place is no worse than the start of any run that widening could cover.
+- Otherwise, each task takes the fewest bytes for its kind of change at the chosen place, and spends a window only if widening would take more. No place would take fewer bytes if the tasks that couldn't enable slices there each widened a window.
 
 The choice between widening and spending is a heuristic. It's measured, and doesn't always waste the least that's possible.
