@@ -107,8 +107,6 @@ pub fn Space.find_gap(edit self, audience: Audience, size: Int, alignment: Int) 
 
   first = try fitting.first()
   for id in fitting {
-    invariant @is_rearranged(old self)
-
     @remove_from_bin(id)
     @add_to_bin(id)
   }

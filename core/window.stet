@@ -86,11 +86,6 @@ internal fn Window.whole_slices_in(self, span: Span) -> Span {
   Span { start: align_up(span.start, step), end: align_down(span.end, step) }.overlap(@span())
 }
 
-// Rounds a span that's inside this window out to whole slices.
-internal fn Window.slices_around(self, span: Span) -> Span {
-  Span { start: align_down(span.start, @slice_length()), end: align_up(span.end, @slice_length()) }
-}
-
 // Visits the bytes of each unbroken run of slices in a mask.
 internal fn Window.each_run(self, slices: u64, visit: fn(Span)) {
   var left = slices
