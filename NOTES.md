@@ -1,31 +1,34 @@
 # Notes
 
 ## Open questions about the spec
-- Does "room inside its existing windows is tried first" hold for each task of a shared block, when only some of them have room? Here it doesn't: once any of them needs a change, the cheapest place wins. So in 64 KiB with 4 tasks, `allocate(0, 32)` and then `allocate_shared([0, 1], 32)` widens task 0's window, though seven of its slices are free, and wastes 1,984 bytes. The alternative is to change as few tasks' windows as possible. The benchmark's shared workloads are then first refused at 18% and 56% full, and not at 42% and 77%.
-- May one request widen or spend several of a task's windows? Here it may not, so an empty heap of 63 KiB at 0x2000_0400 refuses a block of over 56 KiB, which two windows could cover. The alternative lets one block use up a task's windows.
-- Will a program mix up the blocks of two allocators with the same offsets, as it might after starting a heap afresh? Here that can free the wrong block (see below). The alternative is an id for each allocator, which the caller would have to give, or else grant the package random numbers.
-- It gives no numbers for the controller. So the caller gives them: how many windows a task has, how many slices a window has, and how short a slice can be.
-- It doesn't say what happens where a task's windows overlap. Here a byte can be reached if any of them has it in an enabled slice, and one access may cross from one window to another.
-- It doesn't mention read-only access. Every task that's given a block has the same access to it.
-- It doesn't say whether "as few bytes as it can" is for one request or for the heap's life. Within a task's windows it's the fewest for that request. Where a window has to be widened or spent, some bytes are wasted now so that later requests aren't refused.
+- Does "programs written for today's package still build" cover one that takes a `Window` apart by a pattern with all four of its old fields and no `..`? Here it doesn't: a window says its kind in a fifth field, and Stet makes such a pattern name it or end with `..`. The alternative is a second type and a second call for read-only windows, so that `windows` would no longer return all that the kernel has to load.
 
 ## Rules that must always hold
-1. A task can reach every byte of its live blocks.
-2. A task can reach no byte of a block that it wasn't given, and nothing outside the heap.
-3. No task has more windows than the controller gives it, and the controller can load each one: it's a power of two long, is aligned to its length, and has the controller's number of slices, none too short, and no bit for any other.
-4. If a block fits in the windows that its tasks already have, no window is widened or spent.
-5. A refused request changes nothing.
-6. No two live blocks overlap, and freed memory can be used again.
-7. A block is inside the heap, and has the size and the alignment that were asked for.
-8. An allocation or a free changes only the settings of the block's tasks.
-9. If a block fits in its tasks' windows, it goes where it brings the fewest bytes into reach.
-10. A request isn't refused if each of its tasks could cover the block with all of its windows together, after widening or spending at most one.
+A block's tasks are its writers and its readers. A writer uses its writable windows for the block, and a reader its read-only ones. Rules 5, 10 and 11 are about the windows of that kind.
+
+1. A task can read every byte of its live blocks, and write every byte of those that it's a writer of.
+2. A task can write no byte of any other live block, and read none of a block that it wasn't given. It can reach nothing outside the heap.
+3. No byte, free or not, is in both a writable and a read-only enabled slice of one task.
+4. No task has more windows than the controller gives it, both kinds together, and the controller can load each one: it's a power of two long, is aligned to its length, and has the controller's number of slices, none too short, and no bit for any other.
+5. If a block fits in the windows that all of its tasks already have, no window is widened or spent. This is for the request as a whole: if any of its tasks must widen or spend, the cheapest place wins.
+6. A refused request changes nothing.
+7. No two live blocks overlap, and freed memory can be used again.
+8. A block is inside the heap, and has the size and the alignment that were asked for.
+9. An allocation or a free changes only the settings of the block's tasks, and none of their windows of the other kind. A window never changes kind.
+10. If a block fits in its tasks' windows, it goes where it brings the fewest bytes into reach.
+11. A request isn't refused if each of its tasks could cover the block with all of its windows together, after widening or spending at most one.
 
 ## Other rules
-- A shared block's tasks are fixed when it's allocated. One can't leave it or join it later.
+- A block's writers and readers are fixed when it's allocated. One can't leave it, join it or change sides later.
+- The order of writers and readers doesn't matter, nor do repeats, and a task in both lists is a writer. Either list may be empty, but not both.
+- Free bytes that one of a block's tasks reaches through the other kind of window are as unusable as those that an outsider reaches. If no run of usable bytes has room the refusal is `out_of_memory`, and if one has but can't be covered it's `cannot_cover`.
+- A request never changes other tasks' windows to make room, and widens or spends at most one window for each of its own tasks.
+- Whether to widen or spend is a heuristic, which wastes some bytes now so that later requests aren't refused.
+- A window that's given back can be spent as either kind.
+- The caller gives the controller's numbers: how many windows a task has, how many slices a window has, and how short a slice can be.
+- A task's windows may overlap, whatever their kinds, and they add up. A read needs an enabled slice of either kind, and a write needs a writable one. One access may cross from one window to another, and one that doesn't say which it is is a write.
+- A task can reach the free bytes in its enabled slices, so an overrun into them doesn't fault, unless it's a write and they're read-only. Such a byte counts as wasted once, however many tasks reach it.
 - `free` doesn't ask which task is calling. The kernel that holds the `Block` decides who may free it.
-- A `Block` belongs to the allocator that returned it. Another allocator refuses it, unless it has handed out an identical one, which it then frees, whoever that was given to. Heaps whose offsets don't overlap never have identical blocks.
-- A task can reach the free bytes in its enabled slices, so an overrun into them doesn't fault.
+- Allocators have no ids. A `Block` belongs to the one that returned it. Another refuses it, unless it has handed out an identical one, which it then frees, whoever that was given to. Heaps whose offsets don't overlap never have identical blocks.
 - A request for 0 bytes is refused, and an access of 0 bytes is always allowed.
 - Asking for the windows of a task that doesn't exist, or simulating its access, is the caller's bug and panics. `has_task` tests for one.
-- A request never changes other tasks' windows to make room, and widens or spends at most one window for each of its own tasks.
