@@ -17,6 +17,8 @@ pub type Setup = setups.Setup
 pub type BadSetup = setups.BadSetup
 pub type Window = windows.Window
 pub type Order = windows.Order
+pub type Kind = windows.Kind
+pub type Access = windows.Access
 
 // A block's size is what was asked for, rounded up to the grain.
 pub type Block { pub readonly offset: Int, pub readonly size: Int, segment: SegmentId, serial: Int }
@@ -269,15 +271,23 @@ pub fn Allocator.windows(self, task: Int) -> [Window] {
 
 // Simulates an access by a task, using only its window settings. Returns the offset of the first
 // byte that the controller would deny, or none if it would allow them all.
-pub fn Allocator.first_fault(self, task: Int, offset: Int, size: Size) -> Int? {
+pub fn Allocator.first_fault(
+  self,
+  task: Int,
+  offset: Int,
+  size: Size,
+  access: Access = :write,
+) -> Int? {
   require @has_task(task)
   claim if result is some(at) {
-    offset <= at < offset + size and not windows.allows(@windows(task), at)
+    offset <= at < offset + size and not windows.permits(@windows(task), at, access)
   }
 
-  claim every at in offset..(result else offset + size) { windows.allows(@windows(task), at) }
+  claim every at in offset..(result else offset + size) {
+    windows.permits(@windows(task), at, access)
+  }
 
-  windows.first_fault(@windows(task), offset, size)
+  windows.first_fault(@windows(task), offset, size, access)
 }
 
 pub fn Allocator.usage(self) -> Usage {

@@ -10,7 +10,7 @@ fn Scene.new(start: Int, end: Int) -> Scene {
 
 // Adds a block, with a new window of eight slices around it.
 fn Scene.give(edit self, block: Span, slice_order: Int) {
-  var window = Window.around(block.start, slice_order + 3, slice_order)
+  var window = Window.around(block.start, slice_order + 3, slice_order, :writable)
   window.cover(block)
   @protection.load(edit @space, @protection.windows + [window])
   _ = @space.occupy(@space.gap_at(block.start) else panic("the block's bytes are free"), block)

@@ -4,7 +4,7 @@ import ./window { first_fault }
 data Sketch { offset: u8, slice_order: Int where 0 <= it <= 5, enabled: u8 }
 
 fn draw(sketch: Sketch) -> Window {
-  var window = Window.around(sketch.offset, sketch.slice_order + 3, sketch.slice_order)
+  var window = Window.around(sketch.offset, sketch.slice_order + 3, sketch.slice_order, :writable)
   window.enable(sketch.enabled)
   window
 }
@@ -18,7 +18,8 @@ test "a reach has just the bytes that the controller allows" (ours: [Sketch], th
   for at in 0..256 {
     is_ours = our_windows.any(window => window.reaches(at))
     count += Int(is_ours)
-    expect reach.run_at(at)?.end == if is_ours { first_fault(our_windows, at, 999) } else { none }
+    expect reach.run_at(at)?.end
+      == if is_ours { first_fault(our_windows, at, 999, :read) } else { none }
     expect beyond[at] == (is_ours and not their_windows.any(window => window.reaches(at)))
   }
 

@@ -93,5 +93,5 @@ internal fn Setup.shortest_window(self, span: Span) -> Window {
 
   count_order = ceil_log2(@slices_per_window)
   order = max((span.start ^ (span.end - 1)).bit_width(), ceil_log2(@min_slice) + count_order)
-  Window.around(span.start, order, order - count_order)
+  Window.around(span.start, order, order - count_order, :writable)
 }

@@ -7,12 +7,18 @@ import ./span { Span }
 // The base-2 logarithm of a length. Every offset is a Size, so no window has to be longer.
 pub type Order = Int where 0 <= it <= 56
 
+// What a window lets its task do with the bytes in its enabled slices.
+pub type Kind = writable | read_only
+
+pub type Access = read | write
+
 // The settings of one window. The `where` is what the controller asks of any that it loads.
 pub type Window {
   pub readonly base: Size,
   pub readonly order: Order,  // The window is 1 << order bytes long.
   pub readonly slice_order: Order,  // Each slice is 1 << slice_order bytes long.
   pub readonly enabled: u64,  // Bit n is set if slice n, counting from the base, is switched on.
+  pub readonly kind: Kind,
 } where slice_order <= order <= slice_order + 6 and base & ((1 << order) - 1) == 0
   claim @has_slices(@enabled)
 
@@ -25,13 +31,14 @@ pub Window is Shown {
       slices.push(if @is_enabled(slice) { '#' } else { '.' })
     }
 
-    "{@length()} bytes at {@base} [{slices}]"
+    mark = if @kind == :read_only { " read-only" } else { "" }
+    "{@length()} bytes at {@base} [{slices}]{mark}"
   }
 }
 
 // Returns the window of this shape that contains the offset, with every slice off.
-internal fn Window.around(offset: Int, order: Int, slice_order: Int) -> Window {
-  Window { base: align_down(offset, 1 << order), order, slice_order, enabled: 0 }
+internal fn Window.around(offset: Int, order: Int, slice_order: Int, kind: Kind) -> Window {
+  Window { base: align_down(offset, 1 << order), order, slice_order, enabled: 0, kind }
 }
 
 pub fn Window.length(self) -> Int { 1 << @order }
@@ -53,7 +60,7 @@ internal spec fn Window.has_slices(self, slices: u64) -> Bool {
   @order - @slice_order == 6 or slices >> (1 << (@order - @slice_order)) == 0
 }
 
-// Whether this window lets its task reach the byte at this offset.
+// Whether the byte at this offset is in an enabled slice, so that the window's task can read it.
 pub fn Window.reaches(self, offset: Int) -> Bool {
   claim result == @allows(offset)
 
@@ -142,16 +149,17 @@ internal fn Window.disable(edit self, slices: u64) { @enabled &= ~slices }
 // Returns the window of twice the length, whose slices reach all that these do, and perhaps more.
 internal fn Window.doubled(self) -> Window {
   claim result.order == @order + 1 and result.slice_order == @slice_order + 1
+  claim result.kind == @kind
 
-  var wider = Window.around(@base, @order + 1, @slice_order + 1)
+  var wider = Window.around(@base, @order + 1, @slice_order + 1, @kind)
   @each_run(@enabled, run => wider.cover(run))
   wider
 }
 
 // Returns the two windows of half the length that make up this one, with every slice off.
 internal fn Window.halves(self) -> (Window, Window) {
-  lower = Window.around(@base, @order - 1, @slice_order - 1)
-  (lower, Window.around(lower.end(), lower.order, lower.slice_order))
+  lower = Window.around(@base, @order - 1, @slice_order - 1, @kind)
+  (lower, Window.around(lower.end(), lower.order, lower.slice_order, @kind))
 }
 
 // Whether this window reaches a byte that none of the others does.
@@ -159,27 +167,33 @@ internal fn Window.reaches_beyond(self, others: [Window]) -> Bool {
   var left = @enabled
   while left != 0 {
     run = @take_run(edit left)
-    if first_fault(others, run.start, run.size()) is not none { return true }
+    if first_fault(others, run.start, run.size(), :read) is not none { return true }
   }
 
   false
 }
 
-// Simulates an access. Returns the offset of its first byte that no window reaches, if any.
-pub fn first_fault(windows: [Window], offset: Int, size: Size) -> Int? {
-  claim if result is some(at) { offset <= at < offset + size and not allows(windows, at) }
-  claim every at in offset..(result else offset + size) { allows(windows, at) }
+// Simulates an access. Returns the offset of its first byte that no window permits it at, if any.
+pub fn first_fault(windows: [Window], offset: Int, size: Size, access: Access) -> Int? {
+  claim if result is some(at) {
+    offset <= at < offset + size and not permits(windows, at, access)
+  }
+
+  claim every at in offset..(result else offset + size) { permits(windows, at, access) }
 
   var at = offset
   while at - offset < size {
-    invariant offset <= at and every done in offset..at { allows(windows, done) }
+    invariant offset <= at and every done in offset..at { permits(windows, done, access) }
 
-    window = windows.first_where(each => each.reaches(at)) else return at
+    window =
+      windows.first_where(each => each.kind.suits(access) and each.reaches(at)) else return at
     at = window.slice_start(window.slice_at(at) + 1)
   }
 
   none
 }
+
+fn Kind.suits(self, access: Access) -> Bool { self == :writable or access == :read }
 
 // The controller's rule for one byte, in plain arithmetic.
 pub spec fn Window.allows(self, offset: Int) -> Bool { @would_allow(@enabled, offset) }
@@ -191,6 +205,14 @@ internal spec fn Window.would_allow(self, enabled: u64, offset: Int) -> Bool {
 
 pub spec fn allows(windows: [Window], offset: Int) -> Bool {
   any window in windows { window.allows(offset) }
+}
+
+// A read needs an enabled slice of either kind, and a write needs a writable one.
+pub spec fn permits(windows: [Window], offset: Int, access: Access) -> Bool {
+  match access {
+    :read => allows(windows, offset)
+    :write => any window in windows { window.kind == :writable and window.allows(offset) }
+  }
 }
 
 spec fn is_set(mask: u64, bit: Int) -> Bool { (mask >> bit) % 2 == 1 }
