@@ -212,7 +212,7 @@ fn Allocator.occupy(edit self, gap: SegmentId, span: Span, tasks: [Int]) -> Bloc
   claim @has_added(old self, result, tasks)
   claim result.offset == span.start >= 0 and result.size == span.end - span.start
 
-  if @space.tasks_of(gap) != tasks { panic("a new block's tasks can reach it, and no others") }
+  if @space.roles_of(gap) != tasks { panic("a new block's tasks can reach it, and no others") }
   segment = @space.occupy(gap, span)
   @given = proof_only(@given.with_entry(@space.last_serial, tasks))
   Block { offset: span.start, size: span.size(), segment, serial: @space.segments[segment].serial }
@@ -231,9 +231,9 @@ pub fn Allocator.free(edit self, block: Block) fails NotLive {
 
   gap = @space.vacate(block.segment)
   free = @space.free_run(gap, _ => true)
-  if not @space.tasks_of(gap).any(task => @protections[task].might_shrink(free)) { return }
+  if not @space.roles_of(gap).any(task => @protections[task].might_shrink(free)) { return }
 
-  tasks = copy @space.tasks_of(gap)
+  tasks = copy @space.roles_of(gap)
   prove every task in tasks { (old self).was_given(task, block) } by {
     prove @space.is_reached(task, block.offset)
     prove (old self).reaches(task, block.offset)

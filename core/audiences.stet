@@ -1,33 +1,32 @@
-// Gives a small number to each set of tasks that is in use, so that sets compare in one step.
+// Gives a small number to each set of roles that is in use, so that sets compare in one step.
+import ./role { Role, is_writer }
 
-// A task's number. They count from 0.
-pub type Task = Int
-
-// Stands for the set of tasks that can reach some bytes.
+// Stands for the set of roles that can reach some bytes.
 pub type Audience = u32
 
 pub const nobody: Audience = 0
 
-// Returns the audience of one task, which needs no lookup.
-pub fn only(task: Task) -> Audience { u32(task + 1) }
+// Returns the audience of one writer, which needs no lookup.
+pub fn only(writer: Role) -> Audience { u32(writer + 1) }
 
-type Entry { tasks: List<Task>, uses: Int }
+type Entry { roles: List<Role>, uses: Int }
 
 pub type Audiences {
   entries: List<Entry>,
-  by_tasks: Map<List<Task>, Audience>,
+  by_roles: Map<List<Role>, Audience>,
   vacant: List<Audience>,
   pub readonly task_count: Size,
 }
-  // Nobody comes first, then each task alone, and then the groups.
-  claim @entries.size > @task_count and @entries[nobody].tasks.is_empty()
-  claim every number in 1..=@task_count { @entries[number].tasks == [number - 1] }
+  // Nobody comes first, then each writer alone, and then the groups. A reader alone is a group too,
+  // so that it takes no number and no memory until it's used.
+  claim @entries.size > @task_count and @entries[nobody].roles.is_empty()
+  claim every number in 1..=@task_count { @entries[number].roles == [number - 1] }
   claim every entry in @entries {
-    every task in entry.tasks { 0 <= task < @task_count }
+    every role in entry.roles { -@task_count <= role < @task_count }
   }
-  claim every tasks, group in @by_tasks {
+  claim every roles, group in @by_roles {
     @task_count < group < @entries.size
-      and @entries[group].tasks == tasks
+      and @entries[group].roles == roles
       and not @vacant.has(group)
   }
   // A number is only given to another group once nothing uses it.
@@ -38,27 +37,29 @@ pub type Audiences {
     every i in 0..j { @vacant[i] != @vacant[j] }
   }
 
-// Whether a number stands for a set of tasks at present.
+pub spec fn Audiences.has_role(self, role: Role) -> Bool { -@task_count <= role < @task_count }
+
+// Whether a number stands for a set of roles at present.
 pub spec fn Audiences.is_current(self, audience: Audience) -> Bool {
   audience < @entries.size and not @vacant.has(audience)
 }
 
-pub spec fn Audiences.includes(self, audience: Audience, task: Task) -> Bool {
-  audience < @entries.size and @entries[audience].tasks.has(task)
+pub spec fn Audiences.includes(self, audience: Audience, role: Role) -> Bool {
+  audience < @entries.size and @entries[audience].roles.has(role)
 }
 
 pub spec fn Audiences.uses(self, group: Audience) -> Int {
   if group < @entries.size { @entries[group].uses } else { 0 }
 }
 
-// Whether each of the earlier audiences has the same tasks and uses here, and any new one is
+// Whether each of the earlier audiences has the same roles and uses here, and any new one is
 // unused.
 pub spec fn Audiences.extends(self, earlier: Audiences) -> Bool {
   @task_count == earlier.task_count
     and (every audience: Audience { @uses(audience) == earlier.uses(audience) })
     and every audience: Audience {
       if earlier.is_current(audience) {
-        @is_current(audience) and @entries[audience].tasks == earlier.entries[audience].tasks
+        @is_current(audience) and @entries[audience].roles == earlier.entries[audience].roles
       }
     }
 }
@@ -67,85 +68,88 @@ pub fn Audiences.new(task_count: Size) -> Audiences {
   claim result.task_count == task_count and every group: Audience { result.uses(group) == 0 }
 
   entries = List.filled_by(task_count + 1, number => {
-    Entry { tasks: if number == 0 { [] } else { [number - 1] }, uses: 0 }
+    Entry { roles: if number == 0 { [] } else { [number - 1] }, uses: 0 }
   })
 
-  Audiences { entries, by_tasks: Map(), vacant: [], task_count }
+  Audiences { entries, by_roles: Map(), vacant: [], task_count }
 }
 
-// Returns an audience's tasks, in ascending order. Every list of tasks here is in that order.
-pub fn Audiences.tasks(self, audience: Audience) -> [Task] { @entries[audience].tasks }
+// Returns an audience's roles, in ascending order. Every list of roles here is in that order.
+pub fn Audiences.roles(self, audience: Audience) -> [Role] { @entries[audience].roles }
 
-pub fn Audiences.find(self, tasks: [Task]) -> Audience? {
-  proved require every task in tasks { 0 <= task < @task_count }
-  claim if result is some(audience) { @is_current(audience) and @tasks(audience) == tasks }
+pub fn Audiences.find(self, roles: [Role]) -> Audience? {
+  claim if result is some(audience) and every role in roles { @has_role(role) } {
+    @is_current(audience) and @roles(audience) == roles
+  }
 
-  match tasks {
+  match roles {
     [] => nobody
-    [task] => only(task)
-    else => @by_tasks.get(tasks)
+    [role] if is_writer(role) => only(role)
+    else => @by_roles.get(roles)
   }
 }
 
-// Whether each of an audience's tasks is one of these.
-pub fn Audiences.is_within(self, audience: Audience, tasks: [Task]) -> Bool {
-  @tasks(audience).all(task => tasks.has(task))
+// Whether each of an audience's roles is one of these.
+pub fn Audiences.is_within(self, audience: Audience, roles: [Role]) -> Bool {
+  @roles(audience).all(role => roles.has(role))
 }
 
-// Visits each audience in use that has some of these tasks, or none, but not all and no others.
-pub fn Audiences.each_smaller(self, tasks: [Task], visit: fn(Audience)) {
+// Visits each audience in use that has some of these roles, or none, but not all and no others.
+pub fn Audiences.each_smaller(self, roles: [Role], visit: fn(Audience)) {
   visit(nobody)
-  if tasks.size == 1 { return }
-  for task in tasks { visit(only(task)) }
-  if tasks.size == 2 { return }
-  for members, audience in @by_tasks {
-    if members.size < tasks.size and @is_within(audience, tasks) { visit(audience) }
+  if roles.size == 1 { return }
+  for role in roles {
+    if @find([role]) is some(alone) { visit(alone) }
+  }
+
+  if roles.size == 2 { return }
+  for members, audience in @by_roles {
+    if 1 < members.size < roles.size and @is_within(audience, roles) { visit(audience) }
   }
 }
 
-// Returns the audience that has this task as well. If it's new, it lasts until its last release.
-pub fn Audiences.adding(edit self, audience: Audience, task: Task) -> Audience {
-  proved require @is_current(audience), 0 <= task < @task_count
+// Returns the audience that has this role as well. If it's new, it lasts until its last release.
+pub fn Audiences.adding(edit self, audience: Audience, role: Role) -> Audience {
+  proved require @is_current(audience), @has_role(role)
   claim @extends(old self) and @is_current(result)
-  claim every each: Task {
-    @includes(result, each) == (each == task or (old self).includes(audience, each))
+  claim every each: Role {
+    @includes(result, each) == (each == role or (old self).includes(audience, each))
   }
 
-  if audience == nobody { return only(task) }
-  var tasks = copy @tasks(audience)
-  tasks.insert(tasks.partition_point(each => each < task), task)
-  @find_or_add(tasks)
+  if audience == nobody and is_writer(role) { return only(role) }
+  var roles = copy @roles(audience)
+  roles.insert(roles.partition_point(each => each < role), role)
+  @find_or_add(roles)
 }
 
-pub fn Audiences.removing(edit self, audience: Audience, task: Task) -> Audience {
-  proved require @is_current(audience), 0 <= task < @task_count
+pub fn Audiences.removing(edit self, audience: Audience, role: Role) -> Audience {
+  proved require @is_current(audience), @has_role(role)
   claim @extends(old self) and @is_current(result)
-  claim every each: Task {
-    @includes(result, each) == (each != task and (old self).includes(audience, each))
+  claim every each: Role {
+    @includes(result, each) == (each != role and (old self).includes(audience, each))
   }
 
-  if audience == only(task) { return nobody }
-  @find_or_add(@tasks(audience).filter(each => each != task))
+  if is_writer(role) and audience == only(role) { return nobody }
+  @find_or_add(@roles(audience).filter(each => each != role))
 }
 
-fn Audiences.find_or_add(edit self, take tasks: List<Task>) -> Audience {
-  proved require every task in tasks { 0 <= task < @task_count }
-  claim @extends(old self) and @is_current(result) and @tasks(result) == old tasks
+fn Audiences.find_or_add(edit self, take roles: List<Role>) -> Audience {
+  proved require every role in roles { @has_role(role) }
+  claim @extends(old self) and @is_current(result) and @roles(result) == old roles
 
-  if @find(tasks) is some(known) { return known }
+  if @find(roles) is some(known) { return known }
 
   audience = @vacant.pop() else {
-    @entries.push(Entry { tasks: [], uses: 0 })
+    @entries.push(Entry { roles: [], uses: 0 })
     u32(@entries.size - 1)
   }
 
-  @by_tasks[tasks] = audience
-  @entries[audience].tasks = tasks
+  @by_roles[roles] = audience
+  @entries[audience].roles = roles
   audience
 }
 
-// Counts a use of an audience. Only those of several tasks are ever forgotten, so the rest aren't
-// counted.
+// Counts a use of an audience. Only groups are ever forgotten, so the rest aren't counted.
 pub fn Audiences.hold(edit self, audience: Audience) {
   proved require @is_current(audience)
 
@@ -159,7 +163,7 @@ pub fn Audiences.release(edit self, audience: Audience) {
   edit entry = @entries[audience]
   entry.uses -= 1
   if entry.uses == 0 {
-    _ = @by_tasks.swap_remove(entry.tasks)
+    _ = @by_roles.swap_remove(entry.roles)
     @vacant.push(audience)
   }
 }

@@ -1,8 +1,8 @@
 // Chooses where a block goes when no slice that's already on has room for it. It changes nothing.
 import ./align { align_down, align_up, is_aligned, next_boundary }
-import ./audiences { Task }
 import ./pricing { Price }
 import ./protection { Change, Protection }
+import ./role { Task }
 import ./setup { Setup }
 import ./space { SegmentId, Space }
 import ./span { Span }

@@ -1,14 +1,15 @@
-// Keeps track of which bytes are in blocks, and which tasks can reach the rest.
+// Keeps track of which bytes are in blocks, and which roles can reach the rest.
 //
 // The heap is a chain of segments in order of address. Each is a live block or a free gap, and has
-// one audience: the tasks that can reach it. Only a gap's audience ever changes, so whoever can
+// one audience: the roles that can reach it. Only a gap's audience ever changes, so whoever can
 // reach a block when it's placed is who can reach it until it's freed.
 part proofs/space
 
 import sorted { SortedMap }
 import ./align { align_up }
-import ./audiences { Audience, Audiences, Task, nobody }
+import ./audiences { Audience, Audiences, nobody }
 import ./bins { Bins, class_of, no_head }
+import ./role { Role }
 import ./span { Span, covers }
 
 pub type SegmentId = u32
@@ -53,8 +54,8 @@ pub fn Space.new(span: Span, task_count: Size) -> Space {
   proved require span.start < span.end
   claim result.heap == span and result.audiences.task_count == task_count
   claim every id: SegmentId { not result.is_block(id) }
-  claim every task: Task {
-    every at: Int { not result.is_reached(task, at) }
+  claim every role: Role {
+    every at: Int { not result.is_reached(role, at) }
   }
 
   edge = Segment {
@@ -80,8 +81,8 @@ pub fn Space.new(span: Span, task_count: Size) -> Space {
   space
 }
 
-// Returns the tasks that can reach a segment.
-pub fn Space.tasks_of(self, id: SegmentId) -> [Task] { @audiences.tasks(@segments[id].audience) }
+// Returns the roles that can reach a segment.
+pub fn Space.roles_of(self, id: SegmentId) -> [Role] { @audiences.roles(@segments[id].audience) }
 
 // Returns a gap of this audience that has room for a block, if there is one.
 pub fn Space.find_gap(edit self, audience: Audience, size: Int, alignment: Int) -> SegmentId? {
@@ -171,72 +172,72 @@ pub fn Space.is_free(self, span: Span) -> Bool {
   true
 }
 
-// Records that a task can now reach these free bytes, which it couldn't before.
-pub fn Space.grant(edit self, task: Task, spans: [Span]) {
-  proved require 0 <= task < @audiences.task_count
-  claim @has_changed_only_free_reach(old self, task)
+// Records that a role can now reach these free bytes, which it couldn't before.
+pub fn Space.grant(edit self, role: Role, spans: [Span]) {
+  proved require @audiences.has_role(role)
+  claim @has_changed_only_free_reach(old self, role)
   claim every at: Int {
-    @is_reached(task, at) == ((old self).is_reached(task, at) or covers(spans, at))
+    @is_reached(role, at) == ((old self).is_reached(role, at) or covers(spans, at))
   }
 
   for span in spans {
-    invariant @has_changed_only_free_reach(old self, task)
+    invariant @has_changed_only_free_reach(old self, role)
 
-    @change_audience(task, span, true)
+    @change_audience(role, span, true)
   }
 }
 
-// Records that a task can no longer reach these free bytes.
-pub fn Space.revoke(edit self, task: Task, spans: [Span]) {
-  proved require 0 <= task < @audiences.task_count
-  claim @has_changed_only_free_reach(old self, task)
+// Records that a role can no longer reach these free bytes.
+pub fn Space.revoke(edit self, role: Role, spans: [Span]) {
+  proved require @audiences.has_role(role)
+  claim @has_changed_only_free_reach(old self, role)
   claim every at: Int {
-    @is_reached(task, at) == ((old self).is_reached(task, at) and not covers(spans, at))
+    @is_reached(role, at) == ((old self).is_reached(role, at) and not covers(spans, at))
   }
 
   for span in spans {
-    invariant @has_changed_only_free_reach(old self, task)
+    invariant @has_changed_only_free_reach(old self, role)
 
-    @change_audience(task, span, false)
+    @change_audience(role, span, false)
   }
 }
 
-fn Space.change_audience(edit self, task: Task, span: Span, is_granted: Bool) {
-  proved require 0 <= task < @audiences.task_count
+fn Space.change_audience(edit self, role: Role, span: Span, is_granted: Bool) {
+  proved require @audiences.has_role(role)
   claim @keeps_setup(old self) and @keeps_blocks(old self)
-  claim @has_changed_reach(old self, task, span, is_granted) and (old self).has_no_block_in(span)
+  claim @has_changed_reach(old self, role, span, is_granted) and (old self).has_no_block_in(span)
 
   var done = span.start
   while done < span.end {
     invariant @keeps_setup(old self) and @keeps_blocks(old self) and span.start <= done
     invariant @has_changed_reach(
       old self,
-      task,
+      role,
       Span { start: span.start, end: min(done, span.end) },
       is_granted,
     )
     invariant (old self).has_no_block_in(Span { start: span.start, end: min(done, span.end) })
 
-    // This is the check that keeps tasks apart, whatever placement has decided.
-    gap = @gap_at(done) else panic("a task's reach only changes over free bytes")
-    if @tasks_of(gap).has(task) == is_granted { panic("the task's reach has changed here") }
+    // This is the check that keeps roles apart, whatever placement has decided.
+    gap = @gap_at(done) else panic("a role's reach only changes over free bytes")
+    if @roles_of(gap).has(role) == is_granted { panic("the role's reach has changed here") }
 
     end = min(@segments[gap].span.end, span.end)
     part = @cut_out(gap, Span { start: done, end })
-    @change_gap_audience(part, task, is_granted)
+    @change_gap_audience(part, role, is_granted)
     _ = @merge_and_list(part)
     done = end
   }
 }
 
-// Takes a gap that's in no list, and adds a task to its audience or removes one.
-fn Space.change_gap_audience(edit self, gap: SegmentId, task: Task, is_granted: Bool) {
-  proved require 0 <= task < @audiences.task_count, @is_loose_gap(gap)
+// Takes a gap that's in no list, and adds a role to its audience or removes one.
+fn Space.change_gap_audience(edit self, gap: SegmentId, role: Role, is_granted: Bool) {
+  proved require @audiences.has_role(role), @is_loose_gap(gap)
   claim @keeps_setup(old self) and @keeps_blocks(old self) and @is_loose_gap(gap)
-  claim @has_changed_reach(old self, task, old @segments[gap].span, is_granted)
+  claim @has_changed_reach(old self, role, old @segments[gap].span, is_granted)
 
   Segment { span, audience: was, .. } = @segments[gap]
-  audience = if is_granted { @audiences.adding(was, task) } else { @audiences.removing(was, task) }
+  audience = if is_granted { @audiences.adding(was, role) } else { @audiences.removing(was, role) }
   if audience == @bins.size { @bins.push(Bins.new()) }
   @audiences.hold(audience)
   @audiences.release(was)
@@ -397,10 +398,10 @@ fn Space.remove_from_bin(edit self, id: SegmentId) {
 
 // The rest of this file defines the terms that callers' proofs use.
 
-// Whether the records say that a task can reach the byte at this offset.
-pub spec fn Space.is_reached(self, task: Task, offset: Int) -> Bool {
+// Whether the records say that a role can reach the byte at this offset.
+pub spec fn Space.is_reached(self, role: Role, offset: Int) -> Bool {
   any segment in @segments {
-    segment.span.has(offset) and @audiences.includes(segment.audience, task)
+    segment.span.has(offset) and @audiences.includes(segment.audience, role)
   }
 }
 
@@ -425,16 +426,16 @@ pub spec fn Space.keeps_blocks(self, earlier: Space) -> Bool {
 }
 
 pub spec fn Space.keeps_reach(self, earlier: Space) -> Bool {
-  every task: Task {
-    every at: Int { @is_reached(task, at) == earlier.is_reached(task, at) }
+  every role: Role {
+    every at: Int { @is_reached(role, at) == earlier.is_reached(role, at) }
   }
 }
 
-// Whether the only changes of reach are this task's, and none of them is in a block.
-pub spec fn Space.has_changed_only_free_reach(self, earlier: Space, task: Task) -> Bool {
-  @keeps_setup(earlier) and @keeps_blocks(earlier) and every each: Task {
+// Whether the only changes of reach are this role's, and none of them is in a block.
+pub spec fn Space.has_changed_only_free_reach(self, earlier: Space, role: Role) -> Bool {
+  @keeps_setup(earlier) and @keeps_blocks(earlier) and every each: Role {
     every at: Int {
-      if each != task or earlier.is_in_block(at) {
+      if each != role or earlier.is_in_block(at) {
         @is_reached(each, at) == earlier.is_reached(each, at)
       }
     }

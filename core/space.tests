@@ -32,16 +32,16 @@ test "a steady turnover of blocks needs no more segments" {
   expect space.segments.size == 4
 }
 
-fn Space.tasks_at(self, offset: Int) -> [Task] {
-  @tasks_of(@gap_at(offset) else panic("the byte is free"))
+fn Space.roles_at(self, offset: Int) -> [Role] {
+  @roles_of(@gap_at(offset) else panic("the byte is free"))
 }
 
 test "free bytes are split by who can reach them, and merge again" {
   var space = Space.new(bytes(0, 100), 2)
   space.grant(0, [bytes(10, 50)])
   space.grant(1, [bytes(30, 70)])
-  expect space.tasks_at(9) == [] and space.tasks_at(10) == [0] and space.tasks_at(30) == [0, 1]
-  expect space.tasks_at(50) == [1] and space.tasks_at(70) == []
+  expect space.roles_at(9) == [] and space.roles_at(10) == [0] and space.roles_at(30) == [0, 1]
+  expect space.roles_at(50) == [1] and space.roles_at(70) == []
   expect space.find_gap(only(0), 20, 1) is some(gap)
     and space.free_run(gap, audience => audience != only(1)) == bytes(0, 50)
 

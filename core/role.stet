@@ -1,0 +1,35 @@
+// A task reaches a byte either as a writer or as a reader, and each of the two is a role.
+//
+// A task's other role is as much an outsider to a block as another task is. So keeping roles apart
+// also keeps a task's two kinds of window apart.
+import ./window { Kind }
+
+// A task's number. They count from 0.
+pub type Task = Int
+
+// A writer's role is its task's number, so a list of tasks is also a list of writers. Readers count
+// down from -1.
+pub type Role = Int
+
+pub fn role_of(task: Task, kind: Kind) -> Role {
+  match kind {
+    :writable => task
+    :read_only => -1 - task
+  }
+}
+
+pub fn task_of(role: Role) -> Task {
+  if is_writer(role) { role } else { -1 - role }
+}
+
+// The kind of window that a role uses.
+pub fn kind_of(role: Role) -> Kind {
+  if is_writer(role) { :writable } else { :read_only }
+}
+
+pub fn is_writer(role: Role) -> Bool { role >= 0 }
+
+test "a role tells its task and its kind" {
+  (task, kind) = (each(0, 1, 1 << 31), each(Kind.all))
+  expect task_of(role_of(task, kind)) == task and kind_of(role_of(task, kind)) == kind
+}
