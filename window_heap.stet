@@ -173,7 +173,7 @@ fn Allocator.place(edit self, tasks: [Int], size: Int, alignment: Int) -> Block 
   if size > @setup.heap_size { fail :out_of_memory }
 
   request = Request {
-    tasks,
+    roles: tasks,
     size: align_up(size, @setup.grain),
     alignment: max(alignment, @setup.grain),
   }
@@ -197,7 +197,7 @@ fn Allocator.place(edit self, tasks: [Int], size: Int, alignment: Int) -> Block 
   for index, task in tasks {
     invariant @space.keeps_blocks(old @space)
 
-    @protections[task].load(edit @space, plan.windows[index])
+    @protections[task].load(edit @space, :writable, plan.windows[index])
   }
 
   gap = @space.gap_at(plan.block.start) else panic("a plan's block is in free bytes")
@@ -231,7 +231,9 @@ pub fn Allocator.free(edit self, block: Block) fails NotLive {
 
   gap = @space.vacate(block.segment)
   free = @space.free_run(gap, _ => true)
-  if not @space.roles_of(gap).any(task => @protections[task].might_shrink(free)) { return }
+  if not @space.roles_of(gap).any(task => @protections[task].might_shrink(:writable, free)) {
+    return
+  }
 
   tasks = copy @space.roles_of(gap)
   prove every task in tasks { (old self).was_given(task, block) } by {
@@ -245,7 +247,7 @@ pub fn Allocator.free(edit self, block: Block) fails NotLive {
       protection.task == each and protection.is_recorded_in(@space)
     }
 
-    @protections[task].trim(edit @space, free, @setup)
+    @protections[task].trim(edit @space, :writable, free, @setup)
   }
 }
 

@@ -1,15 +1,16 @@
 // Chooses where a block goes when no slice that's already on has room for it. It changes nothing.
 import ./align { align_down, align_up, is_aligned, next_boundary }
 import ./pricing { Price }
-import ./protection { Change, Protection }
-import ./role { Task }
+import ./protection { Change, Protection, Side }
+import ./role { Role, kind_of, task_of }
 import ./setup { Setup }
 import ./space { SegmentId, Space }
 import ./span { Span }
 import ./window { Window }
 
-// The tasks are in ascending order. The size is a multiple of the grain, and so is the alignment.
-pub data Request { tasks: [Task], size: Int, alignment: Int }
+// The roles are in ascending order, with one for each of the block's tasks. The size is a multiple
+// of the grain, and so is the alignment.
+pub data Request { roles: [Role], size: Int, alignment: Int }
 
 // Whether a block has the size and the alignment that were asked for.
 pub spec fn Request.is_met_by(self, block: Span) -> Bool {
@@ -18,25 +19,25 @@ pub spec fn Request.is_met_by(self, block: Span) -> Bool {
 
 pub type NoPlace = out_of_memory | cannot_cover
 
-// Where the block goes, and the windows that each of the request's tasks needs for it.
+// Where the block goes, and the windows that each of the request's roles needs for it.
 pub data Plan { block: Span, windows: List<List<Window>> }
 
-// A task that's to be given the block, and what the current search may do for it. It has a price
-// only if it may spend a window.
-type Holder { protection: read Protection, widenings: List<Change>, price: Price? }
+// The side of a task that's to be given the block, and what the current search may do for it. It
+// has a price only if it may spend a window.
+type Holder { side: Side, widenings: List<Change>, price: Price? }
 
 // Whether the controller could load the task's windows after any change that it's allowed.
 spec fn Holder.is_loadable(self, setup: Setup) -> Bool {
-  setup.can_load_all(@protection.windows)
-    and (@price is none or @protection.windows.size < setup.windows_per_task)
-    and every widening in @widenings { widening.is_loadable(setup) }
+  @side.can_load_all(setup, @side.windows)
+    and (@price is none or @side.windows_used() < setup.windows_per_task)
+    and every widening in @widenings { widening.is_loadable(setup, @side) }
 }
 
 // A way for a task to reach a block, which has no change if enabling slices will do. Its cost is
 // the bytes that it brings into reach, plus the price of any window that it spends.
 data Offer { change: Change?, cost: Int }
 
-// A stretch is a run of free bytes that no task outside the request can reach.
+// A stretch is a run of free bytes that no role outside the request can reach.
 // An inner place is at neither end of what a window could cover, so it would split that in two.
 data Candidate { block: Span, stretch: Span, cost: i128, is_inner: Bool }
 
@@ -51,15 +52,17 @@ pub fn plan(setup: Setup, space: Space, protections: [Protection], request: Requ
   proved require request.alignment.is_power_of_two()
   claim if succeeds { request.is_met_by(result.block) }
   claim if succeeds {
-    every windows in result.windows { setup.can_load_all(windows) }
+    result.windows.size == request.roles.size and every index, role in request.roles {
+      side_for(protections, role).can_load_all(setup, result.windows[index])
+    }
   }
 
   stretches = stretches_for(space, protections, request)
   if stretches.is_empty() { fail NoPlace.out_of_memory }
 
   var holders = List<Holder>()
-  for task in request.tasks {
-    holders.push(Holder { protection: protections[task], widenings: [], price: none })
+  for role in request.roles {
+    holders.push(Holder { side: side_for(protections, role), widenings: [], price: none })
   }
 
   chosen = choose(setup, space, edit holders, request, stretches) else fail NoPlace.cannot_cover
@@ -67,6 +70,10 @@ pub fn plan(setup: Setup, space: Space, protections: [Protection], request: Requ
     block: chosen.block,
     windows: holders.map(holder => holder.windows_for(setup, space, chosen)),
   }
+}
+
+pub fn side_for(protections: [Protection], role: Role) -> Side {
+  protections[task_of(role)].side(kind_of(role))
 }
 
 // Searches with the windows as they are, then with widened ones too, and then with new ones too.
@@ -84,12 +91,12 @@ fn choose(
 
   if search(setup, space, holders, request, stretches) is some(enabled) { return enabled }
 
-  for edit holder in holders { holder.widenings = holder.protection.widenings(space, setup) }
+  for edit holder in holders { holder.widenings = holder.side.widenings(space, setup) }
   widened = search(setup, space, holders, request, stretches)
 
   var could_spending_win = false
   for edit holder in holders {
-    holder.price = Price.of(setup, holder.protection.windows.size, holder.protection.reach.size())
+    holder.price = Price.of(setup, holder.side.windows_used(), holder.side.reach.size())
     if holder.price is some(price) and (widened is not some(rival) or price.least < rival.cost) {
       could_spending_win = true
     }
@@ -99,16 +106,16 @@ fn choose(
 }
 
 // Returns the stretches that have room for the block, apart from those that are wholly in reach of
-// all its tasks already. It never looks at the many gaps that are too short and stand alone.
+// all its roles already. It never looks at the many gaps that are too short and stand alone.
 fn stretches_for(space: Space, protections: [Protection], request: Request) -> List<Span> {
   var stretches = List<Span>()
 
-  // Wherever two gaps of a stretch meet, the reach of one of its tasks starts or ends.
-  for task in request.tasks {
-    for reached in protections[task].reach.spans {
+  // Wherever two gaps of a stretch meet, the reach of one of its roles starts or ends.
+  for role in request.roles {
+    for reached in side_for(protections, role).reach.spans {
       for edge in [reached.start, reached.end] {
         gap = space.gap_at(edge) else continue
-        if not space.audiences.is_within(space.segments[gap].audience, request.tasks) { continue }
+        if not space.audiences.is_within(space.segments[gap].audience, request.roles) { continue }
         stretch = stretch_around(space, gap, request)
         if stretch.start < edge and request.fits_in(stretch) { _ = stretches.push_unique(stretch) }
       }
@@ -117,7 +124,7 @@ fn stretches_for(space: Space, protections: [Protection], request: Request) -> L
 
   // Every other stretch is a single gap.
   space.audiences.each_smaller(
-    request.tasks,
+    request.roles,
     smaller => space.each_gap(smaller, request.size, gap => {
       span = space.segments[gap].span
       if request.fits_in(span) and stretch_around(space, gap, request) == span {
@@ -132,7 +139,7 @@ fn stretches_for(space: Space, protections: [Protection], request: Request) -> L
 }
 
 fn stretch_around(space: Space, gap: SegmentId, request: Request) -> Span {
-  space.free_run(gap, audience => space.audiences.is_within(audience, request.tasks))
+  space.free_run(gap, audience => space.audiences.is_within(audience, request.roles))
 }
 
 spec fn Request.allows_all(self, offsets: [Int]) -> Bool {
@@ -162,7 +169,7 @@ fn search(
     offsets.clear()
     clearings.clear()
     for holder in holders {
-      clearing = holder.protection.clearing_around(space, stretch)
+      clearing = holder.side.clearing_around(space, stretch)
       clearings.push(clearing)
       holder.each_window(window => {
         add_edges(edit offsets, window.whole_slices_in(clearing).overlap(stretch), request)
@@ -253,26 +260,26 @@ fn add_boundaries(edit offsets: List<Int>, stretch: Span, request: Request) {
 
 // Visits the task's windows, and each that one of them may be widened to.
 fn Holder.each_window(self, visit: fn(Window)) {
-  for window in @protection.windows { visit(window) }
+  for window in @side.windows { visit(window) }
   for widening in @widenings { visit(widening.window) }
 }
 
 // A quick test that rules out most stretches.
 fn Holder.might_cover(self, stretch: Span) -> Bool {
   @price is not none
-    or @protection.windows.any(window => window.span().meets(stretch))
+    or @side.windows.any(window => window.span().meets(stretch))
     or @widenings.any(widening => widening.window.span().meets(stretch))
 }
 
 // A widened or new window only has to cover the part of the block that the task's windows can't.
 fn Holder.best_offer(self, setup: Setup, block: Span, stretch: Span, clearing: Span) -> Offer? {
   claim if setup.is_valid() and @is_loadable(setup) and result?.change is some(change) {
-    change.is_loadable(setup)
+    change.is_loadable(setup, @side)
   }
 
-  rest = @protection.beyond_windows(block, clearing)
+  rest = @side.beyond_windows(block, clearing)
   if rest.is_empty() {
-    cost = @protection.cost_of(none, block, clearing) else panic("the windows cover the block")
+    cost = @side.cost_of(none, block, clearing) else panic("the windows cover the block")
     return Offer { change: none, cost }
   }
 
@@ -280,7 +287,7 @@ fn Holder.best_offer(self, setup: Setup, block: Span, stretch: Span, clearing: S
   for change in @widenings {
     if best is some(other) and other.cost <= change.cost { continue }
     if not can_cover(change.window, rest, clearing) { continue }
-    cost = @protection.cost_of(change, block, clearing) else continue
+    cost = @side.cost_of(change, block, clearing) else continue
     if best is not some(other) or cost < other.cost { best = Offer { change, cost } }
   }
 
@@ -294,18 +301,18 @@ fn Holder.best_offer(self, setup: Setup, block: Span, stretch: Span, clearing: S
 // unless a longer one saves enabling a long slice of another window.
 fn Holder.new_window_offer(self, setup: Setup, block: Span, rest: Span, clearing: Span) -> Offer? {
   claim if setup.is_valid() and result?.change is some(change) {
-    change.index == @protection.windows.size and setup.can_load(change.window)
+    change.index == @side.windows.size and @side.can_load(setup, change.window)
   }
 
-  var best: Offer? = none, window = setup.shortest_window(rest)
+  var best: Offer? = none, window = setup.shortest_window(rest, @side.kind)
   while can_cover(window, rest, clearing) {
-    invariant if setup.is_valid() { setup.can_load(window) }
+    invariant if setup.is_valid() { @side.can_load(setup, window) }
     invariant if setup.is_valid() and best?.change is some(made) {
-      made.index == @protection.windows.size and setup.can_load(made.window)
+      made.index == @side.windows.size and @side.can_load(setup, made.window)
     }
 
-    change = Change { index: @protection.windows.size, window, cost: 0 }
-    cost = @protection.cost_of(change, block, clearing) else panic("this window covers the rest")
+    change = Change { index: @side.windows.size, window, cost: 0 }
+    cost = @side.cost_of(change, block, clearing) else panic("this window covers the rest")
     if best is not some(other) or cost < other.cost { best = Offer { change, cost } }
     if window.span().contains(block) { break }
     window = window.doubled()
@@ -318,14 +325,14 @@ fn can_cover(window: Window, span: Span, clearing: Span) -> Bool {
   window.whole_slices_in(clearing).contains(span)
 }
 
-// Returns the task's windows as they will be once they reach the block.
+// Returns the side's windows as they will be once they reach the block.
 fn Holder.windows_for(self, setup: Setup, space: Space, chosen: Candidate) -> List<Window> {
-  claim if setup.is_valid() and @is_loadable(setup) { setup.can_load_all(result) }
+  claim if setup.is_valid() and @is_loadable(setup) { @side.can_load_all(setup, result) }
 
-  (block, clearing) = (chosen.block, @protection.clearing_around(space, chosen.stretch))
+  (block, clearing) = (chosen.block, @side.clearing_around(space, chosen.stretch))
   offer =
     @best_offer(setup, block, chosen.stretch, clearing) else panic("the search found an offer here")
-  var windows = copy @protection.windows
+  var windows = copy @side.windows
   if offer.change is some(change) {
     if change.index == windows.size {
       windows.push(change.window)
@@ -334,7 +341,7 @@ fn Holder.windows_for(self, setup: Setup, space: Space, chosen: Candidate) -> Li
     }
   }
 
-  _ = @protection.slices_for(offer.change, block, clearing, (index, slice) => {
+  _ = @side.slices_for(offer.change, block, clearing, (index, slice) => {
     windows[index].cover(slice)
   })
 

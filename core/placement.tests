@@ -1,3 +1,6 @@
+import ./role { role_of }
+import ./window { Kind }
+
 fn bytes(start: Int, end: Int) -> Span { Span { start, end } }
 
 // One task, whose windows and blocks a test lays out by hand.
@@ -9,15 +12,16 @@ fn Scene.new(start: Int, end: Int) -> Scene {
 }
 
 // Adds a block, with a new window of eight slices around it.
-fn Scene.give(edit self, block: Span, slice_order: Int) {
-  var window = Window.around(block.start, slice_order + 3, slice_order, :writable)
+fn Scene.give(edit self, block: Span, slice_order: Int, kind: Kind = :writable) {
+  var window = Window.around(block.start, slice_order + 3, slice_order, kind)
   window.cover(block)
-  @protection.load(edit @space, @protection.windows + [window])
+  @protection.load(edit @space, kind, @protection.windows_of(kind) + [window])
   _ = @space.occupy(@space.gap_at(block.start) else panic("the block's bytes are free"), block)
 }
 
-fn Scene.place(self, size: Int, alignment: Int = 2) -> Text {
-  chosen = plan(@setup, @space, [@protection], Request { tasks: [0], size, alignment })
+fn Scene.place(self, size: Int, alignment: Int = 2, kind: Kind = :writable) -> Text {
+  chosen =
+    plan(@setup, @space, [@protection], Request { roles: [role_of(0, kind)], size, alignment })
   "{chosen.block.start}: {chosen.windows[0].map(window => "{window}").join(", ")}"
 }
 
@@ -81,7 +85,21 @@ test "a window is spent in its own best place, and not where widening would have
 test "a new window takes more of a block if that saves enabling a long slice" {
   var scene = Scene.new(0, 704)
   scene.give(bytes(0, 256), 8)
-  holder = Holder { protection: scene.protection, widenings: [], price: none }
+  holder = Holder { side: scene.protection.side(:writable), widenings: [], price: none }
   offer = holder.new_window_offer(scene.setup, bytes(448, 544), bytes(512, 544), bytes(0, 704))
   expect offer?.cost == 256
+}
+
+test "a block goes past the free bytes that its task reaches through the other kind" {
+  var scene = Scene.new(0, 128)
+  scene.give(bytes(0, 2), 4)
+  scene.give(bytes(16, 32), 4, :read_only)
+  expect scene.place(8, kind: :read_only) == "32: 128 bytes at 0 [.##.....] read-only"
+}
+
+test "a window of the other kind is never widened, and leaves one fewer to spend" {
+  var scene = Scene.new(0, 4096)
+  scene.give(bytes(0, 64), 3)
+  scene.setup.windows_per_task = 1
+  expect scene.place(8, kind: :read_only) fails :cannot_cover
 }

@@ -1,46 +1,122 @@
 // One task's windows, and the changes that keep them around its blocks.
 //
 // Every enabled slice has part of a live block in it. So a task reaches a block exactly when it was
-// given it, and a slice is safe to enable if each of its bytes is free or already in reach.
+// given it, and a slice is safe to enable if each of its bytes is already in reach through that
+// kind of window, or is free and not in reach through the other.
 import ./reach { Reach }
-import ./role { Task }
+import ./role { Task, role_of }
 import ./setup { Setup }
 import ./space { Space }
 import ./span { Span }
-import ./window as controller { Window, allows }
+import ./window as controller { Kind, Window, allows }
 
 pub type Protection {
   pub readonly task: Task,
-  pub readonly windows: List<Window>,
-  pub readonly reach: Reach,
+  pub readonly windows: List<Window>,  // The writable ones come first.
+  writable_count: Size,
+  writable: Reach,
+  read_only: Reach,
 }
-  claim every at: Int { @reach.has(at) == allows(@windows, at) }
+  claim @writable_count <= @windows.size
+    and every index, window in @windows { (window.kind == :writable) == (index < @writable_count) }
+  claim every at: Int { @writable.has(at) == allows(@windows[..@writable_count], at) }
+  claim every at: Int {
+    @read_only.has(at) == allows(@windows[@writable_count..], at)
+  }
+  claim every at: Int { not (@writable.has(at) and @read_only.has(at)) }
 
-// Whether the space's records of this task say just what its windows allow.
+// Whether the space's records of this task's two roles say just what its windows allow.
 pub spec fn Protection.is_recorded_in(self, space: Space) -> Bool {
   0 <= @task < space.audiences.task_count
-    and every at: Int { space.is_reached(@task, at) == allows(@windows, at) }
+    and (every at: Int {
+      space.is_reached(role_of(@task, :writable), at) == @writable.has(at)
+    })
+    and every at: Int {
+      space.is_reached(role_of(@task, :read_only), at) == @read_only.has(at)
+    }
 }
 
 pub fn Protection.new(task: Task) -> Protection {
-  Protection { task, windows: [], reach: Reach.of([]) }
+  Protection {
+    task,
+    windows: [],
+    writable_count: 0,
+    writable: Reach.of([]),
+    read_only: Reach.of([]),
+  }
 }
 
-// Extends a run of free bytes both ways, as far as the blocks that this task wasn't given.
-pub fn Protection.clearing_around(self, space: Space, free: Span) -> Span {
+pub fn Protection.windows_of(self, kind: Kind) -> [Window] {
+  match kind {
+    :writable => @windows[..@writable_count]
+    :read_only => @windows[@writable_count..]
+  }
+}
+
+fn Protection.reach_of(self, kind: Kind) -> read Reach {
+  match kind {
+    :writable => @writable
+    :read_only => @read_only
+  }
+}
+
+// A task's windows of one kind, which are all that a request or a free may change.
+pub data Side {
+  kind: Kind,
+  windows: [Window],
+  reach: read Reach,
+  barred: read Reach,  // What the task reaches through the other kind.
+  other_count: Size,   // How many windows of the other kind it has.
+}
+
+pub fn Protection.side(self, kind: Kind) -> Side {
+  Side {
+    kind,
+    windows: @windows_of(kind),
+    reach: @reach_of(kind),
+    barred: @reach_of(kind.other()),
+    other_count: @windows_of(kind.other()).size,
+  }
+}
+
+// Counts the task's windows of both kinds.
+pub fn Side.windows_used(self) -> Int { @windows.size + @other_count }
+
+// Whether a window is of this side's kind, and the controller could load it.
+pub spec fn Side.can_load(self, setup: Setup, window: Window) -> Bool {
+  window.kind == @kind and setup.can_load(window)
+}
+
+// Whether these could take the place of this side's windows, beside those of the other kind.
+pub spec fn Side.can_load_all(self, setup: Setup, windows: [Window]) -> Bool {
+  windows.size + @other_count <= setup.windows_per_task
+    and every window in windows { @can_load(setup, window) }
+}
+
+// Extends a run of free bytes that aren't barred both ways, as far as the bytes that are, or the
+// blocks that this side doesn't reach.
+pub fn Side.clearing_around(self, space: Space, free: Span) -> Span {
   var clearing = free
   while @harmless_run_at(space, clearing.start - 1) is some(run) { clearing.start = run.start }
   while @harmless_run_at(space, clearing.end) is some(run) { clearing.end = run.end }
+  for barred in @barred.spans {
+    if barred.end <= free.start {
+      clearing.start = max(clearing.start, barred.end)
+    } else {
+      clearing.end = min(clearing.end, barred.start)
+    }
+  }
+
   clearing
 }
 
-fn Protection.harmless_run_at(self, space: Space, offset: Int) -> Span? {
+fn Side.harmless_run_at(self, space: Space, offset: Int) -> Span? {
   @reach.run_at(offset) else space.segments[try space.gap_at(offset)].span
 }
 
 // Returns a block's bytes from the first to the last that no slice inside the clearing has. It's
 // empty if enabling slices could cover the block.
-pub fn Protection.beyond_windows(self, block: Span, clearing: Span) -> Span {
+pub fn Side.beyond_windows(self, block: Span, clearing: Span) -> Span {
   var rest = block
   while @usable_run_at(rest.start, clearing) is some(run) { rest.start = run.end }
   while not rest.is_empty() and @usable_run_at(rest.end - 1, clearing) is some(run) {
@@ -50,7 +126,7 @@ pub fn Protection.beyond_windows(self, block: Span, clearing: Span) -> Span {
   rest
 }
 
-fn Protection.usable_run_at(self, offset: Int, clearing: Span) -> Span? {
+fn Side.usable_run_at(self, offset: Int, clearing: Span) -> Span? {
   for window in @windows {
     run = window.whole_slices_in(clearing)
     if run.start <= offset < run.end { return run }
@@ -64,14 +140,14 @@ fn Protection.usable_run_at(self, offset: Int, clearing: Span) -> Span? {
 pub data Change { index: Int, window: Window, cost: Int }
 
 // Whether the controller has a window at that index, and could load this one into it.
-pub spec fn Change.is_loadable(self, setup: Setup) -> Bool {
-  @index < setup.windows_per_task and setup.can_load(@window)
+pub spec fn Change.is_loadable(self, setup: Setup, side: Side) -> Bool {
+  @index + side.other_count < setup.windows_per_task and side.can_load(setup, @window)
 }
 
 // Visits the slices to enable for a block after any change, by their window's index and their
 // bytes. It takes the shortest that stay inside the clearing, and returns false if they can't cover
 // the block.
-pub fn Protection.slices_for(
+pub fn Side.slices_for(
   self,
   change: Change?,
   block: Span,
@@ -101,7 +177,7 @@ pub fn Protection.slices_for(
   true
 }
 
-fn Protection.each_window_after(self, change: Change?, visit: fn(Int, Window)) {
+fn Side.each_window_after(self, change: Change?, visit: fn(Int, Window)) {
   if change is some(made) { visit(made.index, made.window) }
   for index, window in @windows {
     if change?.index != index { visit(index, window) }
@@ -109,7 +185,7 @@ fn Protection.each_window_after(self, change: Change?, visit: fn(Int, Window)) {
 }
 
 // Counts the bytes that come into reach with any change and the slices for a block, if they'd do.
-pub fn Protection.cost_of(self, change: Change?, block: Span, clearing: Span) -> Int? {
+pub fn Side.cost_of(self, change: Change?, block: Span, clearing: Span) -> Int? {
   var covered = block
   fits = @slices_for(change, block, clearing, (_, slice) => { covered = covered.hull(slice) })
   if not fits { return none }
@@ -125,18 +201,18 @@ pub fn Protection.cost_of(self, change: Change?, block: Span, clearing: Span) ->
 
 // Lists every length that each window could safely be widened to, up to one that has the whole
 // heap.
-pub fn Protection.widenings(self, space: Space, setup: Setup) -> List<Change> {
-  proved require setup.can_load_all(@windows)
-  claim every widening in result { widening.is_loadable(setup) }
+pub fn Side.widenings(self, space: Space, setup: Setup) -> List<Change> {
+  proved require @can_load_all(setup, @windows)
+  claim every widening in result { widening.is_loadable(setup, self) }
 
   heap = Span { start: setup.heap_start, end: setup.heap_end() }
   var widenings = List<Change>()
   for index in 0..@windows.size {
-    invariant every widening in widenings { widening.is_loadable(setup) }
+    invariant every widening in widenings { widening.is_loadable(setup, self) }
 
     var window = @windows[index]
     while not window.span().contains(heap) {
-      invariant setup.can_load(window)
+      invariant @can_load(setup, window)
 
       window = window.doubled()
 
@@ -151,30 +227,52 @@ pub fn Protection.widenings(self, space: Space, setup: Setup) -> List<Change> {
   widenings
 }
 
-// Counts the bytes that a window would bring into reach, or returns none unless they're all free.
-fn Protection.safe_cost(self, space: Space, window: Window) -> Int? {
+// Counts the bytes that a window would bring into reach, or returns none unless they're all free
+// and none is barred.
+fn Side.safe_cost(self, space: Space, window: Window) -> Int? {
   var cost = 0, is_safe = true
   window.each_run(window.enabled, run => @reach.each_missing(run, span => {
     cost += span.size()
-    is_safe = is_safe and space.is_free(span)
+    is_safe = is_safe and space.is_free(span) and not @barred.meets(span)
   }))
 
   if is_safe { cost } else { none }
 }
 
-// Changes the task's settings, and tells the space which bytes it gains and loses.
-pub fn Protection.load(edit self, edit space: Space, take windows: List<Window>) {
-  proved require @is_recorded_in(space)
+// Replaces the task's windows of one kind, and tells the space which bytes it gains and loses.
+pub fn Protection.load(edit self, edit space: Space, kind: Kind, take windows: List<Window>) {
+  proved require @is_recorded_in(space), every window in windows { window.kind == kind }
   claim @task == old @task and @is_recorded_in(space)
-  claim space.has_changed_only_free_reach(old space, @task)
-  claim @windows.size <= old windows.size and every kept in @windows { (old windows).has(kept) }
+  claim space.has_changed_only_free_reach(old space, role_of(@task, kind))
+  claim identical(@windows_of(kind.other()), (old self).windows_of(kind.other()))
+  claim @windows_of(kind).size <= old windows.size
+  claim every kept in @windows_of(kind) { (old windows).has(kept) }
 
   drop_needless(edit windows)
   reach = Reach.of(windows)
-  space.grant(@task, reach.beyond(@reach))
-  space.revoke(@task, @reach.beyond(reach))
-  @windows = windows
-  @reach = reach
+  gained = reach.beyond(@reach_of(kind))
+
+  // This is the check that keeps the two kinds apart, whatever placement has decided.
+  if gained.any(span => @reach_of(kind.other()).meets(span)) {
+    panic("no byte is in enabled slices of both kinds")
+  }
+
+  space.grant(role_of(@task, kind), gained)
+  space.revoke(role_of(@task, kind), @reach_of(kind).beyond(reach))
+  match kind {
+    :writable => {
+      count = windows.size
+      windows.extend(@windows_of(:read_only))
+      @windows = windows
+      @writable_count = count
+      @writable = reach
+    }
+    :read_only => {
+      @windows.truncate(@writable_count)
+      @windows.append(windows)
+      @read_only = reach
+    }
+  }
 }
 
 // Gives back each window that reaches nothing that the others don't.
@@ -188,28 +286,31 @@ fn drop_needless(edit windows: List<Window>) {
 }
 
 // A quick test of whether `trim` could change anything, which it seldom can.
-pub fn Protection.might_shrink(self, free: Span) -> Bool {
-  @windows.any(window => might_shrink(window, free))
+pub fn Protection.might_shrink(self, kind: Kind, free: Span) -> Bool {
+  @windows_of(kind).any(window => might_shrink(window, free))
 }
 
-// Follows the freeing of one of the task's blocks, which is now part of this run of free bytes.
-// Switches off the slices that it left empty, and narrows the windows that it left half empty.
-pub fn Protection.trim(edit self, edit space: Space, free: Span, setup: Setup) {
+// Follows the freeing of one of the blocks in the task's windows of this kind, which is now part of
+// this run of free bytes. Switches off the slices that it left empty, and narrows the windows that
+// it left half empty.
+pub fn Protection.trim(edit self, edit space: Space, kind: Kind, free: Span, setup: Setup) {
   proved require @is_recorded_in(space)
   claim @task == old @task and @is_recorded_in(space)
-  claim space.has_changed_only_free_reach(old space, @task)
+  claim space.has_changed_only_free_reach(old space, role_of(@task, kind))
+  claim identical(@windows_of(kind.other()), (old self).windows_of(kind.other()))
   claim if setup.is_valid() and setup.can_load_all(old @windows) { setup.can_load_all(@windows) }
 
-  var windows = copy @windows
+  var windows = copy @windows_of(kind)
   for edit window in windows {
     if might_shrink(window, free) { shrink(edit window, space, free, setup) }
   }
 
-  @load(edit space, windows)
+  @load(edit space, kind, windows)
 }
 
 fn shrink(edit window: Window, space: Space, free: Span, setup: Setup) {
   claim if setup.is_valid() and setup.can_load(old window) { setup.can_load(window) }
+  claim window.kind == old window.kind
 
   window.disable(emptied_slices(window, free))
   while window.slice_length() > setup.min_slice and only_used_half(window, space) is some(half) {
@@ -231,7 +332,9 @@ fn might_shrink(window: Window, free: Span) -> Bool {
 // slices.
 fn only_used_half(window: Window, space: Space) -> Window? {
   claim if result is some(half) {
-    half.order == window.order - 1 and half.slice_order == window.slice_order - 1
+    half.order == window.order - 1
+      and half.slice_order == window.slice_order - 1
+      and half.kind == window.kind
   }
 
   (lower, upper) = window.halves()

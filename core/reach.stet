@@ -80,6 +80,15 @@ pub fn Reach.run_at(self, offset: Int) -> Span? {
   @spans.first_where(span => span.start <= offset < span.end)
 }
 
+// Whether any of a span's bytes can be reached.
+pub fn Reach.meets(self, span: Span) -> Bool {
+  claim every at: Int {
+    if @has(at) and span.has(at) { result }
+  }
+
+  @spans.any(reached => reached.meets(span))
+}
+
 // Visits each part of a span that can't be reached.
 pub fn Reach.each_missing(self, span: Span, visit: fn(Span)) {
   var at = span.start

@@ -1,7 +1,7 @@
 // Describes the controller and the memory that the heap manages.
 import ./align { ceil_log2 }
 import ./span { Span }
-import ./window { Window }
+import ./window { Kind, Window }
 
 // The largest Size.
 const max_offset = 1 << 56
@@ -88,10 +88,10 @@ pub fn Setup.check(self) fails BadSetup {
 pub fn Setup.heap_end(self) -> Int { @heap_start + @heap_size }
 
 // Returns the shortest window that contains a span, with every slice off.
-internal fn Setup.shortest_window(self, span: Span) -> Window {
-  claim if @is_valid() { @can_load(result) }
+internal fn Setup.shortest_window(self, span: Span, kind: Kind) -> Window {
+  claim if @is_valid() { @can_load(result) and result.kind == kind }
 
   count_order = ceil_log2(@slices_per_window)
   order = max((span.start ^ (span.end - 1)).bit_width(), ceil_log2(@min_slice) + count_order)
-  Window.around(span.start, order, order - count_order, :writable)
+  Window.around(span.start, order, order - count_order, kind)
 }

@@ -17,7 +17,8 @@ test "headroom can't be negative, or more than the heap" {
 }
 
 test "a span that crosses a boundary needs a window that has both sides" {
-  expect "{usual.shortest_window(Span { start: 300, end: 301 })}" == "256 bytes at 256 [........]"
-  expect usual.shortest_window(Span { start: 512, end: 1024 }).length() == 512
-  expect usual.shortest_window(Span { start: 1020, end: 1028 }).length() == 2048
+  expect "{usual.shortest_window(Span { start: 300, end: 301 }, :writable)}"
+    == "256 bytes at 256 [........]"
+  expect usual.shortest_window(Span { start: 512, end: 1024 }, :writable).length() == 512
+  expect usual.shortest_window(Span { start: 1020, end: 1028 }, :writable).length() == 2048
 }

@@ -10,6 +10,10 @@ pub type Order = Int where 0 <= it <= 56
 // What a window lets its task do with the bytes in its enabled slices.
 pub type Kind = writable | read_only
 
+internal fn Kind.other(self) -> Kind {
+  if self == :writable { :read_only } else { :writable }
+}
+
 pub type Access = read | write
 
 // The settings of one window. The `where` is what the controller asks of any that it loads.
