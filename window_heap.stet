@@ -8,6 +8,7 @@ pub module
 import ./core/align { align_up, is_aligned }
 import ./core/placement { Request }
 import ./core/protection { Protection }
+import ./core/role { Role, kind_of, role_of, roles_for, task_of }
 import ./core/setup as setups
 import ./core/space { SegmentId, Space }
 import ./core/span { Span }
@@ -56,8 +57,8 @@ pub type Allocator {
   pub readonly setup: Setup,
   space: Space,
   protections: List<Protection>,
-  // The tasks that each block was asked for, by its serial.
-  given: ProofOnly<SpecMap<Int, List<Int>>> = proof_only(SpecMap<Int, List<Int>>()),
+  // The roles that each block was asked for, by its serial.
+  given: ProofOnly<SpecMap<Int, List<Role>>> = proof_only(SpecMap<Int, List<Role>>()),
 }
   // A task can reach every byte of its live blocks, and no byte of any other live block.
   claim every block: Block {
@@ -113,7 +114,7 @@ pub fn Allocator.new(setup: Setup) -> Allocator fails BadSetup {
   }
 }
 
-// Places a block that only this task can reach. Only that task's settings can change.
+// Places a block that only this task can read or write. Only that task's settings can change.
 pub fn Allocator.allocate(edit self, task: Int, size: Int, alignment: Int = 1) -> Block
     fails Refusal {
   claim if fails { identical(self, old self) }
@@ -125,11 +126,12 @@ pub fn Allocator.allocate(edit self, task: Int, size: Int, alignment: Int = 1) -
     other == task or identical(@protections[other], old @protections[other])
   }
 
+  if not @has_task(task) { fail :unknown_task }
   @place([task], size, alignment)
 }
 
-// Places a block that all of these tasks can reach, and no others. They may be in any order, and
-// one that's named twice counts once. Only their settings can change.
+// Places a block that all of these tasks can read and write, and no others. They may be in any
+// order, and one that's named twice counts once. Only their settings can change.
 pub fn Allocator.allocate_shared(edit self, tasks: [Int], size: Int, alignment: Int = 1) -> Block
     fails Refusal {
   claim if fails { identical(self, old self) }
@@ -142,6 +144,7 @@ pub fn Allocator.allocate_shared(edit self, tasks: [Int], size: Int, alignment: 
   }
 
   if tasks.is_empty() { fail :no_tasks }
+  if not tasks.all(task => @has_task(task)) { fail :unknown_task }
   if (tasks.size - 1).all_below(at => tasks[at] < tasks[at + 1]) {
     return @place(tasks, size, alignment)
   }
@@ -155,34 +158,51 @@ pub fn Allocator.allocate_shared(edit self, tasks: [Int], size: Int, alignment: 
   @place(ascending, size, alignment)
 }
 
-fn Allocator.place(edit self, tasks: [Int], size: Int, alignment: Int) -> Block fails Refusal {
-  proved require not tasks.is_empty()
+// Places a block that the writers can read and write, the readers can only read, and no other task
+// can reach. Order and repeats don't matter, a task in both lists is a writer, and one of the lists
+// may be empty. Only the writers' writable windows and the readers' read-only ones can change.
+pub fn Allocator.allocate_with_readers(
+  edit self,
+  writers: [Int],
+  readers: [Int],
+  size: Int,
+  alignment: Int = 1,
+) -> Block fails Refusal {
+  if writers.is_empty() and readers.is_empty() { fail :no_tasks }
+  if not (writers.all(task => @has_task(task)) and readers.all(task => @has_task(task))) {
+    fail :unknown_task
+  }
+
+  @place(roles_for(writers, readers), size, alignment)
+}
+
+fn Allocator.place(edit self, roles: [Role], size: Int, alignment: Int) -> Block fails Refusal {
+  proved require not roles.is_empty()
   claim if fails { identical(self, old self) }
-  claim if succeeds { @has_added(old self, result, tasks) }
+  claim if succeeds { @has_added(old self, result, roles) }
   claim if succeeds { result.answers(size, alignment, @setup.grain) }
-  claim @makes_sense(tasks, size, alignment)
+  claim @makes_sense(roles, size, alignment)
     == (succeeds or fails :out_of_memory or fails :cannot_cover)
   claim @protections.size == old @protections.size
   claim every other in 0..@protections.size {
-    tasks.has(other) or identical(@protections[other], old @protections[other])
+    roles.has(other) or identical(@protections[other], old @protections[other])
   }
 
-  if not tasks.all(task => @has_task(task)) { fail :unknown_task }
   if size < 1 { fail :bad_size }
   if not alignment.is_power_of_two() { fail :bad_alignment }
   if size > @setup.heap_size { fail :out_of_memory }
 
   request = Request {
-    roles: tasks,
+    roles,
     size: align_up(size, @setup.grain),
     alignment: max(alignment, @setup.grain),
   }
 
-  // Most blocks fit in slices that are already on for just these tasks.
-  if @space.audiences.find(tasks) is some(audience)
+  // Most blocks fit in slices that are already on for just these roles.
+  if @space.audiences.find(roles) is some(audience)
       and @space.find_gap(audience, request.size, request.alignment) is some(gap) {
     start = align_up(@space.segments[gap].span.start, request.alignment)
-    block = @occupy(gap, Span { start, end: start + request.size }, tasks)
+    block = @occupy(gap, Span { start, end: start + request.size }, roles)
     proof meets_request(block, size, alignment, @setup.grain)
     return block
   }
@@ -194,27 +214,27 @@ fn Allocator.place(edit self, tasks: [Int], size: Int, alignment: Int) -> Block 
     }
   }
 
-  for index, task in tasks {
+  for index, role in roles {
     invariant @space.keeps_blocks(old @space)
 
-    @protections[task].load(edit @space, :writable, plan.windows[index])
+    @protections[task_of(role)].load(edit @space, kind_of(role), plan.windows[index])
   }
 
   gap = @space.gap_at(plan.block.start) else panic("a plan's block is in free bytes")
-  block = @occupy(gap, plan.block, tasks)
+  block = @occupy(gap, plan.block, roles)
 
   // The request's one alignment stands for both the caller's and the grain.
   proof meets_request(block, size, alignment, @setup.grain)
   block
 }
 
-fn Allocator.occupy(edit self, gap: SegmentId, span: Span, tasks: [Int]) -> Block {
-  claim @has_added(old self, result, tasks)
+fn Allocator.occupy(edit self, gap: SegmentId, span: Span, roles: [Role]) -> Block {
+  claim @has_added(old self, result, roles)
   claim result.offset == span.start >= 0 and result.size == span.end - span.start
 
-  if @space.roles_of(gap) != tasks { panic("a new block's tasks can reach it, and no others") }
+  if @space.roles_of(gap) != roles { panic("a new block's roles can reach it, and no others") }
   segment = @space.occupy(gap, span)
-  @given = proof_only(@given.with_entry(@space.last_serial, tasks))
+  @given = proof_only(@given.with_entry(@space.last_serial, roles))
   Block { offset: span.start, size: span.size(), segment, serial: @space.segments[segment].serial }
 }
 
@@ -231,23 +251,24 @@ pub fn Allocator.free(edit self, block: Block) fails NotLive {
 
   gap = @space.vacate(block.segment)
   free = @space.free_run(gap, _ => true)
-  if not @space.roles_of(gap).any(task => @protections[task].might_shrink(:writable, free)) {
+  if not @space.roles_of(gap)
+      .any(role => @protections[task_of(role)].might_shrink(kind_of(role), free)) {
     return
   }
 
-  tasks = copy @space.roles_of(gap)
-  prove every task in tasks { (old self).was_given(task, block) } by {
-    prove @space.is_reached(task, block.offset)
-    prove (old self).reaches(task, block.offset)
+  roles = copy @space.roles_of(gap)
+  prove every role in roles { (old self).was_given(task_of(role), block) } by {
+    prove @space.is_reached(role, block.offset)
+    prove (old self).reaches(task_of(role), block.offset)
   }
 
-  for task in tasks {
+  for role in roles {
     // Trimming one task's windows leaves the records of the others right.
     invariant every each, protection in @protections {
       protection.task == each and protection.is_recorded_in(@space)
     }
 
-    @protections[task].trim(edit @space, :writable, free, @setup)
+    @protections[task_of(role)].trim(edit @space, kind_of(role), free, @setup)
   }
 }
 
@@ -338,7 +359,7 @@ pub spec fn Allocator.makes_sense(self, tasks: [Int], size: Int, alignment: Int)
 
 // Whether the request that returned this block named this task.
 pub spec fn Allocator.was_given(self, task: Int, block: Block) -> Bool {
-  @given.get(block.serial) is some(tasks) and tasks.has(task)
+  @given.get(block.serial) is some(roles) and any role in roles { task_of(role) == task }
 }
 
 // Whether a new block is live and given to just these tasks, and every other block is as it was.

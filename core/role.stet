@@ -29,6 +29,19 @@ pub fn kind_of(role: Role) -> Kind {
 
 pub fn is_writer(role: Role) -> Bool { role >= 0 }
 
+// Returns a block's roles in ascending order, with one for each task. One that's in both lists is a
+// writer.
+pub fn roles_for(writers: [Task], readers: [Task]) -> List<Role> {
+  writing = Set.of(writers)
+  var roles = readers.filter(task => not writing.has(task)).map(task => role_of(task, :read_only))
+  roles.extend(writers)
+  roles.sort()
+  roles.dedup()
+  roles
+}
+
+expect roles_for([2, 0, 2], [3, 2, 1, 3]) == [-4, -2, 0, 2]
+
 test "a role tells its task and its kind" {
   (task, kind) = (each(0, 1, 1 << 31), each(Kind.all))
   expect task_of(role_of(task, kind)) == task and kind_of(role_of(task, kind)) == kind
