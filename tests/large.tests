@@ -1,7 +1,7 @@
 // Runs random requests on heaps of up to 2^56 bytes, and checks every answer and every state.
 import random { Rng }
 import window_heap { Allocator, Block, Setup }
-import ./model { Ask, reported }
+import ./model { Ask, Member, all_members, expect_access, reported, windows_for }
 import ./run_model { Held, Run, RunModel }
 
 // The kinds of answer that the model tells apart.
@@ -16,7 +16,9 @@ fn Trial.new(setup: Setup) -> Trial {
 }
 
 fn Trial.allocate(edit self, ask: Ask) {
-  block = @heap.allocate_shared(ask.tasks, ask.size, ask.alignment) catch reason {
+  block = @heap.allocate_with_readers(
+    ask.writers, ask.readers, ask.size, ask.alignment,
+  ) catch reason {
     has_room = @model.fits_anywhere(ask)
     expect reason == if has_room { :cannot_cover } else { :out_of_memory }
     expect not (has_room and @model.fits_by_one_change(ask))
@@ -33,7 +35,11 @@ fn Trial.allocate(edit self, ask: Ask) {
     @seen.add(:in_reach)
   } else if @model.fits_in_windows(ask) {
     for task, windows in now {
-      expect windows.all(window => @model.windows[task].any(was => was.shape == window.shape))
+      expect windows.all(
+        window => @model.windows[task].any(
+          was => (was.shape, was.kind) == (window.shape, window.kind)
+        )
+      )
     }
 
     @seen.add(:in_windows)
@@ -43,20 +49,23 @@ fn Trial.allocate(edit self, ask: Ask) {
 
   @live.push(block)
   run = Run { start: block.offset, end: block.offset + block.size }
-  @model.blocks.push(Held { run, tasks: ask.tasks })
-  @expect_agreement(ask.tasks)
+  @model.blocks.push(Held { run, ask })
+  @expect_agreement(ask.members())
 }
 
 fn Trial.free(edit self, index: Int) {
   @heap.free(@live.swap_remove(index))
   held = @model.blocks.swap_remove(index)
-  @expect_agreement(held.tasks)
+  @expect_agreement(held.ask.members())
 }
 
-// Takes in the new settings, which may differ only for these tasks.
-fn Trial.expect_agreement(edit self, changed: [Int]) {
+// Takes in the new settings, which may differ only for these members.
+fn Trial.expect_agreement(edit self, changed: [Member]) {
   now = reported(@heap)
-  for task, windows in now { expect changed.has(task) or windows == @model.windows[task] }
+  for member in all_members(@model.setup) {
+    expect changed.has(member) or windows_for(now, member) == windows_for(@model.windows, member)
+  }
+
   @model.windows = now
   @model.expect_sound()
   expect @heap.usage().open == @model.open_size()
@@ -65,10 +74,7 @@ fn Trial.expect_agreement(edit self, changed: [Int]) {
 
 fn Trial.expect_accesses(self) {
   for held in @model.blocks {
-    for task in 0..@model.setup.task_count {
-      fault = @heap.first_fault(task, held.run.start, held.run.end - held.run.start)
-      expect fault == if held.tasks.has(task) { none } else { held.run.start }
-    }
+    expect_access(@heap, held.run.start, held.run.end - held.run.start, held.ask)
   }
 }
 
@@ -79,7 +85,13 @@ fn any_scale(edit rng: Rng, max_exponent: Int) -> Int {
 }
 
 // Blocks are of any scale up to 1 << size_order, times the unit. Returns the outcomes that it met.
-fn run_trial(edit rng: Rng, setup: Setup, unit: Int, size_order: Int) -> Set<Outcome> {
+fn run_trial(
+  edit rng: Rng,
+  setup: Setup,
+  unit: Int,
+  size_order: Int,
+  has_readers: Bool,
+) -> Set<Outcome> {
   var trial = Trial.new(setup)
   for _ in 0..400 {
     if not trial.live.is_empty() and rng.chance(0.4) {
@@ -87,11 +99,17 @@ fn run_trial(edit rng: Rng, setup: Setup, unit: Int, size_order: Int) -> Set<Out
       continue
     }
 
-    trial.allocate(Ask {
-      tasks: List.filled_by(any_scale(edit rng, 2), _ => rng.below(setup.task_count)),
+    var ask = Ask {
+      writers: List.filled_by(any_scale(edit rng, 2), _ => rng.below(setup.task_count)),
       size: unit * any_scale(edit rng, size_order),
       alignment: if rng.chance(0.1) { power_of_two(edit rng, 62) } else { 1 },
-    })
+    }
+
+    if has_readers {
+      ask.readers = ask.writers.split_off(rng.below(ask.writers.size + 1))
+    }
+
+    trial.allocate(ask)
   }
 
   trial.expect_accesses()
@@ -105,7 +123,8 @@ test "the rules hold in heaps of every size, up to the last offset" (seed: u64) 
   var rng = random.new(seed)
   order = 16 + 10 * rng.below(5)
   heap_start = if rng.chance(0.5) { 0 } else { (1 << 56) - (1 << order) }
-  _ = run_trial(edit rng, Setup { task_count: 6, heap_start, heap_size: 1 << order }, 1, order)
+  setup = Setup { task_count: 6, heap_start, heap_size: 1 << order }
+  _ = run_trial(edit rng, setup, 1, order, has_readers: each(false, true))
 }
 
 // Blocks of like sizes, which crowd the heap, compete for the same slices far more often.
@@ -125,12 +144,11 @@ test "the rules hold in a crowded large heap on a random controller" (seed: u64)
     headroom: if rng.chance(0.5) { none } else { unit * rng.below(256) },
   }
 
-  _ = run_trial(edit rng, setup, unit, 8)
+  _ = run_trial(edit rng, setup, unit, 8, has_readers: each(false, true))
 }
 
 test "a large trial meets every kind of answer" {
   var rng = random.new(1)
-  seen =
-    run_trial(edit rng, Setup { task_count: 6, heap_size: 1 << 36, windows_per_task: 2 }, 1, 36)
-  expect seen == Set.of(Outcome.all)
+  setup = Setup { task_count: 6, heap_size: 1 << 36, windows_per_task: 2 }
+  expect run_trial(edit rng, setup, 1, 36, has_readers: each(false, true)) == Set.of(Outcome.all)
 }

@@ -1,10 +1,10 @@
 // Runs random requests on small heaps, and checks each of NOTES.md's rules against the model.
 import random { Rng }
 import window_heap { Allocator, Block, NotLive, Setup, Usage }
-import ./model { Ask, Model, reported }
+import ./model { Ask, Member, Model, all_members, expect_access, reported, windows_for }
 import ./run_model { Held, Run, RunModel }
 
-data Given { block: Block, tasks: List<Int> }
+data Given { block: Block, ask: Ask }
 
 type Trial { heap: Allocator, model: Model, live: List<Given> = [] }
 
@@ -13,8 +13,12 @@ fn Trial.new(setup: Setup) -> Trial {
 }
 
 fn Trial.request(edit self, ask: Ask) -> Block {
-  if ask.tasks is [task] { return @heap.allocate(task, ask.size, ask.alignment) }
-  @heap.allocate_shared(ask.tasks, ask.size, ask.alignment)
+  if not ask.readers.is_empty() {
+    return @heap.allocate_with_readers(ask.writers, ask.readers, ask.size, ask.alignment)
+  }
+
+  if ask.writers is [task] { return @heap.allocate(task, ask.size, ask.alignment) }
+  @heap.allocate_shared(ask.writers, ask.size, ask.alignment)
 }
 
 fn Trial.allocate(edit self, ask: Ask) {
@@ -34,21 +38,25 @@ fn Trial.allocate(edit self, ask: Ask) {
   if places.any(start => @model.is_in_reach(ask, start)) { expect now == @model.windows }
   if places.any(start => @model.is_in_windows(ask, start)) {
     for task, windows in now {
-      expect windows.all(window => @model.windows[task].any(was => was.shape == window.shape))
+      expect windows.all(
+        window => @model.windows[task].any(
+          was => (was.shape, was.kind) == (window.shape, window.kind)
+        )
+      )
     }
   }
 
   expect_least_waste(@model, Model { ..@model, windows: now }, ask, block.offset)
-  @model.set_holders(block.offset, block.size, ask.tasks)
-  @live.push(Given { block, tasks: ask.tasks })
-  @expect_agreement(ask.tasks)
+  @model.set_holders(block.offset, block.size, ask.members())
+  @live.push(Given { block, ask })
+  @expect_agreement(ask.members())
 }
 
 // The large heaps are judged by the model of runs, so this checks it against the model of bytes.
 fn Trial.expect_models_agree(self, ask: Ask, places: [Int]) {
   blocks = @live.map(given => {
     run = Run { start: given.block.offset, end: given.block.offset + given.block.size }
-    Held { run, tasks: given.tasks }
+    Held { run, ask: given.ask }
   })
 
   runs = RunModel { setup: @model.setup, blocks, windows: @model.windows }
@@ -61,17 +69,17 @@ fn Trial.expect_models_agree(self, ask: Ask, places: [Int]) {
 // Compares the bytes that a block brought into reach with what the other choices would have.
 fn expect_least_waste(before: Model, after: Model, ask: Ask, offset: Int) {
   var total = 0
-  for task in Set.of(ask.tasks) {
-    gained = after.reach_size(task) - before.reach_size(task)
+  for member in ask.members() {
+    gained = after.reach_size(member) - before.reach_size(member)
     total += gained
 
     // Where the block is, a task takes the fewest bytes. It only spends a window to take fewer.
-    if before.least_by_enabling(task, offset, ask.size) is some(least) {
+    if before.least_by_enabling(member, offset, ask.size) is some(least) {
       expect gained == least
     } else {
-      widening = before.least_by_widening(task, offset, ask.size) else Int.max_value()
+      widening = before.least_by_widening(member, offset, ask.size) else Int.max_value()
       expect gained == widening
-        or (gained < widening and gained == before.least_by_spending(task, offset, ask.size))
+        or (gained < widening and gained == before.least_by_spending(member, offset, ask.size))
     }
   }
 
@@ -90,30 +98,31 @@ fn expect_least_waste(before: Model, after: Model, ask: Ask, offset: Int) {
 }
 
 fn Trial.free(edit self, index: Int) {
-  Given { block, tasks } = @live.swap_remove(index)
+  Given { block, ask } = @live.swap_remove(index)
   @heap.free(block)
   expect @heap.free(block) fails NotLive {}
   @model.set_holders(block.offset, block.size, [])
-  @expect_agreement(tasks)
+  @expect_agreement(ask.members())
 }
 
-// Takes in the new settings, which may differ only for these tasks.
-fn Trial.expect_agreement(edit self, changed: [Int]) {
+// Takes in the new settings, which may differ only for these members.
+fn Trial.expect_agreement(edit self, changed: [Member]) {
   now = reported(@heap)
-  for task, windows in now { expect changed.has(task) or windows == @model.windows[task] }
+  for member in all_members(@model.setup) {
+    expect changed.has(member) or windows_for(now, member) == windows_for(@model.windows, member)
+  }
+
   @model.windows = now
   @model.expect_sound()
 
   for given in @live {
-    for task in 0..now.size {
-      fault = @heap.first_fault(task, given.block.offset, given.block.size)
-      expect fault == if given.tasks.has(task) { none } else { given.block.offset }
-    }
+    expect_access(@heap, given.block.offset, given.block.size, given.ask)
   }
 
-  open = @model.places(Ask { tasks: [], size: 1, alignment: 1 }).size * @model.setup.grain
+  open = @model.places(Ask { writers: [], size: 1, alignment: 1 }).size * @model.setup.grain
   wasted = @model.heap_grains().count(at => {
-    @model.holders_at(at).is_empty() and now.size.any_below(task => @model.reaches(task, at))
+    @model.holders_at(at).is_empty()
+      and all_members(@model.setup).any(member => @model.reaches(member, at))
   })
 
   in_blocks = @live.sum(given => given.block.size)
@@ -138,22 +147,28 @@ fn random_setup(edit rng: Rng) -> Setup {
   }
 }
 
-fn random_ask(edit rng: Rng, setup: Setup) -> Ask {
+fn random_ask(edit rng: Rng, setup: Setup, has_readers: Bool) -> Ask {
   task_count = if rng.chance(0.6) { 1 } else { 2 + rng.below(3) }
-  Ask {
-    tasks: List.filled_by(task_count, _ => rng.below(setup.task_count)),
+  var ask = Ask {
+    writers: List.filled_by(task_count, _ => rng.below(setup.task_count)),
     size: 1 + rng.below(setup.grain * power_of_two(edit rng, 5)),
     alignment: if rng.chance(0.2) { power_of_two(edit rng, 7) } else { 1 },
   }
+
+  if has_readers {
+    ask.readers = ask.writers.split_off(rng.below(task_count + 1))
+  }
+
+  ask
 }
 
-fn run_small_trial(seed: u64) {
+fn run_small_trial(seed: u64, has_readers: Bool = false) {
   var rng = random.new(seed)
   setup = random_setup(edit rng)
   var trial = Trial.new(setup)
   for _ in 0..60 {
     if trial.live.is_empty() or rng.chance(0.62) {
-      trial.allocate(random_ask(edit rng, setup))
+      trial.allocate(random_ask(edit rng, setup, has_readers))
     } else {
       trial.free(rng.below(trial.live.size))
     }
@@ -166,6 +181,11 @@ fn run_small_trial(seed: u64) {
 test "the rules hold through random requests on a random controller" (seed: u64) {
   set_time_limit(120s)
   run_small_trial(seed)
+}
+
+test "the rules hold through random requests with readers" (seed: u64) {
+  set_time_limit(120s)
+  run_small_trial(seed, has_readers: true)
 }
 
 test "the rules hold where a block was once put at an edge that wasted more" {

@@ -1,7 +1,7 @@
 // Answers the model's questions by runs of bytes, so that it suits a heap of any size. It too calls
 // nothing of the package's, and on small heaps the two models are checked against each other.
 import window_heap { Setup }
-import ./model { Ask, Settings, Shape, enabled_slice_starts }
+import ./model { Ask, Member, Settings, Shape, all_members, enabled_slice_starts, windows_for }
 
 pub data Run { start: Int, end: Int }
 
@@ -15,7 +15,7 @@ fn Run.overlap(self, other: Run) -> Run {
 
 fn is_inside(run: Run, runs: [Run]) -> Bool { runs.any(each => each.contains(run)) }
 
-pub data Held { run: Run, tasks: List<Int> }
+pub data Held { run: Run, ask: Ask }
 
 pub data RunModel { setup: Setup, blocks: List<Held>, windows: List<List<Settings>> }
 
@@ -39,25 +39,32 @@ fn enabled_slices(window: Settings) -> List<Run> {
   enabled_slice_starts(window).map(start => Run { start, end: start + window.shape.slice_length })
 }
 
-fn RunModel.reached(self, task: Int) -> List<Run> { @windows[task].flat_map(enabled_slices) }
+fn RunModel.windows_of(self, member: Member) -> List<Settings> { windows_for(@windows, member) }
 
-// The bytes that a task could be let into, which are those in nobody else's block.
-fn RunModel.harmless(self, task: Int) -> List<Run> {
-  @without(@blocks.filter(block => not block.tasks.has(task)).map(block => block.run))
+fn RunModel.reached(self, member: Member) -> List<Run> {
+  @windows_of(member).flat_map(enabled_slices)
+}
+
+// The bytes that a task could be let into, which are those in nobody else's block, and not in its
+// reach through the other kind.
+fn RunModel.harmless(self, member: Member) -> List<Run> {
+  others = @blocks.filter(block => not block.ask.has(member)).map(block => block.run)
+  @without(others + @reached(member.opposite()))
 }
 
 // Checks the rules that hold between any two calls.
 pub fn RunModel.expect_sound(self) {
-  for task, windows in @windows {
-    expect windows.size <= @setup.windows_per_task
+  expect @windows.all(windows => windows.size <= @setup.windows_per_task)
+  for member in all_members(@setup) {
+    windows = @windows_of(member)
     for window in windows {
       Shape { base, length, slice_length } = window.shape
       expect base % length == 0 and length == slice_length * @setup.slices_per_window
       expect slice_length >= @setup.min_slice and window.enabled != 0
     }
 
-    (reached, harmless) = (@reached(task), @harmless(task))
-    own = @blocks.filter(block => block.tasks.has(task)).map(block => block.run)
+    (reached, harmless) = (@reached(member), @harmless(member))
+    own = @blocks.filter(block => block.ask.has(member)).map(block => block.run)
     expect reached.all(slice => is_inside(slice, harmless) and own.any(run => run.meets(slice)))
     expect not @without(reached).any(denied => own.any(run => run.meets(denied)))
 
@@ -73,11 +80,11 @@ pub fn RunModel.expect_sound(self) {
   }
 }
 
-// The bytes that are in a block, or in reach of a task that isn't one of these.
-fn RunModel.barred(self, tasks: [Int]) -> List<Run> {
+// The bytes that are in a block, or in reach of any but these members.
+fn RunModel.barred(self, members: [Member]) -> List<Run> {
   var runs = @blocks.map(block => block.run)
-  for task in 0..@setup.task_count {
-    if not tasks.has(task) { runs.append(@reached(task)) }
+  for member in all_members(@setup) {
+    if not members.has(member) { runs.append(@reached(member)) }
   }
 
   runs
@@ -87,7 +94,7 @@ pub fn RunModel.open_size(self) -> Int { @without(@barred([])).sum(run => run.en
 
 pub fn RunModel.is_place(self, ask: Ask, start: Int) -> Bool {
   start % max(ask.alignment, @setup.grain) == 0
-    and is_inside(@block_at(ask, start), @without(@barred(ask.tasks)))
+    and is_inside(@block_at(ask, start), @without(@barred(ask.members())))
 }
 
 fn RunModel.block_at(self, ask: Ask, start: Int) -> Run {
@@ -96,7 +103,7 @@ fn RunModel.block_at(self, ask: Ask, start: Int) -> Run {
 
 // Whether the block has a place that also avoids these runs.
 fn RunModel.fits_avoiding(self, ask: Ask, runs: [Run]) -> Bool {
-  @without(@barred(ask.tasks) + runs).any(run => {
+  @without(@barred(ask.members()) + runs).any(run => {
     run.contains(@block_at(ask, run.start.round_up(ask.alignment)))
   })
 }
@@ -104,19 +111,22 @@ fn RunModel.fits_avoiding(self, ask: Ask, runs: [Run]) -> Bool {
 pub fn RunModel.fits_anywhere(self, ask: Ask) -> Bool { @fits_avoiding(ask, []) }
 
 pub fn RunModel.fits_in_reach(self, ask: Ask) -> Bool {
-  @fits_avoiding(ask, ask.tasks.flat_map(task => @without(@reached(task))))
+  @fits_avoiding(ask, ask.members().flat_map(member => @without(@reached(member))))
 }
 
 pub fn RunModel.fits_in_windows(self, ask: Ask) -> Bool {
-  @fits_avoiding(ask, ask.tasks.flat_map(task => @beyond(@shapes(task), @harmless(task))))
+  @fits_avoiding(ask, ask.members().flat_map(member => @beyond(@shapes(member), @harmless(member))))
 }
 
-fn RunModel.shapes(self, task: Int) -> List<Shape> { @windows[task].map(each => each.shape) }
+fn RunModel.shapes(self, member: Member) -> List<Shape> {
+  @windows_of(member).map(each => each.shape)
+}
 
 // The bytes that windows of these shapes couldn't reach even with every harmless slice enabled.
 fn RunModel.beyond(self, shapes: [Shape], harmless: [Run]) -> List<Run> {
   all_on = u64.max_value() >> (64 - @setup.slices_per_window)
-  slices = shapes.flat_map(shape => enabled_slices(Settings { shape, enabled: all_on }))
+  slices =
+    shapes.flat_map(shape => enabled_slices(Settings { shape, enabled: all_on, kind: :writable }))
   @without(slices.filter(slice => is_inside(slice, harmless)))
 }
 
@@ -135,11 +145,11 @@ fn RunModel.slice_lengths(self) -> List<Int> {
 }
 
 // Returns the shapes that a task's windows would have after each way of widening one.
-fn RunModel.widenings(self, task: Int) -> List<List<Shape>> {
-  harmless = @harmless(task)
+fn RunModel.widenings(self, member: Member) -> List<List<Shape>> {
+  harmless = @harmless(member)
   var widenings = List<List<Shape>>()
-  for index, window in @windows[task] {
-    var shapes = @shapes(task)
+  for index, window in @windows_of(member) {
+    var shapes = @shapes(member)
     slices = enabled_slices(window)
     for slice_length in @slice_lengths().filter(each => each > window.shape.slice_length) {
       if not slices.all(slice => is_inside(rounded_out(slice, slice_length), harmless)) { break }
@@ -167,22 +177,22 @@ fn RunModel.shortest_shape(self, block: Run) -> Shape {
 
 // Whether the block has a place where each task could reach it by making just one change.
 pub fn RunModel.fits_by_one_change(self, ask: Ask) -> Bool {
-  choices = ask.tasks.map(task => [@shapes(task)] + @widenings(task))
+  choices = ask.members().map(member => [@shapes(member)] + @widenings(member))
 
   // The lowest such place is where a run, a slice or a window starts.
   bases = choices.join([]).join([]).map(shape => shape.base)
   var blocks = List<Run>()
-  for run in @without(@barred(ask.tasks)).filter(each => each.end - each.start >= ask.size) {
+  for run in @without(@barred(ask.members())).filter(each => each.end - each.start >= ask.size) {
     for start in bases + List.filled_by(57, order => run.start.round_up(1 << order)) {
       block = @block_at(ask, start.round_up(ask.alignment))
       if run.contains(block) { _ = blocks.push_unique(block) }
     }
   }
 
-  for index, task in ask.tasks {
-    harmless = @harmless(task)
+  for index, member in ask.members() {
+    harmless = @harmless(member)
     beyond_each = choices[index].map(shapes => @beyond(shapes, harmless))
-    has_spare = @windows[task].size < @setup.windows_per_task
+    has_spare = @windows[member.task].size < @setup.windows_per_task
     blocks.retain(block => {
       rest = part_in(block, beyond_each[0]) else return true
       beyond_each.any(beyond => part_in(block, beyond) is none)
