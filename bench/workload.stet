@@ -7,6 +7,8 @@ pub data Workload {
   setup: Setup,
   max_size_order: Int,  // Sizes are spread evenly over the doublings from 8 up to 1 << this.
   shared_percent: Int = 0,
+  // Whether each shared block has a writer and a reader, or two writers.
+  has_readers: Bool = false,
 }
 
 const kib = 1 << 10
@@ -40,6 +42,20 @@ pub const workloads: List<Workload> = [
     max_size_order: 11,
     shared_percent: 10,
   },
+  Workload {
+    name: "10% shared with a reader",
+    setup: Setup { task_count: 16, heap_size: mib },
+    max_size_order: 11,
+    shared_percent: 10,
+    has_readers: true,
+  },
+  Workload {
+    name: "the same with 8 windows",
+    setup: Setup { task_count: 16, heap_size: mib, windows_per_task: 8 },
+    max_size_order: 11,
+    shared_percent: 10,
+    has_readers: true,
+  },
 ]
 
 pub type Run {
@@ -61,7 +77,12 @@ pub fn Run.allocate(edit self) -> Bool {
   least = 1 << (3 + @rng.below(@workload.max_size_order - 3))
   size = least + @rng.below(least)
   block = (if @rng.below(100) < @workload.shared_percent {
-    @heap.allocate_shared([task, (task + 1) % task_count], size)
+    neighbor = (task + 1) % task_count
+    if @workload.has_readers {
+      @heap.allocate_with_readers([task], [neighbor], size)
+    } else {
+      @heap.allocate_shared([task, neighbor], size)
+    }
   } else {
     @heap.allocate(task, size)
   }) catch _ {

@@ -1,6 +1,6 @@
 // The rules would all hold of an allocator that placed blocks badly, so this guards the pricing.
 test "each workload fills much of the heap before its first refusal" {
-  floors = [85.0, 88.0, 68.0, 35.0, 70.0]
+  floors = [85.0, 88.0, 68.0, 35.0, 70.0, 17.0, 48.0]
   for index, workload in workloads {
     var total = 0.0
     for seed in 0..5 {
