@@ -8,7 +8,7 @@ pub module
 import ./core/align { align_up, is_aligned }
 import ./core/placement { Request }
 import ./core/protection { Protection }
-import ./core/role { Role, kind_of, role_of, roles_for, task_of }
+import ./core/role { Role, kind_of, role_of, has_one_role_each, roles_for, task_of }
 import ./core/setup as setups
 import ./core/space { SegmentId, Space }
 import ./core/span { Span }
@@ -60,7 +60,7 @@ pub type Allocator {
   // The roles that each block was asked for, by its serial.
   given: ProofOnly<SpecMap<Int, List<Role>>> = proof_only(SpecMap<Int, List<Role>>()),
 }
-  // A task can reach every byte of its live blocks, and no byte of any other live block.
+  // A task can read every byte of its live blocks, and no byte of any other live block.
   claim every block: Block {
     every task in 0..@protections.size {
       every at: Int {
@@ -68,7 +68,22 @@ pub type Allocator {
       }
     }
   }
-  // Nor can it reach anything outside the heap.
+  // It can write every byte of the blocks that it's a writer of, and no byte of any other.
+  claim every block: Block {
+    every task in 0..@protections.size {
+      every at: Int {
+        if @holds(block) and block.has(at) { @can_write(task, at) == @is_writer(task, block) }
+      }
+    }
+  }
+  // No byte, free or not, is in enabled slices of both kinds for one task.
+  claim every protection in @protections {
+    every at: Int {
+      not (windows.enables(protection.windows, :writable, at)
+        and windows.enables(protection.windows, :read_only, at))
+    }
+  }
+  // A task can't reach anything outside the heap.
   claim every task in 0..@protections.size {
     every at: Int {
       if @reaches(task, at) { @is_in_heap(at) }
@@ -89,7 +104,8 @@ pub type Allocator {
   }
   // A block that has been freed is never live again.
   claim every method { @keeps_freed_blocks(old self) }
-  // No task ever exceeds its window count, and the controller can load each of its windows.
+  // No task ever exceeds its window count, both kinds together, and the controller can load each of
+  // its windows.
   claim every protection in @protections { @setup.can_load_all(protection.windows) }
   // The limits that those claims name are always the ones that the caller gave.
   claim every method { @setup == old @setup }
@@ -126,6 +142,8 @@ pub fn Allocator.allocate(edit self, task: Int, size: Int, alignment: Int = 1) -
     other == task or identical(@protections[other], old @protections[other])
   }
 
+  claim @keeps_windows(old self, task, :read_only)
+
   if not @has_task(task) { fail :unknown_task }
   @place([task], size, alignment)
 }
@@ -142,6 +160,8 @@ pub fn Allocator.allocate_shared(edit self, tasks: [Int], size: Int, alignment: 
   claim every other in 0..@protections.size {
     tasks.has(other) or identical(@protections[other], old @protections[other])
   }
+
+  claim every task in tasks { @keeps_windows(old self, task, :read_only) }
 
   if tasks.is_empty() { fail :no_tasks }
   if not tasks.all(task => @has_task(task)) { fail :unknown_task }
@@ -168,6 +188,21 @@ pub fn Allocator.allocate_with_readers(
   size: Int,
   alignment: Int = 1,
 ) -> Block fails Refusal {
+  claim if fails { identical(self, old self) }
+  claim if succeeds { @has_added_with_readers(old self, result, writers, readers) }
+  claim if succeeds { result.answers(size, alignment, @setup.grain) }
+  claim @makes_sense(writers + readers, size, alignment)
+    == (succeeds or fails :out_of_memory or fails :cannot_cover)
+  claim every other in 0..@protections.size {
+    writers.has(other)
+      or readers.has(other)
+      or identical(@protections[other], old @protections[other])
+  }
+
+  claim every task in 0..@protections.size {
+    @keeps_windows(old self, task, if writers.has(task) { :read_only } else { :writable })
+  }
+
   if writers.is_empty() and readers.is_empty() { fail :no_tasks }
   if not (writers.all(task => @has_task(task)) and readers.all(task => @has_task(task))) {
     fail :unknown_task
@@ -177,16 +212,14 @@ pub fn Allocator.allocate_with_readers(
 }
 
 fn Allocator.place(edit self, roles: [Role], size: Int, alignment: Int) -> Block fails Refusal {
-  proved require not roles.is_empty()
+  proved require every role in roles { @space.audiences.has_role(role) }
+  proved require has_one_role_each(roles)
   claim if fails { identical(self, old self) }
-  claim if succeeds { @has_added(old self, result, roles) }
+  claim if succeeds { @has_added_for(old self, result, roles) }
   claim if succeeds { result.answers(size, alignment, @setup.grain) }
-  claim @makes_sense(roles, size, alignment)
+  claim (size > 0 and alignment.is_power_of_two())
     == (succeeds or fails :out_of_memory or fails :cannot_cover)
-  claim @protections.size == old @protections.size
-  claim every other in 0..@protections.size {
-    roles.has(other) or identical(@protections[other], old @protections[other])
-  }
+  claim @changes_only(old self, roles)
 
   if size < 1 { fail :bad_size }
   if not alignment.is_power_of_two() { fail :bad_alignment }
@@ -215,7 +248,10 @@ fn Allocator.place(edit self, roles: [Role], size: Int, alignment: Int) -> Block
   }
 
   for index, role in roles {
-    invariant @space.keeps_blocks(old @space)
+    invariant @space.keeps_blocks(old @space) and @changes_only(old self, roles)
+    invariant every each, protection in @protections {
+      protection.task == each and protection.is_recorded_in(@space)
+    }
 
     @protections[task_of(role)].load(edit @space, kind_of(role), plan.windows[index])
   }
@@ -229,7 +265,7 @@ fn Allocator.place(edit self, roles: [Role], size: Int, alignment: Int) -> Block
 }
 
 fn Allocator.occupy(edit self, gap: SegmentId, span: Span, roles: [Role]) -> Block {
-  claim @has_added(old self, result, roles)
+  claim @has_added_for(old self, result, roles)
   claim result.offset == span.start >= 0 and result.size == span.end - span.start
 
   if @space.roles_of(gap) != roles { panic("a new block's roles can reach it, and no others") }
@@ -247,6 +283,14 @@ pub fn Allocator.free(edit self, block: Block) fails NotLive {
     (old self).was_given(other, block) or identical(@protections[other], old @protections[other])
   }
 
+  claim every task in 0..@protections.size {
+    @keeps_windows(
+      old self,
+      task,
+      if (old self).is_writer(task, block) { :read_only } else { :writable },
+    )
+  }
+
   if not @is_live(block) { fail NotLive {} }
 
   gap = @space.vacate(block.segment)
@@ -257,12 +301,20 @@ pub fn Allocator.free(edit self, block: Block) fails NotLive {
   }
 
   roles = copy @space.roles_of(gap)
-  prove every role in roles { (old self).was_given(task_of(role), block) } by {
+
+  // Whoever reached the block was given it, and as a writer just if it could write it.
+  prove every role in roles {
+    (old self).was_given(task_of(role), block)
+      and (old self).is_writer(task_of(role), block) == (role >= 0)
+  } by {
     prove @space.is_reached(role, block.offset)
     prove (old self).reaches(task_of(role), block.offset)
+    prove (old self).can_write(task_of(role), block.offset) == (role >= 0)
   }
 
   for role in roles {
+    invariant @changes_only(old self, roles)
+
     // Trimming one task's windows leaves the records of the others right.
     invariant every each, protection in @protections {
       protection.task == each and protection.is_recorded_in(@space)
@@ -288,6 +340,7 @@ pub fn Allocator.windows(self, task: Int) -> [Window] {
   require @has_task(task)
   claim @setup.can_load_all(result)
   claim every at: Int { windows.allows(result, at) == @reaches(task, at) }
+  claim every at: Int { windows.permits(result, at, :write) == @can_write(task, at) }
 
   @protections[task].windows
 }
@@ -340,9 +393,32 @@ pub spec fn Allocator.keeps_freed_blocks(self, earlier: Allocator) -> Bool {
   }
 }
 
-// Whether the controller would let a task at this byte, with the settings that `windows` returns.
+// Whether the controller would let a task read this byte, with the settings that `windows` returns.
 pub spec fn Allocator.reaches(self, task: Int, offset: Int) -> Bool {
   0 <= task < @protections.size and windows.allows(@protections[task].windows, offset)
+}
+
+pub spec fn Allocator.can_write(self, task: Int, offset: Int) -> Bool {
+  0 <= task < @protections.size and windows.permits(@protections[task].windows, offset, :write)
+}
+
+// Whether a task's windows of one kind are just as they were.
+pub spec fn Allocator.keeps_windows(self, earlier: Allocator, task: Int, kind: Kind) -> Bool {
+  if 0 <= task < @protections.size and task < earlier.protections.size {
+    identical(@protections[task].windows_of(kind), earlier.protections[task].windows_of(kind))
+  } else {
+    true
+  }
+}
+
+// Whether no windows have changed but those that these roles use.
+spec fn Allocator.changes_only(self, earlier: Allocator, roles: [Role]) -> Bool {
+  @protections.size == earlier.protections.size and every task in 0..@protections.size {
+    (writes, reads) = (roles.has(role_of(task, :writable)), roles.has(role_of(task, :read_only)))
+    (writes or @keeps_windows(earlier, task, :writable))
+      and (reads or @keeps_windows(earlier, task, :read_only))
+      and (writes or reads or identical(@protections[task], earlier.protections[task]))
+  }
 }
 
 pub spec fn Allocator.is_in_heap(self, offset: Int) -> Bool {
@@ -357,26 +433,57 @@ pub spec fn Allocator.makes_sense(self, tasks: [Int], size: Int, alignment: Int)
     and every task in tasks { 0 <= task < @setup.task_count }
 }
 
-// Whether the request that returned this block named this task.
+// Whether the request that returned this block named this task, as a writer or as a reader.
 pub spec fn Allocator.was_given(self, task: Int, block: Block) -> Bool {
-  @given.get(block.serial) is some(roles) and any role in roles { task_of(role) == task }
+  @is_writer(task, block) or (task >= 0 and @has_role(role_of(task, :read_only), block))
 }
 
-// Whether a new block is live and given to just these tasks, and every other block is as it was.
+pub spec fn Allocator.is_writer(self, task: Int, block: Block) -> Bool {
+  task >= 0 and @has_role(role_of(task, :writable), block)
+}
+
+spec fn Allocator.has_role(self, role: Role, block: Block) -> Bool {
+  @given.get(block.serial) is some(roles) and roles.has(role)
+}
+
+// Whether a new block is live and given to just these tasks, as writers, and every other block is
+// as it was.
 pub spec fn Allocator.has_added(self, earlier: Allocator, block: Block, tasks: [Int]) -> Bool {
+  @has_added_with_readers(earlier, block, tasks, [])
+}
+
+// The same, for a block that's given to these readers too.
+pub spec fn Allocator.has_added_with_readers(
+  self,
+  earlier: Allocator,
+  block: Block,
+  writers: [Int],
+  readers: [Int],
+) -> Bool {
   @holds(block)
     and not earlier.holds(block)
-    and (every task: Int { @was_given(task, block) == tasks.has(task) })
+    and (every task: Int {
+      @was_given(task, block) == (writers.has(task) or readers.has(task))
+    })
+    and (every task: Int { @is_writer(task, block) == writers.has(task) })
     and @keeps_other_blocks(earlier, block)
 }
 
-// Whether every other block is live just if it was earlier, and has the same tasks.
+// The same, by roles.
+spec fn Allocator.has_added_for(self, earlier: Allocator, block: Block, roles: [Role]) -> Bool {
+  @holds(block)
+    and not earlier.holds(block)
+    and (every role: Role { @has_role(role, block) == roles.has(role) })
+    and @keeps_other_blocks(earlier, block)
+}
+
+// Whether every other block is live just if it was earlier, and has the same writers and readers.
 pub spec fn Allocator.keeps_other_blocks(self, earlier: Allocator, block: Block) -> Bool {
   opaque
   every other: Block {
     other == block
-      or (@holds(other) == earlier.holds(other) and every task: Int {
-        if @holds(other) { @was_given(task, other) == earlier.was_given(task, other) }
+      or (@holds(other) == earlier.holds(other) and every role: Role {
+        if @holds(other) { @has_role(role, other) == earlier.has_role(role, other) }
       })
   }
 }

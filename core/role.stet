@@ -29,14 +29,37 @@ pub fn kind_of(role: Role) -> Kind {
 
 pub fn is_writer(role: Role) -> Bool { role >= 0 }
 
+// Whether no task is both a writer and a reader.
+pub spec fn has_one_role_each(roles: [Role]) -> Bool {
+  every role in roles { not roles.has(-1 - role) }
+}
+
 // Returns a block's roles in ascending order, with one for each task. One that's in both lists is a
 // writer.
 pub fn roles_for(writers: [Task], readers: [Task]) -> List<Role> {
+  proved require every task in writers { task >= 0 }, every task in readers { task >= 0 }
+  claim has_one_role_each(result) and every role: Role {
+    task = task_of(role)
+    result.has(role)
+      == if is_writer(role) {
+        writers.has(task)
+      } else {
+        readers.has(task) and not writers.has(task)
+      }
+  }
+
   writing = Set.of(writers)
   var roles = readers.filter(task => not writing.has(task)).map(task => role_of(task, :read_only))
   roles.extend(writers)
   roles.sort()
   roles.dedup()
+
+  // A task that's in both lists has only its writer's role.
+  prove every role: Role {
+    roles.has(role)
+      == (writers.has(role) or (readers.has(-1 - role) and not writers.has(-1 - role)))
+  }
+
   roles
 }
 

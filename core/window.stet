@@ -211,11 +211,16 @@ pub spec fn allows(windows: [Window], offset: Int) -> Bool {
   any window in windows { window.allows(offset) }
 }
 
+// Whether a byte is in an enabled slice of this kind.
+pub spec fn enables(windows: [Window], kind: Kind, offset: Int) -> Bool {
+  any window in windows { window.kind == kind and window.allows(offset) }
+}
+
 // A read needs an enabled slice of either kind, and a write needs a writable one.
 pub spec fn permits(windows: [Window], offset: Int, access: Access) -> Bool {
   match access {
     :read => allows(windows, offset)
-    :write => any window in windows { window.kind == :writable and window.allows(offset) }
+    :write => enables(windows, :writable, offset)
   }
 }
 
