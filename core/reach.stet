@@ -52,8 +52,10 @@ fn join_touching(edit spans: List<Span>) {
 
   var kept = 0
   for index in 0..spans.size {
-    // The spans that are kept are apart, and have just the bytes of those that have been read.
+    // The spans that are kept are apart.
     invariant 0 <= kept <= index and spans.size == old spans.size and are_apart(spans[..kept])
+
+    // They have just the bytes of those that have been read.
     invariant every at: Int {
       covers(spans[..kept], at) == covers((old spans)[..index], at)
     }

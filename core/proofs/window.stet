@@ -19,6 +19,7 @@ proof fn run_has_its_slices(window: Window, whole: u64, rest: u64, first: Int, e
 
   prove end <= 1 << (window.order - window.slice_order)
 
+  // That turns the slices' numbers into offsets.
   slices_hold_their_bytes(window, first, end, at)
 }
 
