@@ -62,6 +62,31 @@ test "a block can start in a window that its task has, and end in a new one" {
   expect settings(heap, 0) == "4096 bytes at 0 [########], 256 bytes at 4096 [#.......]"
 }
 
+test "a task's first block has to fit in the whole slices of one window" {
+  var heap = Allocator.new(Setup { task_count: 1, heap_start: 0x2000_0400, heap_size: 63 << 10 })
+  expect heap.allocate(0, (56 << 10) + 1) fails :cannot_cover
+  expect heap.allocate(0, 56 << 10) succeeds
+}
+
+test "an empty heap takes a block of two fifths of its size" (start: u16, last: u16) {
+  heap_size = 32 * (Int(last) + 1)
+  var heap = Allocator.new(Setup { task_count: 2, heap_start: 32 * Int(start), heap_size })
+  expect heap.allocate_with_readers([0], [1], heap_size * 2 / 5) succeeds
+}
+
+test "a heap that straddles a large power of two takes no block that's much larger than that" {
+  (heap_start, heap_size) = ((1 << 20) - 40_928, 2 * 40_928)
+  var heap = Allocator.new(Setup { task_count: 1, heap_start, heap_size })
+  expect heap.allocate(0, 32_769) fails :cannot_cover
+}
+
+test "if one of a block's tasks has to spend a window, another may widen though it has room" {
+  var heap = heap_of(1 << 16)
+  _ = heap.allocate(0, 32)
+  _ = heap.allocate_shared([0, 1], 32)
+  expect heap.windows(0).map(window => window.length()) == [8192]
+}
+
 test "a window is narrowed when its blocks are all in one half" {
   var heap = heap_of(4096, windows_per_task: 1)
   _ = heap.allocate(0, 32)

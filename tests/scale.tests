@@ -35,3 +35,16 @@ test "no kind of request is slowed by many gaps that it can't use" {
   offsets = wanted.map(_ => heap.allocate_shared(tasks, size, alignment).offset)
   expect offsets.sorted() == wanted.map(block => block.offset)
 }
+
+test "many blocks with readers are soon placed, and soon placed again in the gaps that they left" {
+  writers = List.filled(each(0, 1), 0)
+  var heap = Allocator.new(Setup { task_count: 2, heap_size: 1 << 25 }), freed = List<Block>()
+  for _ in 0..heap.setup.heap_size / 256 {
+    freed.push(heap.allocate_with_readers(writers, [1], 128))
+    _ = heap.allocate_with_readers(writers, [1], 128)
+  }
+
+  for block in freed { heap.free(block) }
+  offsets = freed.map(_ => heap.allocate_with_readers(writers, [1], 128).offset)
+  expect offsets.sorted() == freed.map(block => block.offset)
+}
