@@ -1,5 +1,5 @@
 # window_heap
-An allocator for a controller that guards memory with only a few windows for each task. A window is a power of two long, aligned to its length, and divided into slices that can be switched off. The package places private and shared blocks so that each task's windows cover all of its blocks and nobody else's. It deals in offsets and window settings, and never touches the memory itself.
+An allocator for a controller that guards memory with only a few windows for each task. A window is a power of two long, aligned to its length, and divided into slices that can be switched off. It's writable or read-only as a whole. The package places private and shared blocks so that each task's windows cover all of its blocks and nobody else's, and a task that only reads a block can't write it. It deals in offsets and window settings, and never touches the memory itself.
 
 Add it to a program with `stet add PATH robot/window_heap`.
 
@@ -9,14 +9,16 @@ import robot/window_heap { Allocator, Setup }
 fn main() {
   var heap = Allocator.new(Setup { task_count: 3, heap_size: 65_536 })
   motors = heap.allocate(0, 100)
-  scan = heap.allocate_shared([1, 2], 1024)
+  scan = heap.allocate_with_readers(writers: [1], readers: [2], size: 1024)
 
-  // Load these when task 0 runs. This prints "256 bytes at 0 [####....]".
-  for window in heap.windows(0) { Console.print("{window}") }
+  // Load these when task 2 runs. This prints "1024 bytes at 8192 [########] read-only".
+  for window in heap.windows(2) { Console.print("{window}") }
 
-  // Task 1 can read the scan, but not the motors. This prints "true" and "false".
-  Console.print("{heap.first_fault(1, scan.offset, scan.size) is none}")
-  Console.print("{heap.first_fault(1, motors.offset, 4) is none}")
+  // Task 2 can read the scan, but can't write it or read the motors. This prints "true", and then
+  // "false" twice.
+  Console.print("{heap.first_fault(2, scan.offset, scan.size, :read) is none}")
+  Console.print("{heap.first_fault(2, scan.offset, 4, :write) is none}")
+  Console.print("{heap.first_fault(2, motors.offset, 4, :read) is none}")
 
   heap.free(scan)
 }
@@ -29,62 +31,77 @@ demo/main.stet is a longer example, which shows windows being spent, widened and
 |-|-|
 | `Allocator.new(setup)` | Makes an empty heap, or fails with the field that's wrong. |
 | `allocate(task, size, alignment = 1)` | Returns a private block's `offset` and `size`, or fails with a `Refusal`. |
-| `allocate_shared(tasks, size, alignment = 1)` | The same, for a block that all of these tasks can reach. |
+| `allocate_shared(tasks, size, alignment = 1)` | The same, for a block that all of these tasks can read and write. |
+| `allocate_with_readers(writers, readers, size, alignment = 1)` | The same, for a block that the writers can read and write, and the readers can only read. A task in both lists is a writer, and one of the lists may be empty. |
 | `free(block)` | Frees a block for all of its tasks. It fails if the block isn't live. |
-| `windows(task)` | Returns the settings to load: each window's `base`, `length()`, `slice_length()` and `enabled` mask. |
-| `first_fault(task, offset, size)` | Simulates an access, and returns the first byte that would be denied, or none. |
-| `usage()` | Counts the bytes that are in blocks, wasted (free, but in an enabled slice) and open. |
+| `windows(task)` | Returns the settings to load: each window's `base`, `length()`, `slice_length()`, `enabled` mask and `kind`, which is `:writable` or `:read_only`. The writable ones come first. |
+| `first_fault(task, offset, size, access = :write)` | Simulates a `:read` or a `:write`, and returns the first byte that would be denied, or none. |
+| `usage()` | Counts the bytes that are in blocks, wasted (free, but in an enabled slice of either kind) and open. |
 
-A `Setup` needs `task_count` and `heap_size`. By default a task has 4 windows of 8 slices, a slice is at least 32 bytes, and sizes are rounded up to 8. If the heap doesn't start at 0, give its real address as `heap_start`, since windows are aligned by offset. core/setup.stet describes every field.
+A `Setup` needs `task_count` and `heap_size`. By default a task has 4 windows of 8 slices, both kinds together, a slice is at least 32 bytes, and sizes are rounded up to 8. If the heap doesn't start at 0, give its real address as `heap_start`, since windows are aligned by offset. core/setup.stet describes every field.
 
-After an allocation or a free, reload the windows of that block's tasks. Clear a block before you free it if its contents are secret, since its bytes can come into another task's reach at any later call. A new block isn't cleared, and another task may have written to its bytes while they were free.
+After an allocation or a free, reload the windows of that block's tasks, each with its kind. Clear a block before you free it if its contents are secret, since its bytes can come into another task's reach at any later call. A new block isn't cleared, and another task may have written to its bytes while they were free.
+
+**When you start a heap afresh, drop every `Block` of the old one.** Allocators have no ids, so the new one can take an old block for one of its own, and freeing that would free another task's memory.
 
 ## How a block is placed
-1. In slices that are already on for just its tasks. No settings change.
+Writers use their writable windows, and readers their read-only ones. No byte is ever in enabled slices of both kinds for one task, so it doesn't matter which of two overlapping windows the controller prefers. Free bytes that one of a block's tasks reaches through the other kind are as unusable as those that an outsider reaches.
+
+1. In slices that are already on for just its writers and its readers. No settings change.
 2. Otherwise by enabling slices in their windows, bringing the fewest bytes into reach.
 3. Otherwise by widening a window or spending a new one, whichever costs less. That window only has to cover what the task's others can't. Both cost the bytes that they bring into reach. A new window also has a price, which rises as the task runs short of them, and where it would have little room to widen.
 
-A free switches off the slices that it empties, narrows a window that's half empty, and gives back one that reaches nothing that the task's others don't. Blocks never move, so a request can be refused while memory is free. To leave room to widen, tasks' first windows are spread over about half of the heap, or all of it if each has just one. Ask for any larger block first, or lower the setup's `headroom`.
+This order is for the request as a whole. If any of its tasks must widen or spend, the cheapest place wins, even if that widens or spends a window of a task that had room.
+
+A request widens or spends at most one window for each task, which limits a block's size. Whatever a task's windows of that kind can't already cover has to fit in one window, in slices that are wholly inside the heap. An empty heap can be given out whole if it's a power of two long and aligned to its length, but one of 63 KiB at 0x2000_0400 refuses a block of over 56 KiB with `cannot_cover`. With 8 slices, any empty heap takes a block of two fifths of its size, unless it asks for an alignment, and the worst placed take little more.
+
+A free switches off the slices that it empties, narrows a window that's half empty, and gives back one that reaches nothing that the task's others don't, which can then be spent as either kind. Blocks never move, so a request can be refused while memory is free. To leave room to widen, tasks' first windows are spread over about half of the heap, or all of it if each has just one. Ask for any larger block first, or lower the setup's `headroom`.
 
 ## How well it does
 bench/main.stet runs random traffic on 20 seeds. Tasks have 4 windows of 8 slices unless it says otherwise, and shared blocks go to neighbors in a ring. The last three columns are for a heap that's kept half full.
 
 | Workload | Full at first refusal: mean (least) | Heap wasted | Requests refused | An allocation and a free |
 |-|-:|-:|-:|-:|
-| 64 KiB, 8 tasks, blocks to 512 B | 88% (85%) | 27% | 0% | 0.25 µs |
-| 1 MiB, 16 tasks, blocks to 512 B | 92% (89%) | 16% | 0% | 0.2 µs |
-| 1 MiB, 16 tasks, blocks to 16 KiB | 73% (66%) | 22% | 1% | 1 µs |
-| 1 MiB, 16 tasks, blocks to 2 KiB, 10% shared | 42% (16%) | 38% | 0.5% | 0.4 µs |
-| The same, with 8 windows | 77% (62%) | 36% | 0.003% | 0.6 µs |
+| 64 KiB, 8 tasks, blocks to 512 B | 88% (85%) | 27% | 0% | 0.6 µs |
+| 1 MiB, 16 tasks, blocks to 512 B | 92% (89%) | 16% | 0% | 0.4 µs |
+| 1 MiB, 16 tasks, blocks to 16 KiB | 73% (66%) | 22% | 1% | 2.3 µs |
+| 1 MiB, 16 tasks, blocks to 2 KiB, 10% shared | 42% (16%) | 38% | 0.5% | 0.9 µs |
+| The same, with 8 windows | 77% (62%) | 36% | 0.003% | 1.4 µs |
+| 1 MiB, 16 tasks, blocks to 2 KiB, 10% shared by a writer and a reader | 22% (14%) | 36% | 2% | 1.1 µs |
+| The same, with 8 windows | 56% (39%) | 35% | 0.07% | 1.7 µs |
 
-Wasted bytes aren't lost, since the tasks that reach them use them first. Sharing is what runs tasks out of windows, so a task that shares with several groups needs more than four to fill the heap.
+Wasted bytes aren't lost, since the tasks that reach them use them first. Sharing is what runs tasks out of windows, so a task that shares with several groups needs more than four to fill the heap. Readers run out sooner still, since a window can't cover both what its task writes and what it only reads.
 
-The times are means on a server core, and not bounds. A call that changes settings or is refused searches the free runs, which takes longer with more tasks, and with more gaps that the block nearly fits. With 256 tasks and 865,000 live blocks in 1 GiB, the mean is about 3 µs, and 6% of requests are refused. The time to place a shared block in new windows grows with the square of its number of tasks, and is about 30 ms for 100 and 3 s for 1,000. `Allocator.new` takes about 200 bytes for each task, whether or not it's ever used.
+The times are means on a server core, and not bounds. A call that changes settings or is refused searches the free runs, which takes longer with more tasks, and with more gaps that the block nearly fits. With 256 tasks and 865,000 live blocks in 1 GiB, the mean is about 4 µs, and 6% of requests are refused. The time to place a shared block in new windows grows with the square of its number of tasks, and is about 60 ms for 100 and 4 s for 1,000. `Allocator.new` takes about 230 bytes for each task, whether or not it's ever used.
 
 ## What's proved and what's tested
 The proofs are about calls that return, so they don't show that a call ends or never panics. They don't show that any request is accepted, either. The claims are in window_heap.stet.
 
 **Proved:**
-- No task ever has more windows than its count. Each window has the controller's number of slices, none shorter than `min_slice`, and no bit in its mask past the last.
-- An allocation returns a new, live block for just the tasks that were named. Its size is what was asked for, rounded up to the grain, and it's aligned as asked and to the grain.
+- No task ever has more windows than its count, both kinds together. Each window has the controller's number of slices, none shorter than `min_slice`, and no bit in its mask past the last.
+- An allocation returns a new, live block for just the tasks that were named, and its writers are just those that were named as writers. The tasks of `allocate` and `allocate_shared` are all writers. Its size is what was asked for, rounded up to the grain, and it's aligned as asked and to the grain.
 - A request is refused as making no sense just when it has no tasks, an unknown task, a size below 1 or an alignment that isn't a power of two. Any other succeeds, or fails with `out_of_memory` or `cannot_cover`.
-- A free succeeds just when the block is live, and that block is never live again. No call frees another block, or changes who it was given to.
-- An allocation or a free changes the settings of no task but the block's own.
+- A free succeeds just when the block is live, and that block is never live again. No call frees another block, or changes its writers or its readers.
+- An allocation or a free changes the settings of no task but the block's own. It leaves its writers' read-only windows as they were, and its readers' writable ones.
 - A refused request changes nothing at all. Nor does a free that fails.
-- `first_fault` returns exactly the first byte of an access that's in no enabled slice of the task's windows.
+- `first_fault` returns exactly the first byte of a read that's in no enabled slice of the task's windows, or of a write that's in no writable one.
 
 **Checked on every call, by checks that are proved to be enough:**
-- A task can reach every byte of its live blocks, no byte of any other live block, and nothing outside the heap.
+- A task can read every byte of its live blocks, no byte of any other live block, and nothing outside the heap.
+- It can write every byte of the live blocks that it's a writer of, and no byte of any other live block.
+- No byte, free or not, is in both a writable and a read-only enabled slice of one task.
 - Live blocks are inside the heap, and don't overlap.
 - Each window is aligned to its length, which is a power of two.
 
-The search for a place, the free lists and the narrowing of windows aren't proved to choose safely. So a call panics if it would give or take a byte that isn't free, put a block anywhere but in free bytes that just its tasks reach, or make a window that isn't aligned. The records that those checks read are proved to match the windows, so no call can return with one of these rules broken. That the checks never fail is only tested. An allocator that has panicked may be half changed, so don't use it again.
+The search for a place, the free lists and the narrowing of windows aren't proved to choose safely. So a call panics if it would give or take a byte that isn't free, give a task a byte that it reaches through the other kind, put a block anywhere but in free bytes that just its tasks reach, each through the right kind, or make a window that isn't aligned. The records that those checks read are proved to match the windows, so no call can return with one of these rules broken. That the checks never fail is only tested. An allocator that has panicked may be half changed, so don't use it again.
 
-**Only tested,** after each call of random traffic on random controllers. Small heaps are compared with a model of every byte, and heaps of up to 2^56 bytes with a model of runs of bytes.
+**Only tested,** after each call of random traffic on random controllers, with readers and without. Small heaps are compared with a model of every byte, and heaps of up to 2^56 bytes with a model of runs of bytes.
 - If a block fits in slices that are on, no settings change. If it fits in its tasks' windows, none is widened or spent.
 - A request isn't refused if each of its tasks could cover the block by enabling slices, after widening or spending at most one window. So freed memory can be used again.
 - A free leaves no empty slice on, and no window that could be halved.
 - `usage` counts correctly.
+
+The limit on a block's size is only tested too. tests/unchanged.tests checks that some random traffic with no readers gets the same offsets, settings and refusals as it did before readers were added.
 
 **Waste is only tested,** on small heaps and by examples:
 - If enabling slices will do, no place brings fewer bytes into reach.

@@ -14,7 +14,7 @@ pub data Setup {
   heap_size: Int,
   // Where the heap starts. Windows are aligned by offset, so pass the heap's real address.
   heap_start: Int = 0,
-  windows_per_task: Int = 4,
+  windows_per_task: Int = 4,  // Writable and read-only ones together.
   slices_per_window: Int = 8,
   min_slice: Int = 32,  // The length of the shortest slice that the controller supports.
   grain: Int = 8,       // Every block starts at a multiple of this, and takes up a multiple of it.

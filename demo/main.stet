@@ -18,7 +18,7 @@ fn allocate(edit heap: Allocator, jobs: [Job], size: Int, purpose: Str) -> Block
 }
 
 fn try_access(heap: Allocator, job: Job, offset: Int, size: Size, target: Str) {
-  verdict = if heap.first_fault(Int(job), offset, size) is some(at) {
+  verdict = if heap.first_fault(Int(job), offset, size, :read) is some(at) {
     "faults at {at}"
   } else {
     "is allowed"
