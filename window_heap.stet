@@ -32,7 +32,7 @@ pub table Refusal | message: Str {
   unknown_task    | "there's no such task"
   bad_size        | "the size must be at least 1"
   bad_alignment   | "the alignment must be a power of two"
-  out_of_memory   | "no run of free bytes that's out of other tasks' reach is long enough"
+  out_of_memory   | "there aren't enough usable free bytes in any place where the block may go"
   cannot_cover    | "there's free memory, but no window can be made to cover it safely"
 }
 

@@ -1,4 +1,4 @@
-import window_heap { Allocator, NotLive, Setup, Usage }
+import window_heap { Allocator, NotLive, Refusal, Setup, Usage }
 
 // Each task has windows of eight slices, which are at least 32 bytes long.
 fn heap_of(size: Int, windows_per_task: Int = 4) -> Allocator {
@@ -156,6 +156,14 @@ test "a request that makes no sense is refused" {
   expect heap.allocate(0, each(0, -1, Int.min_value())) fails :bad_size
   expect heap.allocate(0, 8, each(0, 3, Int.min_value())) fails :bad_alignment
   expect heap.allocate(0, each(4097, Int.max_value())) fails :out_of_memory
+}
+
+test "a heap with one task doesn't blame others when it's out of memory" {
+  var heap = Allocator.new(Setup { task_count: 1, heap_size: 32 })
+  _ = heap.allocate(0, 32)
+  expect heap.allocate(0, 8) fails :out_of_memory
+  expect "{Refusal.out_of_memory}"
+    == "there aren't enough usable free bytes in any place where the block may go"
 }
 
 test "an access at any offset is answered" {
