@@ -294,16 +294,9 @@ pub fn Allocator.free(edit self, block: Block) fails NotLive {
   if not @is_live(block) { fail NotLive {} }
 
   gap = @space.vacate(block.segment)
-  free = @space.free_run(gap, _ => true)
-  if not @space.roles_of(gap)
-      .any(role => @protections[task_of(role)].might_shrink(kind_of(role), free)) {
-    return
-  }
-
-  roles = copy @space.roles_of(gap)
 
   // Whoever reached the block was given it, and as a writer just if it could write it.
-  prove every role in roles {
+  prove every role in @space.roles_of(gap) {
     (old self).was_given(task_of(role), block)
       and (old self).is_writer(task_of(role), block) == (role >= 0)
   } by {
@@ -311,6 +304,42 @@ pub fn Allocator.free(edit self, block: Block) fails NotLive {
     prove (old self).reaches(task_of(role), block.offset)
     prove (old self).can_write(task_of(role), block.offset) == (role >= 0)
   }
+
+  @trim_around(gap)
+}
+
+// Makes a block smaller where it is, and returns the block that takes its place, which has the same
+// offset, writers and readers. The old one is no longer live, unless the size rounds up to the one
+// that it has. Only the settings of the block's tasks can change.
+pub fn Allocator.resize(edit self, block: Block, size: Int) -> Block fails NotLive | Refusal {
+  if not @is_live(block) { fail NotLive {} }
+  if size < 1 { fail Refusal.bad_size }
+  if size > block.size { fail Refusal.out_of_memory }
+
+  span = Span { start: block.offset, end: block.offset + align_up(size, @setup.grain) }
+  if span.size() == block.size { return block }
+
+  resized = @replace(block, span)
+  @trim_around(@space.gap_at(span.end) else panic("the bytes that are cut off are free"))
+  resized
+}
+
+// Puts a new block for the same roles in a live block's place. No settings change.
+fn Allocator.replace(edit self, block: Block, span: Span) -> Block {
+  roles = copy @space.roles_of(block.segment)
+  gap = @space.vacate(block.segment)
+  @occupy(gap, span, roles)
+}
+
+// Trims the windows of the roles that reach a gap, some of whose bytes have just been freed.
+fn Allocator.trim_around(edit self, gap: SegmentId) {
+  free = @space.free_run(gap, _ => true)
+  if not @space.roles_of(gap)
+      .any(role => @protections[task_of(role)].might_shrink(kind_of(role), free)) {
+    return
+  }
+
+  roles = copy @space.roles_of(gap)
 
   for role in roles {
     invariant @changes_only(old self, roles)
