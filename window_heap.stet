@@ -6,7 +6,7 @@
 pub module
 
 import ./core/align { align_up, is_aligned }
-import ./core/placement { Request }
+import ./core/placement { NoPlace, Plan, Request }
 import ./core/protection { Protection }
 import ./core/role { Role, kind_of, role_of, has_one_role_each, roles_for, task_of }
 import ./core/setup as setups
@@ -241,12 +241,27 @@ fn Allocator.place(edit self, roles: [Role], size: Int, alignment: Int) -> Block
   }
 
   plan = placement.plan(@setup, @space, @protections, request) catch reason {
-    fail match reason {
-      :out_of_memory => Refusal.out_of_memory
-      :cannot_cover => Refusal.cannot_cover
-    }
+    fail refusal_for(reason)
   }
 
+  @load_windows(roles, plan)
+  gap = @space.gap_at(plan.block.start) else panic("a plan's block is in free bytes")
+  block = @occupy(gap, plan.block, roles)
+
+  // The request's one alignment stands for both the caller's and the grain.
+  proof meets_request(block, size, alignment, @setup.grain)
+  block
+}
+
+fn refusal_for(reason: NoPlace) -> Refusal {
+  match reason {
+    :out_of_memory => :out_of_memory
+    :cannot_cover => :cannot_cover
+  }
+}
+
+// Gives each role the windows that a plan has for it.
+fn Allocator.load_windows(edit self, roles: [Role], plan: Plan) {
   for index, role in roles {
     invariant @space.keeps_blocks(old @space) and @changes_only(old self, roles)
     invariant every each, protection in @protections {
@@ -255,13 +270,6 @@ fn Allocator.place(edit self, roles: [Role], size: Int, alignment: Int) -> Block
 
     @protections[task_of(role)].load(edit @space, kind_of(role), plan.windows[index])
   }
-
-  gap = @space.gap_at(plan.block.start) else panic("a plan's block is in free bytes")
-  block = @occupy(gap, plan.block, roles)
-
-  // The request's one alignment stands for both the caller's and the grain.
-  proof meets_request(block, size, alignment, @setup.grain)
-  block
 }
 
 fn Allocator.occupy(edit self, gap: SegmentId, span: Span, roles: [Role]) -> Block {
@@ -308,20 +316,35 @@ pub fn Allocator.free(edit self, block: Block) fails NotLive {
   @trim_around(gap)
 }
 
-// Makes a block smaller where it is, and returns the block that takes its place, which has the same
-// offset, writers and readers. The old one is no longer live, unless the size rounds up to the one
-// that it has. Only the settings of the block's tasks can change.
+// Shrinks or grows a block where it is, and returns the block that takes its place, which has the
+// same offset, writers and readers. The old one is no longer live, unless the size rounds up to the
+// one that it has. Only the settings of the block's tasks can change.
 pub fn Allocator.resize(edit self, block: Block, size: Int) -> Block fails NotLive | Refusal {
   if not @is_live(block) { fail NotLive {} }
   if size < 1 { fail Refusal.bad_size }
-  if size > block.size { fail Refusal.out_of_memory }
+  if size > @setup.heap_size { fail Refusal.out_of_memory }
 
   span = Span { start: block.offset, end: block.offset + align_up(size, @setup.grain) }
   if span.size() == block.size { return block }
 
+  if span.size() > block.size {
+    @reach_added(block, Span { start: block.offset + block.size, end: span.end })
+    return @replace(block, span)
+  }
+
   resized = @replace(block, span)
   @trim_around(@space.gap_at(span.end) else panic("the bytes that are cut off are free"))
   resized
+}
+
+// Brings the bytes that a block is to grow into within reach of its roles.
+fn Allocator.reach_added(edit self, block: Block, added: Span) fails Refusal {
+  roles = copy @space.roles_of(block.segment)
+  plan = placement.plan_at(@setup, @space, @protections, roles, added) catch reason {
+    fail refusal_for(reason)
+  }
+
+  @load_windows(roles, plan)
 }
 
 // Puts a new block for the same roles in a live block's place. No settings change.
