@@ -1,6 +1,6 @@
 // Runs random requests on small heaps, and checks each of NOTES.md's rules against the model.
 import random { Rng }
-import window_heap { Allocator, Block, NotLive, Setup, Usage }
+import window_heap { Allocator, Block, NotLive, Refusal, Setup, Usage }
 import ./model { Ask, Member, Model, all_members, expect_access, reported, windows_for }
 import ./run_model { Held, Run, RunModel }
 
@@ -66,8 +66,9 @@ fn Trial.expect_models_agree(self, ask: Ask, places: [Int]) {
   expect runs.fits_by_one_change(ask) == places.any(start => @model.could_cover(ask, start))
 }
 
-// Compares the bytes that a block brought into reach with what the other choices would have.
-fn expect_least_waste(before: Model, after: Model, ask: Ask, offset: Int) {
+// Compares the bytes that a block brought into reach with what the other choices at its place would
+// have, and returns how many there were.
+fn expect_least_waste_at(before: Model, after: Model, ask: Ask, offset: Int) -> Int {
   var total = 0
   for member in ask.members() {
     gained = after.reach_size(member) - before.reach_size(member)
@@ -82,6 +83,13 @@ fn expect_least_waste(before: Model, after: Model, ask: Ask, offset: Int) {
         or (gained < widening and gained == before.least_by_spending(member, offset, ask.size))
     }
   }
+
+  total
+}
+
+// The same, for every other place too.
+fn expect_least_waste(before: Model, after: Model, ask: Ask, offset: Int) {
+  total = expect_least_waste_at(before, after, ask, offset)
 
   // If enabling slices would do, there's no cheaper place at all.
   places = before.places(ask)
@@ -103,6 +111,60 @@ fn Trial.free(edit self, index: Int) {
   expect @heap.free(block) fails NotLive {}
   @model.set_holders(block.offset, block.size, [])
   @expect_agreement(ask.members())
+}
+
+fn Trial.resize(edit self, index: Int, size: Int) {
+  Given { block, ask } = @live[index]
+  rounded = size.round_up(@model.setup.grain)
+  if rounded == block.size {
+    expect @heap.resize(block, size) == block
+    @expect_agreement([])
+    return
+  }
+
+  // A block can have any size that a request could have at its offset, if its own bytes were free.
+  wanted = Ask { ..ask, size }
+  var vacated = copy @model
+  vacated.set_holders(block.offset, block.size, [])
+  has_room = vacated.places(wanted).has(block.offset)
+  resized = @heap.resize(block, size) catch Refusal(reason) {
+    expect rounded > block.size and reason == if has_room { :cannot_cover } else { :out_of_memory }
+    expect not (has_room and @model.could_cover(wanted, block.offset))
+    expect @heap.is_live(block)
+    @expect_agreement([])
+    return
+  }
+
+  expect has_room and resized.offset == block.offset and resized.size == rounded
+  expect @heap.resize(block, size) fails NotLive {}
+
+  after = Model { ..@model, windows: reported(@heap) }
+  if rounded > block.size {
+    expect_least_change(@model, after, wanted, block.offset)
+    _ = expect_least_waste_at(@model, after, wanted, block.offset)
+  } else {
+    for member in ask.members() {
+      expect after.heap_grains()
+        .all(at => @model.reaches(member, at) or not after.reaches(member, at))
+    }
+  }
+
+  @model.holders = vacated.holders
+  @model.set_holders(resized.offset, resized.size, ask.members())
+  @live[index].block = resized
+  @expect_agreement(ask.members())
+}
+
+// A block that grows has one place, so each of its tasks changes no more than it has to itself.
+fn expect_least_change(before: Model, after: Model, ask: Ask, offset: Int) {
+  for member in ask.members() {
+    (was, now) = (windows_for(before.windows, member), windows_for(after.windows, member))
+    if before.grains(offset, ask.size).all(at => before.reaches(member, at)) { expect now == was }
+
+    reshaped = now.count(window => not was.any(each => each.shape == window.shape))
+    expect reshaped
+      == if before.least_by_enabling(member, offset, ask.size) is none { 1 } else { 0 }
+  }
 }
 
 // Takes in the new settings, which may differ only for these members.
@@ -162,12 +224,17 @@ fn random_ask(edit rng: Rng, setup: Setup, has_readers: Bool) -> Ask {
   ask
 }
 
-fn run_small_trial(seed: u64, has_readers: Bool = false) {
+fn run_small_trial(seed: u64, has_readers: Bool = false, has_resizes: Bool = false) {
   var rng = random.new(seed)
   setup = random_setup(edit rng)
   var trial = Trial.new(setup)
   for _ in 0..60 {
-    if trial.live.is_empty() or rng.chance(0.62) {
+    if has_resizes and not trial.live.is_empty() and rng.chance(0.5) {
+      trial.resize(
+        rng.below(trial.live.size),
+        1 + rng.below(setup.grain * power_of_two(edit rng, 7)),
+      )
+    } else if trial.live.is_empty() or rng.chance(0.62) {
       trial.allocate(random_ask(edit rng, setup, has_readers))
     } else {
       trial.free(rng.below(trial.live.size))
@@ -186,6 +253,11 @@ test "the rules hold through random requests on a random controller" (seed: u64)
 test "the rules hold through random requests with readers" (seed: u64) {
   set_time_limit(120s)
   run_small_trial(seed, has_readers: true)
+}
+
+test "the rules hold through random requests and resizes" (seed: u64) {
+  set_time_limit(120s)
+  run_small_trial(seed, has_readers: each(false, true), has_resizes: true)
 }
 
 test "the rules hold where a block was once put at an edge that wasted more" {
