@@ -118,6 +118,14 @@ pub fn RunModel.fits_in_windows(self, ask: Ask) -> Bool {
   @fits_avoiding(ask, ask.members().flat_map(member => @beyond(@shapes(member), @harmless(member))))
 }
 
+pub fn RunModel.reaches_all(self, member: Member, block: Run) -> Bool {
+  part_in(block, @without(@reached(member))) is none
+}
+
+pub fn RunModel.windows_could_cover(self, member: Member, block: Run) -> Bool {
+  part_in(block, @beyond(@shapes(member), @harmless(member))) is none
+}
+
 fn RunModel.shapes(self, member: Member) -> List<Shape> {
   @windows_of(member).map(each => each.shape)
 }
@@ -189,9 +197,18 @@ pub fn RunModel.fits_by_one_change(self, ask: Ask) -> Bool {
     }
   }
 
-  for index, member in ask.members() {
+  @could_cover_any(ask, blocks)
+}
+
+// The same, for one place.
+pub fn RunModel.could_cover(self, ask: Ask, start: Int) -> Bool {
+  @could_cover_any(ask, [@block_at(ask, start)])
+}
+
+fn RunModel.could_cover_any(self, ask: Ask, take blocks: List<Run>) -> Bool {
+  for member in ask.members() {
     harmless = @harmless(member)
-    beyond_each = choices[index].map(shapes => @beyond(shapes, harmless))
+    beyond_each = ([@shapes(member)] + @widenings(member)).map(shapes => @beyond(shapes, harmless))
     has_spare = @windows[member.task].size < @setup.windows_per_task
     blocks.retain(block => {
       rest = part_in(block, beyond_each[0]) else return true
