@@ -48,3 +48,21 @@ test "many blocks with readers are soon placed, and soon placed again in the gap
   offsets = freed.map(_ => heap.allocate_with_readers(writers, [1], 128).offset)
   expect offsets.sorted() == freed.map(block => block.offset)
 }
+
+test "many blocks soon shrink, and soon grow back" {
+  readers = List.filled(each(0, 1), 1)
+  var heap = Allocator.new(Setup { task_count: 2, heap_size: 1 << 25 })
+  blocks =
+    List.filled_by(heap.setup.heap_size / 256, _ => heap.allocate_with_readers([0], readers, 256))
+  shrunk = blocks.map(block => heap.resize(block, 8))
+  expect heap.usage().in_blocks == 8 * blocks.size
+  for block in shrunk { _ = heap.resize(block, 256) }
+  expect heap.usage().in_blocks == heap.setup.heap_size
+}
+
+test "a log soon grows to fill the heap, a grain at a time" {
+  var heap = Allocator.new(Setup { task_count: 2, heap_size: 1 << 20 })
+  var log = heap.allocate_with_readers([0], [1], 8)
+  while log.size < heap.setup.heap_size { log = heap.resize(log, log.size + 1) }
+  expect log.offset == 0 and heap.usage().in_blocks == heap.setup.heap_size
+}
