@@ -262,6 +262,9 @@ fn refusal_for(reason: NoPlace) -> Refusal {
 
 // Gives each role the windows that a plan has for it.
 fn Allocator.load_windows(edit self, roles: [Role], plan: Plan) {
+  proved require has_one_role_each(roles), plan.is_loadable(@setup, @protections, roles)
+  claim @space.keeps_blocks(old @space) and @changes_only(old self, roles)
+
   for index, role in roles {
     invariant @space.keeps_blocks(old @space) and @changes_only(old self, roles)
     invariant every each, protection in @protections {
@@ -275,6 +278,7 @@ fn Allocator.load_windows(edit self, roles: [Role], plan: Plan) {
 fn Allocator.occupy(edit self, gap: SegmentId, span: Span, roles: [Role]) -> Block {
   claim @has_added_for(old self, result, roles)
   claim result.offset == span.start >= 0 and result.size == span.end - span.start
+  claim @space.keeps_reach(old @space)
 
   if @space.roles_of(gap) != roles { panic("a new block's roles can reach it, and no others") }
   segment = @space.occupy(gap, span)
@@ -320,6 +324,18 @@ pub fn Allocator.free(edit self, block: Block) fails NotLive {
 // same offset, writers and readers. The old one is no longer live, unless the size rounds up to the
 // one that it has. Only the settings of the block's tasks can change.
 pub fn Allocator.resize(edit self, block: Block, size: Int) -> Block fails NotLive | Refusal {
+  spec was_live = (old self).holds(block)
+  spec rounded = size.ceil_div(old @setup.grain) * old @setup.grain
+
+  claim (fails NotLive) == not was_live and (fails :bad_size) == (was_live and size < 1)
+  claim (was_live and size > 0) == (succeeds or fails :out_of_memory or fails :cannot_cover)
+  claim if was_live and size > 0 and rounded <= block.size { succeeds }
+  claim if fails { identical(self, old self) }
+  claim if succeeds { result.offset == block.offset and result.size == rounded }
+  claim if succeeds and rounded == block.size { result == block and identical(self, old self) }
+  claim if succeeds and rounded != block.size { @has_replaced(old self, block, result) }
+  claim @changes_only_windows_for(old self, block)
+
   if not @is_live(block) { fail NotLive {} }
   if size < 1 { fail Refusal.bad_size }
   if size > @setup.heap_size { fail Refusal.out_of_memory }
@@ -333,12 +349,34 @@ pub fn Allocator.resize(edit self, block: Block, size: Int) -> Block fails NotLi
   }
 
   resized = @replace(block, span)
-  @trim_around(@space.gap_at(span.end) else panic("the bytes that are cut off are free"))
+  cut_off = @space.gap_at(span.end) else panic("the bytes that are cut off are free")
+
+  // The bytes that are cut off are still reached by just the block's roles.
+  proof roles_are_its_tasks(old self, block, span.end)
+  prove every role: Role {
+    @space.roles_of(cut_off).has(role) == @space.is_reached(role, span.end)
+  }
+
+  prove every role: Role {
+    @space.roles_of(cut_off).has(role) == (old @space).roles_of(block.segment).has(role)
+  }
+
+  prove (old self).are_roles_for(block, @space.roles_of(cut_off))
+
+  @trim_around(cut_off)
   resized
 }
 
 // Brings the bytes that a block is to grow into within reach of its roles.
 fn Allocator.reach_added(edit self, block: Block, added: Span) fails Refusal {
+  proved require @holds(block)
+  claim if fails {
+    identical(self, old self) and (fails :out_of_memory or fails :cannot_cover)
+  }
+
+  claim @space.keeps_blocks(old @space) and @changes_only_windows_for(old self, block)
+
+  proof roles_are_its_tasks(self, block, block.offset)
   roles = copy @space.roles_of(block.segment)
   plan = placement.plan_at(@setup, @space, @protections, roles, added) catch reason {
     fail refusal_for(reason)
@@ -349,6 +387,12 @@ fn Allocator.reach_added(edit self, block: Block, added: Span) fails Refusal {
 
 // Puts a new block for the same roles in a live block's place. No settings change.
 fn Allocator.replace(edit self, block: Block, span: Span) -> Block {
+  proved require @holds(block)
+  claim @has_replaced(old self, block, result) and identical(@protections, old @protections)
+  claim result.offset == span.start and result.size == span.end - span.start
+  claim @space.keeps_reach(old @space)
+
+  proof roles_are_its_tasks(self, block, block.offset)
   roles = copy @space.roles_of(block.segment)
   gap = @space.vacate(block.segment)
   @occupy(gap, span, roles)
@@ -356,6 +400,9 @@ fn Allocator.replace(edit self, block: Block, span: Span) -> Block {
 
 // Trims the windows of the roles that reach a gap, some of whose bytes have just been freed.
 fn Allocator.trim_around(edit self, gap: SegmentId) {
+  proved require @space.is_gap(gap)
+  claim @space.keeps_blocks(old @space) and @changes_only(old self, (old @space).roles_of(gap))
+
   free = @space.free_run(gap, _ => true)
   if not @space.roles_of(gap)
       .any(role => @protections[task_of(role)].might_shrink(kind_of(role), free)) {
@@ -463,6 +510,19 @@ pub spec fn Allocator.keeps_windows(self, earlier: Allocator, task: Int, kind: K
   }
 }
 
+// Whether no windows have changed but a block's writers' writable ones and its readers' read-only
+// ones.
+pub spec fn Allocator.changes_only_windows_for(self, earlier: Allocator, block: Block) -> Bool {
+  @protections.size == earlier.protections.size and every task in 0..@protections.size {
+    (earlier.was_given(task, block) or identical(@protections[task], earlier.protections[task]))
+      and @keeps_windows(
+        earlier,
+        task,
+        if earlier.is_writer(task, block) { :read_only } else { :writable },
+      )
+  }
+}
+
 // Whether no windows have changed but those that these roles use.
 spec fn Allocator.changes_only(self, earlier: Allocator, roles: [Role]) -> Bool {
   @protections.size == earlier.protections.size and every task in 0..@protections.size {
@@ -496,6 +556,16 @@ pub spec fn Allocator.is_writer(self, task: Int, block: Block) -> Bool {
 
 spec fn Allocator.has_role(self, role: Role, block: Block) -> Bool {
   @given.get(block.serial) is some(roles) and roles.has(role)
+}
+
+// Whether these are the roles of a block's writers and its readers.
+spec fn Allocator.are_roles_for(self, block: Block, roles: [Role]) -> Bool {
+  has_one_role_each(roles)
+    and (every role in roles { @space.audiences.has_role(role) })
+    and every task in 0..@protections.size {
+      (writes, reads) = (roles.has(role_of(task, :writable)), roles.has(role_of(task, :read_only)))
+      @is_writer(task, block) == writes and @was_given(task, block) == (writes or reads)
+    }
 }
 
 // Whether a new block is live and given to just these tasks, as writers, and every other block is
@@ -532,12 +602,28 @@ spec fn Allocator.has_added_for(self, earlier: Allocator, block: Block, roles: [
 // Whether every other block is live just if it was earlier, and has the same writers and readers.
 pub spec fn Allocator.keeps_other_blocks(self, earlier: Allocator, block: Block) -> Bool {
   opaque
-  every other: Block {
-    other == block
-      or (@holds(other) == earlier.holds(other) and every role: Role {
-        if @holds(other) { @has_role(role, other) == earlier.has_role(role, other) }
-      })
+  every other: Block { other == block or @keeps_block(earlier, other) }
+}
+
+spec fn Allocator.keeps_block(self, earlier: Allocator, block: Block) -> Bool {
+  @holds(block) == earlier.holds(block) and every role: Role {
+    if @holds(block) { @has_role(role, block) == earlier.has_role(role, block) }
   }
+}
+
+// Whether a new block is live in place of an old one, with the same writers and readers, and every
+// other block is as it was.
+pub spec fn Allocator.has_replaced(self, earlier: Allocator, block: Block, new: Block) -> Bool {
+  @holds(new)
+    and not earlier.holds(new)
+    and @has_freed(block)
+    and (every task in 0..@protections.size {
+      @was_given(task, new) == earlier.was_given(task, block)
+        and @is_writer(task, new) == earlier.is_writer(task, block)
+    })
+    and every other: Block {
+      other == block or other == new or @keeps_block(earlier, other)
+    }
 }
 
 // Whether a block has the size that was asked for, rounded up to the grain, and is aligned both as
@@ -561,4 +647,24 @@ proof fn meets_request(block: Block, size: Int, alignment: Int, grain: Int) {
   claim block.answers(size, alignment, grain)
 
   align.aligned_is_multiple(block.offset, alignment, max(alignment, grain))
+}
+
+// The roles that reach a block are those that it was given to.
+proof fn roles_are_its_tasks(heap: Allocator, block: Block, at: Int) {
+  require heap.holds(block), block.has(at)
+  claim heap.are_roles_for(block, heap.space.roles_of(block.segment))
+  claim every role: Role {
+    heap.space.roles_of(block.segment).has(role) == heap.space.is_reached(role, at)
+  }
+
+  prove every role: Role {
+    heap.space.roles_of(block.segment).has(role) == heap.space.is_reached(role, at)
+  }
+
+  prove every task in 0..heap.protections.size {
+    heap.can_write(task, at) == heap.space.is_reached(role_of(task, :writable), at)
+      and heap.reaches(task, at)
+        == (heap.space.is_reached(role_of(task, :writable), at)
+          or heap.space.is_reached(role_of(task, :read_only), at))
+  }
 }

@@ -23,6 +23,14 @@ pub type NoPlace = out_of_memory | cannot_cover
 // Where the block goes, and the windows that each of the request's roles needs for it.
 pub data Plan { block: Span, windows: List<List<Window>> }
 
+// Whether the controller could load each role's windows, beside its task's of the other kind.
+pub spec fn Plan.is_loadable(self, setup: Setup, protections: [Protection], roles: [Role]) -> Bool {
+  @windows.size == roles.size and every index, role in roles {
+    0 <= task_of(role) < protections.size
+      and side_for(protections, role).can_load_all(setup, @windows[index])
+  }
+}
+
 // The side of a task that's to be given the block, and what the current search may do for it. It
 // has a price only if it may spend a window.
 type Holder { side: Side, widenings: List<Change>, price: Price? }
@@ -52,11 +60,7 @@ pub fn plan(setup: Setup, space: Space, protections: [Protection], request: Requ
   proved require setup.is_valid(), every each in protections { setup.can_load_all(each.windows) }
   proved require request.alignment.is_power_of_two()
   claim if succeeds { request.is_met_by(result.block) }
-  claim if succeeds {
-    result.windows.size == request.roles.size and every index, role in request.roles {
-      side_for(protections, role).can_load_all(setup, result.windows[index])
-    }
-  }
+  claim if succeeds { result.is_loadable(setup, protections, request.roles) }
 
   stretches = stretches_for(space, protections, request)
   if stretches.is_empty() { fail NoPlace.out_of_memory }
@@ -82,6 +86,9 @@ pub fn plan_at(
   roles: [Role],
   block: Span,
 ) -> Plan {
+  proved require setup.is_valid(), every each in protections { setup.can_load_all(each.windows) }
+  claim if succeeds { result.is_loadable(setup, protections, roles) }
+
   gap = space.gap_at(block.start) else fail NoPlace.out_of_memory
   if not space.audiences.is_within(space.segments[gap].audience, roles) {
     fail NoPlace.out_of_memory
@@ -91,7 +98,9 @@ pub fn plan_at(
   if not stretch.contains(block) { fail NoPlace.out_of_memory }
 
   var windows = List<List<Window>>()
-  for role in roles {
+  for index, role in roles {
+    invariant Plan { block, windows }.is_loadable(setup, protections, roles[..index])
+
     side = side_for(protections, role)
     clearing = side.clearing_around(space, stretch)
     var holder = Holder { side, widenings: [], price: none }
@@ -100,6 +109,7 @@ pub fn plan_at(
       holder.price = Price.of(setup, side.windows_used(), side.reach.size())
     }
 
+    prove holder.is_loadable(setup)
     offer = holder.best_offer(setup, block, stretch, clearing) else fail NoPlace.cannot_cover
     windows.push(holder.windows_after(offer, block, clearing))
   }
@@ -371,6 +381,13 @@ fn Holder.windows_for(self, setup: Setup, space: Space, chosen: Candidate) -> Li
 }
 
 fn Holder.windows_after(self, offer: Offer, block: Span, clearing: Span) -> List<Window> {
+  claim every setup: Setup {
+    if @is_loadable(setup)
+        and (offer.change is not some(change) or change.is_loadable(setup, @side)) {
+      @side.can_load_all(setup, result)
+    }
+  }
+
   var windows = copy @side.windows
   if offer.change is some(change) {
     if change.index == windows.size {
