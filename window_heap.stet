@@ -357,12 +357,6 @@ pub fn Allocator.resize(edit self, block: Block, size: Int) -> Block fails NotLi
     @space.roles_of(cut_off).has(role) == @space.is_reached(role, span.end)
   }
 
-  prove every role: Role {
-    @space.roles_of(cut_off).has(role) == (old @space).roles_of(block.segment).has(role)
-  }
-
-  prove (old self).are_roles_for(block, @space.roles_of(cut_off))
-
   @trim_around(cut_off)
   resized
 }

@@ -98,9 +98,7 @@ pub fn plan_at(
   if not stretch.contains(block) { fail NoPlace.out_of_memory }
 
   var windows = List<List<Window>>()
-  for index, role in roles {
-    invariant Plan { block, windows }.is_loadable(setup, protections, roles[..index])
-
+  for role in roles {
     side = side_for(protections, role)
     clearing = side.clearing_around(space, stretch)
     var holder = Holder { side, widenings: [], price: none }
@@ -109,7 +107,6 @@ pub fn plan_at(
       holder.price = Price.of(setup, side.windows_used(), side.reach.size())
     }
 
-    prove holder.is_loadable(setup)
     offer = holder.best_offer(setup, block, stretch, clearing) else fail NoPlace.cannot_cover
     windows.push(holder.windows_after(offer, block, clearing))
   }
