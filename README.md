@@ -9,7 +9,7 @@ import robot/window_heap { Allocator, Setup }
 fn main() {
   var heap = Allocator.new(Setup { task_count: 3, heap_size: 65_536 })
   motors = heap.allocate(0, 100)
-  scan = heap.allocate_with_readers(writers: [1], readers: [2], size: 1024)
+  var scan = heap.allocate_with_readers(writers: [1], readers: [2], size: 1024)
 
   // Load these when task 2 runs. This prints "1024 bytes at 8192 [########] read-only".
   for window in heap.windows(2) { Console.print("{window}") }
@@ -19,6 +19,11 @@ fn main() {
   Console.print("{heap.first_fault(2, scan.offset, scan.size, :read) is none}")
   Console.print("{heap.first_fault(2, scan.offset, 4, :write) is none}")
   Console.print("{heap.first_fault(2, motors.offset, 4, :read) is none}")
+
+  // The scan filled only 300 bytes, so give the rest back. It stays where it is, but only the block
+  // that's returned is live. This prints "304 bytes at 8192".
+  scan = heap.resize(scan, 300)
+  Console.print("{scan.size} bytes at {scan.offset}")
 
   heap.free(scan)
 }
@@ -33,6 +38,7 @@ demo/main.stet is a longer example, which shows windows being spent, widened and
 | `allocate(task, size, alignment = 1)` | Returns a private block's `offset` and `size`, or fails with a `Refusal`. |
 | `allocate_shared(tasks, size, alignment = 1)` | The same, for a block that all of these tasks can read and write. |
 | `allocate_with_readers(writers, readers, size, alignment = 1)` | The same, for a block that the writers can read and write, and the readers can only read. A task in both lists is a writer, and one of the lists may be empty. |
+| `resize(block, size)` | Shrinks or grows a block where it is, and returns the block that takes its place, with the same offset, writers and readers. It fails with `NotLive` if the block isn't live, and otherwise may fail with a `Refusal`. |
 | `free(block)` | Frees a block for all of its tasks. It fails if the block isn't live. |
 | `windows(task)` | Returns the settings to load: each window's `base`, `length()`, `slice_length()`, `enabled` mask and `kind`, which is `:writable` or `:read_only`. The writable ones come first. |
 | `first_fault(task, offset, size, access = :write)` | Simulates a `:read` or a `:write`, and returns the first byte that would be denied, or none. |
@@ -40,9 +46,9 @@ demo/main.stet is a longer example, which shows windows being spent, widened and
 
 A `Setup` needs `task_count` and `heap_size`. By default a task has 4 windows of 8 slices, both kinds together, a slice is at least 32 bytes, and sizes are rounded up to 8. If the heap doesn't start at 0, give its real address as `heap_start`, since windows are aligned by offset. core/setup.stet describes every field.
 
-After an allocation or a free, reload the windows of that block's tasks, each with its kind. Clear a block before you free it if its contents are secret, since its bytes can come into another task's reach at any later call. A new block isn't cleared, and another task may have written to its bytes while they were free.
+After an allocation, a resize or a free, reload the windows of that block's tasks, each with its kind. Clear a block before you free it, or its end before you cut that off, if its contents are secret, since those bytes can come into another task's reach at any later call. A new block isn't cleared, nor are the bytes that one grows by, and another task may have written to them while they were free.
 
-**When you start a heap afresh, drop every `Block` of the old one.** Allocators have no ids, so the new one can take an old block for one of its own, and freeing that would free another task's memory.
+**When you start a heap afresh, drop every `Block` of the old one.** Allocators have no ids, so the new one can take an old block for one of its own, and freeing or resizing that would act on another task's memory.
 
 ## How a block is placed
 Writers use their writable windows, and readers their read-only ones. No byte is ever in enabled slices of both kinds for one task, so it doesn't matter which of two overlapping windows the controller prefers. Free bytes that one of a block's tasks reaches through the other kind are as unusable as those that an outsider reaches.
@@ -56,6 +62,13 @@ This order is for the request as a whole. If any of its tasks must widen or spen
 A request widens or spends at most one window for each task, which limits a block's size. Whatever a task's windows of that kind can't already cover has to fit in one window, in slices that are wholly inside the heap. An empty heap can be given out whole if it's a power of two long and aligned to its length, but one of 63 KiB at 0x2000_0400 refuses a block of over 56 KiB with `cannot_cover`. With 8 slices, any empty heap takes a block of two fifths of its size, unless it asks for an alignment, and the worst placed take little more.
 
 A free switches off the slices that it empties, narrows a window that's half empty, and gives back one that reaches nothing that the task's others don't, which can then be spent as either kind. Blocks never move, so a request can be refused while memory is free. To leave room to widen, tasks' first windows are spread over about half of the heap, or all of it if each has just one. Ask for any larger block first, or lower the setup's `headroom`.
+
+## How a block is resized
+The new size is rounded up to the grain. If that's the old size, the same block comes back and nothing changes. Otherwise the old block is no longer live, so keep the one that's returned. A refused resize changes nothing, and its block is still live. A size below 1 is `bad_size`.
+
+Shrinking always succeeds. The bytes that are cut off become free, and the windows are trimmed as after a free.
+
+Growing takes the free bytes that follow the block. Each of its tasks uses slices that are on, then enables slices, and only then widens or spends one window. The refusal is `out_of_memory` unless those bytes are all free and usable, however much room there is elsewhere, and `cannot_cover` if they are but a task can't cover them. Nothing is kept free after a block, and its tasks' next one often goes there. So the only sure way to have room is to ask for the most that you'll need, and shrink the block once you know.
 
 ## How well it does
 bench/main.stet runs random traffic on 20 seeds. Tasks have 4 windows of 8 slices unless it says otherwise, and shared blocks go to neighbors in a ring. The last three columns are for a heap that's kept half full.
@@ -82,8 +95,10 @@ The proofs are about calls that return, so they don't show that a call ends or n
 - An allocation returns a new, live block for just the tasks that were named, and its writers are just those that were named as writers. The tasks of `allocate` and `allocate_shared` are all writers. Its size is what was asked for, rounded up to the grain, and it's aligned as asked and to the grain.
 - A request is refused as making no sense just when it has no tasks, an unknown task, a size below 1 or an alignment that isn't a power of two. Any other succeeds, or fails with `out_of_memory` or `cannot_cover`.
 - A free succeeds just when the block is live, and that block is never live again. No call frees another block, or changes its writers or its readers.
-- An allocation or a free changes the settings of no task but the block's own. It leaves its writers' read-only windows as they were, and its readers' writable ones.
-- A refused request changes nothing at all. Nor does a free that fails.
+- A resize returns a live block at the same offset, whose size is what was asked for, rounded up to the grain. If that's the old size, it's the same block and nothing changes. Otherwise it has the old block's writers and readers, and the old block is never live again.
+- A resize fails as not live just when the block isn't live, and with `bad_size` just when it's live and the size is below 1. Any other is never refused unless its rounded size is larger than the block's, and then only with `out_of_memory` or `cannot_cover`.
+- An allocation, a resize or a free changes the settings of no task but the block's own. It leaves its writers' read-only windows as they were, and its readers' writable ones.
+- A refused request changes nothing at all. Nor does a resize or a free that fails.
 - `first_fault` returns exactly the first byte of a read that's in no enabled slice of the task's windows, or of a write that's in no writable one.
 
 **Checked on every call, by checks that are proved to be enough:**
@@ -98,13 +113,15 @@ The search for a place, the free lists and the narrowing of windows aren't prove
 **Only tested,** after each call of random traffic on random controllers, with readers and without. Small heaps are compared with a model of every byte, and heaps of up to 2^56 bytes with a model of runs of bytes.
 - If a block fits in slices that are on, no settings change. If it fits in its tasks' windows, none is widened or spent.
 - A request isn't refused if each of its tasks could cover the block by enabling slices, after widening or spending at most one window. So freed memory can be used again.
-- A free leaves no empty slice on, and no window that could be halved.
+- The same two rules hold for a block that grows where it is, and the first for each of its tasks by itself. Which of `out_of_memory` and `cannot_cover` a refusal is, for a request or a resize, is only tested too.
+- A free or a resize leaves no empty slice on, and no window that could be halved.
 - `usage` counts correctly.
 
-The limit on a block's size is only tested too. tests/unchanged.tests checks that some random traffic with no readers gets the same offsets, settings and refusals as it did before readers were added.
+The limit on a block's size is only tested too. tests/unchanged.tests checks that some random traffic gets the same offsets, settings and refusals as it did before resizing was added, or before readers were if it has none.
 
 **Waste is only tested,** on small heaps and by examples:
 - If enabling slices will do, no place brings fewer bytes into reach.
 - Otherwise, each task takes the fewest bytes for its kind of change at the chosen place, and spends a window only if widening would take more. No place would take fewer bytes if the tasks that couldn't enable slices there each widened a window.
+- When a block grows, each task takes the fewest bytes for its kind of change, and spends a window only if widening would take more.
 
 The choice between widening and spending is a heuristic. It's measured, and doesn't always waste the least that's possible.
