@@ -113,7 +113,8 @@ The search for a place, the free lists and the narrowing of windows aren't prove
 **Only tested,** after each call of random traffic on random controllers, with readers and without. Small heaps are compared with a model of every byte, and heaps of up to 2^56 bytes with a model of runs of bytes.
 - If a block fits in slices that are on, no settings change. If it fits in its tasks' windows, none is widened or spent.
 - A request isn't refused if each of its tasks could cover the block by enabling slices, after widening or spending at most one window. So freed memory can be used again.
-- The same two rules hold for a block that grows where it is, and the first for each of its tasks by itself. Which of `out_of_memory` and `cannot_cover` a refusal is, for a request or a resize, is only tested too.
+- When a block grows, a task that already reaches the bytes keeps its settings, and one that can enable slices for them widens and spends nothing. It isn't refused if those bytes are usable and each task could cover them after widening or spending at most one window.
+- A request or a resize that finds no place is refused with `out_of_memory` just when the usable bytes have no room for it.
 - A free or a resize leaves no empty slice on, and no window that could be halved.
 - `usage` counts correctly.
 
