@@ -88,15 +88,17 @@ Wasted bytes aren't lost, since the tasks that reach them use them first. Sharin
 The times are means on a server core, and not bounds. A call that changes settings or is refused searches the free runs, which takes longer with more tasks, and with more gaps that the block nearly fits. With 256 tasks and 865,000 live blocks in 1 GiB, the mean is about 4 µs, and 6% of requests are refused. The time to place a shared block in new windows grows with the square of its number of tasks, and is about 60 ms for 100 and 4 s for 1,000. `Allocator.new` takes about 230 bytes for each task, whether or not it's ever used.
 
 ## What's proved and what's tested
-The proofs are about calls that return, so they don't show that a call ends or never panics. They don't show that any request is accepted, either. The claims are in window_heap.stet.
+The proofs are about calls that return, so they don't show that a call ends, is quick or never panics. That a request is accepted, that a block can grow, and that bytes which are freed or cut off can be used again are only tested.
+
+What a task can read or write means what the settings from `windows` allow, on a controller where overlapping windows add up. So a slice that's off in one window mustn't hide a slice that's on in another. The claims are in window_heap.stet.
 
 **Proved:**
 - No task ever has more windows than its count, both kinds together. Each window has the controller's number of slices, none shorter than `min_slice`, and no bit in its mask past the last.
 - An allocation returns a new, live block for just the tasks that were named, and its writers are just those that were named as writers. The tasks of `allocate` and `allocate_shared` are all writers. Its size is what was asked for, rounded up to the grain, and it's aligned as asked and to the grain.
-- A request is refused as making no sense just when it has no tasks, an unknown task, a size below 1 or an alignment that isn't a power of two. Any other succeeds, or fails with `out_of_memory` or `cannot_cover`.
+- A request is refused as making no sense just when it has no tasks, an unknown task, a size below 1 or an alignment that isn't a power of two. Any other request succeeds, or fails with `out_of_memory` or `cannot_cover`.
 - A free succeeds just when the block is live, and that block is never live again. No call frees another block, or changes its writers or its readers.
 - A resize returns a live block at the same offset, whose size is what was asked for, rounded up to the grain. If that's the old size, it's the same block and nothing changes. Otherwise it has the old block's writers and readers, and the old block is never live again.
-- A resize fails as not live just when the block isn't live, and with `bad_size` just when it's live and the size is below 1. Any other is never refused unless its rounded size is larger than the block's, and then only with `out_of_memory` or `cannot_cover`.
+- A resize fails as not live just when the block isn't live, and with `bad_size` just when it's live and the size is below 1. Otherwise only growing can be refused, and only with `out_of_memory` or `cannot_cover`.
 - An allocation, a resize or a free changes the settings of no task but the block's own. It leaves its writers' read-only windows as they were, and its readers' writable ones.
 - A refused request changes nothing at all. Nor does a resize or a free that fails.
 - `first_fault` returns exactly the first byte of a read that's in no enabled slice of the task's windows, or of a write that's in no writable one.
@@ -110,7 +112,7 @@ The proofs are about calls that return, so they don't show that a call ends or n
 
 The search for a place, the free lists and the narrowing of windows aren't proved to choose safely. So a call panics if it would give or take a byte that isn't free, give a task a byte that it reaches through the other kind, put a block anywhere but in free bytes that just its tasks reach, each through the right kind, or make a window that isn't aligned. The records that those checks read are proved to match the windows, so no call can return with one of these rules broken. That the checks never fail is only tested. An allocator that has panicked may be half changed, so don't use it again.
 
-**Only tested,** after each call of random traffic on random controllers, with readers and without. Small heaps are compared with a model of every byte, and heaps of up to 2^56 bytes with a model of runs of bytes.
+**Only tested,** after each call of random traffic on random controllers, with readers and without. Small heaps are compared with a model of every byte, and heaps of up to 2^56 bytes with a model of runs of bytes. Widening here means that the window goes on reaching all that it did. A request can be refused even though moving a block's cover from one window to another would make room.
 - If a block fits in slices that are on, no settings change. If it fits in its tasks' windows, none is widened or spent.
 - A request isn't refused if each of its tasks could cover the block by enabling slices, after widening or spending at most one window. So freed memory can be used again.
 - When a block grows, a task that already reaches the bytes keeps its settings, and one that can enable slices for them widens and spends nothing. It isn't refused if those bytes are usable and each task could cover them after widening or spending at most one window.
@@ -118,7 +120,7 @@ The search for a place, the free lists and the narrowing of windows aren't prove
 - A free or a resize leaves no empty slice on, and no window that could be halved.
 - `usage` counts correctly.
 
-The limit on a block's size is only tested too. tests/unchanged.tests checks that some random traffic gets the same offsets, settings and refusals as it did before resizing was added, or before readers were if it has none.
+The limit on a block's size is only tested too. So is that older programs get the same offsets, settings and refusals: tests/unchanged.tests replays random traffic whose answers were recorded before readers or resizing were added.
 
 **Waste is only tested,** on small heaps and by examples:
 - If enabling slices will do, no place brings fewer bytes into reach.
