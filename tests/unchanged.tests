@@ -51,3 +51,65 @@ test digest_of_traffic {
   1, 64, true  => 9_545_745_952_845_477_739
   8, 1, true   => 13_777_332_672_688_544_636
 }
+
+// The same, for traffic beside thousands of gaps, which blocks of like sizes leave when they're
+// thinned. The first task's blocks may fill the heap, so that its gaps are the only places left.
+fn digest_beside_gaps(seed: u64) -> u64 {
+  var rng = random.new(seed)
+  setup = Setup {
+    task_count: 3,
+    heap_size: 1 << (16 + rng.below(4)),
+    windows_per_task: 2 + rng.below(7),
+    headroom: if rng.chance(0.5) { 0 } else { none },
+  }
+
+  var heap = Allocator.new(setup), live = List<Block>(), digest: u64 = 0
+  for owner_count in 1..=2 {
+    owners = List.filled_by(owner_count, task => task)
+    (least, spread) = (8 + 8 * rng.below(16), 1 + 60 * rng.below(3))
+    sizes = List.filled_by(rng.below(4000), _ => least + rng.below(spread))
+    for index, block in sizes.filter_map(size => heap.allocate_shared(owners, size) catch _ {
+      none
+    }) {
+      if index % 2 == 0 or rng.chance(0.1) { heap.free(block) } else { live.push(block) }
+    }
+  }
+
+  for _ in 0..500 {
+    if not live.is_empty() and rng.chance(0.3) { heap.free(live.swap_remove(rng.below(live.size))) }
+
+    var writers = List.filled_by(1 + rng.below(3), task => task)
+    readers = writers.split_off(1 + rng.below(writers.size))
+    (size, alignment) = (1 + rng.below(8 << rng.below(6)), 1 << rng.below(1 + rng.below(12)))
+    block = heap.allocate_with_readers(writers, readers, size, alignment) catch refusal {
+      digest = mixed(digest, refusal.name)
+      continue
+    }
+
+    digest = mixed(digest, "{block.offset}")
+    for task in 0..setup.task_count {
+      for window in heap.windows(task) { digest = mixed(digest, "{task}: {window}") }
+    }
+
+    is_shared = writers.size + readers.size > 1
+    if is_shared and rng.chance(0.98) { heap.free(block) } else { live.push(block) }
+  }
+
+  digest
+}
+
+// These were recorded while every request still searched every gap.
+test digest_beside_gaps {
+  1  => 835_609_087_699_590_385
+  2  => 6_102_710_553_889_650_321
+  3  => 17_819_119_581_578_485_556
+  4  => 3_873_991_870_513_279_218
+  5  => 1_071_820_010_950_840_779
+  6  => 2_388_050_967_774_365_207
+  7  => 4_887_618_617_001_592_515
+  8  => 396_862_525_437_508_613
+  9  => 7_405_950_289_678_368_113
+  10 => 18_421_759_796_197_068_583
+  11 => 17_076_428_263_989_959_718
+  12 => 5_076_369_901_029_462_790
+}
