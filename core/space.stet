@@ -33,6 +33,11 @@ pub type Segment {
 
 fn Segment.is_gap(self) -> Bool { @serial == no_block }
 
+// Keeping every gap in a sorted map would take half of an ordinary call's time. So about one
+// segment in four is in it, and the rest are found along the chain. The ids are scattered, so that
+// no regular pattern of frees removes all the landmarks.
+fn is_landmark(id: SegmentId) -> Bool { id *% 0x9e37_79b9 < 1 << 30 }
+
 // Two gaps that touch always have different audiences.
 pub type Space {
   pub readonly segments: List<Segment>,
@@ -41,14 +46,15 @@ pub type Space {
   pub readonly unreached_bytes: Int,  // The free bytes that no task can reach.
   vacant: List<SegmentId> = [],
   bins: List<Bins>,  // One for each audience.
-  // A block is usually cut from the start of a gap, which leaves the gap's key here as it was.
-  gaps_by_end: SortedMap<Int, SegmentId>,
+  // Some of the segments, by their ends. No segment's end ever moves, and a block and a gap are
+  // indexed alike, so only a split or a join changes this.
+  landmarks: SortedMap<Int, SegmentId>,
   pub readonly last_serial: Int = 1,  // The first belongs to `outside`.
   pub readonly heap: ProofOnly<Span>,
 }
   claim are_inside(@segments, @heap) and are_disjoint(@segments) and are_linked(@segments)
   claim are_vacant(@segments, @vacant) and are_numbered(@segments, @last_serial)
-  claim are_indexed(@segments, @gaps_by_end) and are_counted(@segments, @audiences)
+  claim are_indexed(@segments, @landmarks) and are_counted(@segments, @audiences)
 
 pub fn Space.new(span: Span, task_count: Size) -> Space {
   proved require span.start < span.end
@@ -73,11 +79,11 @@ pub fn Space.new(span: Span, task_count: Size) -> Space {
     audiences: Audiences.new(task_count),
     unreached_bytes: span.size(),
     bins: List.filled(task_count + 1, Bins.new()),
-    gaps_by_end: SortedMap.new(),
+    landmarks: SortedMap.new(),
     heap: proof_only(span),
   }
 
-  space.list_gap(1)
+  space.add_to_bin(1)
   space
 }
 
@@ -139,8 +145,16 @@ pub fn Space.each_gap(self, audience: Audience, from_size: Int, visit: fn(Segmen
 pub fn Space.gap_at(self, offset: Int) -> SegmentId? {
   claim if result is some(gap) { @is_gap(gap) and @segments[gap].span.has(offset) }
 
-  entry = try @gaps_by_end.iter().greater_than(offset).next()
-  if @segments[entry.value].span.start <= offset { entry.value } else { none }
+  id = @segment_at(offset)
+  Segment { span, serial, .. } = @segments[id]
+  if serial == no_block and span.start <= offset < span.end { id } else { none }
+}
+
+// Returns the last segment that starts at or below an offset, or else `outside`.
+fn Space.segment_at(self, offset: Int) -> SegmentId {
+  var id = @landmarks.iter().greater_than(offset).next()?.value else @segments[outside].before
+  while id != outside and @segments[id].span.start > offset { id = @segments[id].before }
+  id
 }
 
 // Returns the run of free bytes that a gap is in, going only through gaps whose audience passes.
@@ -232,8 +246,8 @@ fn Space.change_audience(edit self, role: Role, span: Span, is_granted: Bool) {
 
 // Takes a gap that's in no list, and adds a role to its audience or removes one.
 fn Space.change_gap_audience(edit self, gap: SegmentId, role: Role, is_granted: Bool) {
-  proved require @audiences.has_role(role), @is_loose_gap(gap)
-  claim @keeps_setup(old self) and @keeps_blocks(old self) and @is_loose_gap(gap)
+  proved require @audiences.has_role(role), @is_gap(gap)
+  claim @keeps_setup(old self) and @keeps_blocks(old self) and @is_gap(gap)
   claim @has_changed_reach(old self, role, old @segments[gap].span, is_granted)
 
   Segment { span, audience: was, .. } = @segments[gap]
@@ -276,14 +290,11 @@ pub fn Space.vacate(edit self, block: SegmentId) -> SegmentId {
 // Makes part of a gap a segment of its own, which is in no list.
 fn Space.cut_out(edit self, gap: SegmentId, span: Span) -> SegmentId {
   proved require @is_gap(gap), @segments[gap].span.contains(span), span.start < span.end
-  claim @is_rearranged(old self) and @is_loose_gap(result) and @segments[result].span == span
+  claim @is_rearranged(old self) and @is_gap(result) and @segments[result].span == span
 
   @remove_from_bin(gap)
-  if span.start > @segments[gap].span.start { @list_gap(@split(gap, span.start)) }
-  if span.end == @segments[gap].span.end {
-    _ = @gaps_by_end.remove(span.end)
-    return gap
-  }
+  if span.start > @segments[gap].span.start { @add_to_bin(@split(gap, span.start)) }
+  if span.end == @segments[gap].span.end { return gap }
 
   part = @split(gap, span.end)
   @add_to_bin(gap)
@@ -293,7 +304,7 @@ fn Space.cut_out(edit self, gap: SegmentId, span: Span) -> SegmentId {
 // Cuts a segment in two, and returns the first part, which is new and in no list.
 fn Space.split(edit self, id: SegmentId, at: Int) -> SegmentId {
   proved require @is_gap(id), @segments[id].span.start < at < @segments[id].span.end
-  claim @is_rearranged(old self) and @is_loose_gap(result) and @is_gap(id)
+  claim @is_rearranged(old self) and @is_gap(result) and @is_gap(id)
   claim @segments[result].span == Span { start: old @segments[id].span.start, end: at }
   claim @segments[id].span == Span { start: at, end: old @segments[id].span.end }
 
@@ -302,6 +313,7 @@ fn Space.split(edit self, id: SegmentId, at: Int) -> SegmentId {
   first = @vacant.pop() else u32(@segments.size)
   if first == @segments.size { @segments.push(part) } else { @segments[first] = part }
 
+  if is_landmark(first) { _ = @landmarks.put(at, first) }
   @audiences.hold(part.audience)
   @segments[part.before].after = first
   @segments[id].before = first
@@ -311,13 +323,13 @@ fn Space.split(edit self, id: SegmentId, at: Int) -> SegmentId {
 
 // Takes a gap that's in no list, joins it to neighbors of its audience, and returns the result.
 fn Space.merge_and_list(edit self, id: SegmentId) -> SegmentId {
-  proved require @is_loose_gap(id)
+  proved require @is_gap(id)
   claim @is_rearranged(old self) and @is_gap(result)
   claim @segments[result].span.contains(old @segments[id].span)
 
   Segment { before, after, audience, .. } = @segments[id]
   if @segments[before].is_gap() and @segments[before].audience == audience {
-    @unlist_gap(before)
+    @remove_from_bin(before)
     @join_to_next(before)
   }
 
@@ -328,7 +340,7 @@ fn Space.merge_and_list(edit self, id: SegmentId) -> SegmentId {
     return after
   }
 
-  @list_gap(id)
+  @add_to_bin(id)
   id
 }
 
@@ -336,14 +348,15 @@ fn Space.merge_and_list(edit self, id: SegmentId) -> SegmentId {
 fn Space.join_to_next(edit self, id: SegmentId) {
   spec next = old @segments[id].after
 
-  proved require @is_loose_gap(id), @is_gap(@segments[id].after)
+  proved require @is_gap(id), @is_gap(@segments[id].after)
   proved require @segments[@segments[id].after].audience == @segments[id].audience
-  claim @is_rearranged(old self) and identical(@gaps_by_end, old @gaps_by_end)
+  claim @is_rearranged(old self)
   claim @is_gap(next)
     and @segments[next].span
       == Span { start: old @segments[id].span.start, end: old @segments[next].span.end }
 
   Segment { span, before, after, audience, .. } = @segments[id]
+  if is_landmark(id) { _ = @landmarks.remove(span.end) }
   @segments[after].span.start = span.start
   @segments[after].before = before
   @segments[before].after = after
@@ -353,27 +366,8 @@ fn Space.join_to_next(edit self, id: SegmentId) {
   @vacant.push(id)
 }
 
-fn Space.list_gap(edit self, id: SegmentId) {
-  proved require @is_gap(id)
-  claim @is_relisted(old self)
-
-  _ = @gaps_by_end.put(@segments[id].span.end, id)
-  @add_to_bin(id)
-}
-
-fn Space.unlist_gap(edit self, id: SegmentId) {
-  proved require @is_gap(id)
-  claim @is_relisted(old self) and @is_loose_gap(id)
-  claim every other: SegmentId {
-    if (old self).is_loose_gap(other) { @is_loose_gap(other) }
-  }
-
-  _ = @gaps_by_end.remove(@segments[id].span.end)
-  @remove_from_bin(id)
-}
-
 fn Space.add_to_bin(edit self, id: SegmentId) {
-  claim @is_relisted(old self) and identical(@gaps_by_end, old @gaps_by_end)
+  claim @is_relisted(old self)
 
   class = class_of(@segments[id].span.size())
   edit bins = @bins[@segments[id].audience]
@@ -385,7 +379,7 @@ fn Space.add_to_bin(edit self, id: SegmentId) {
 }
 
 fn Space.remove_from_bin(edit self, id: SegmentId) {
-  claim @is_relisted(old self) and identical(@gaps_by_end, old @gaps_by_end)
+  claim @is_relisted(old self)
 
   Segment { span, audience, previous_in_bin: previous, next_in_bin: next, .. } = @segments[id]
   if next != no_head { @segments[next].previous_in_bin = previous }

@@ -1,3 +1,4 @@
+import random
 import ./audiences { only }
 
 fn bytes(start: Int, end: Int) -> Span { Span { start, end } }
@@ -56,4 +57,31 @@ test "bytes are free whoever can reach them, unless they're in a block or outsid
   _ = space.occupy_at(50, 51)
   expect space.is_free(bytes(10, 50)) and space.is_free(bytes(51, 100))
   expect [bytes(9, 50), bytes(10, 51), bytes(51, 101)].all(span => not space.is_free(span))
+}
+
+test "each byte's gap is found, wherever the landmarks fall" (seed: u64) {
+  var rng = random.new(seed), space = Space.new(bytes(10, 310), 1)
+  var blocks = List.filled<SegmentId?>(300, none)
+  for _ in 0..600 {
+    index = rng.below(300)
+    if blocks[index].take() is some(block) {
+      _ = space.vacate(block)
+    } else {
+      blocks[index] = space.occupy_at(10 + index, 11 + index)
+    }
+  }
+
+  for offset in -1..320 {
+    is_free = 10 <= offset < 310 and blocks[offset - 10] is none
+    expect (space.gap_at(offset) is not none) == is_free
+  }
+}
+
+test "no regular pattern of ids misses the landmarks for long" {
+  stride = each(1..=32)
+  var run = 0
+  for id in 0..100_000 by stride {
+    run = if is_landmark(u32(id)) { 0 } else { run + 1 }
+    expect run < 64
+  }
 }

@@ -60,10 +60,10 @@ spec fn are_numbered(segments: [Segment], last_serial: Int) -> Bool {
     }
 }
 
-spec fn are_indexed(segments: [Segment], gaps_by_end: SortedMap<Int, SegmentId>) -> Bool {
-  gaps_by_end.is_valid() and every entry in gaps_by_end.entries() {
+spec fn are_indexed(segments: [Segment], landmarks: SortedMap<Int, SegmentId>) -> Bool {
+  landmarks.is_valid() and every entry in landmarks.entries() {
     entry.value < segments.size
-      and segments[entry.value].serial == no_block
+      and is_landmark(entry.value)
       and is_used(segments[entry.value])
       and segments[entry.value].span.end == entry.key
   }
@@ -77,11 +77,6 @@ spec fn are_counted(segments: [Segment], audiences: Audiences) -> Bool {
       audiences.uses(group) == segments.count(segment => segment.audience == group)
     }
   }
-}
-
-// Whether this is a gap that can't be looked up by its end.
-spec fn Space.is_loose_gap(self, id: SegmentId) -> Bool {
-  @is_gap(id) and every entry in @gaps_by_end.entries() { entry.value != id }
 }
 
 // Whether gaps have at most been split or joined.
