@@ -50,9 +50,18 @@ data Offer { change: Change?, cost: Int }
 // An inner place is at neither end of what a window could cover, so it would split that in two.
 data Candidate { block: Span, stretch: Span, cost: i128, is_inner: Bool }
 
-fn Candidate.beats(self, other: Candidate) -> Bool {
+// The least is the best.
+fn Candidate.rank(self) -> (i128, Bool, Int, Int) {
   (@cost, @is_inner, @stretch.size(), @block.start)
-    < (other.cost, other.is_inner, other.stretch.size(), other.block.start)
+}
+
+fn Candidate.beats(self, other: Candidate?) -> Bool {
+  other is not some(rival) or @rank() < rival.rank()
+}
+
+// A bound isn't a real place. No place in the stretch that costs this much or more can beat it.
+fn Candidate.bound(stretch: Span, cost: i128) -> Candidate {
+  Candidate { block: stretch, stretch, cost, is_inner: false }
 }
 
 // The protections are those of all the tasks, by number.
@@ -134,7 +143,8 @@ fn choose(
   if search(setup, space, holders, request, stretches) is some(enabled) { return enabled }
 
   for edit holder in holders { holder.widenings = holder.side.widenings(space, setup) }
-  widened = search(setup, space, holders, request, stretches)
+  can_widen = holders.any(holder => not holder.widenings.is_empty())
+  widened = if can_widen { search(setup, space, holders, request, stretches) } else { none }
 
   var could_spending_win = false
   for edit holder in holders {
@@ -188,9 +198,7 @@ spec fn Request.allows_all(self, offsets: [Int]) -> Bool {
   every offset in offsets { is_aligned(offset, @alignment) }
 }
 
-fn Request.fits_in(self, span: Span) -> Bool {
-  align_up(span.start, @alignment) + @size <= span.end
-}
+fn Request.fits_in(self, span: Span) -> Bool { span.has_room(@size, @alignment) }
 
 fn search(
   setup: Setup,
@@ -206,7 +214,8 @@ fn search(
   for stretch in stretches {
     invariant if best is some(leader) { request.is_met_by(leader.block) }
 
-    if not holders.all(holder => holder.might_cover(stretch)) { continue }
+    least = least_cost(setup, holders, request, stretch) else continue
+    if not Candidate.bound(stretch, least).beats(best) { continue }
 
     offsets.clear()
     clearings.clear()
@@ -230,7 +239,7 @@ fn search(
       if not stretch.contains(block) { continue }
       cost = total_cost(setup, holders, block, stretch, clearings, best?.cost) else continue
       candidate = Candidate { block, stretch, cost, is_inner: index >= first_inner }
-      if best is not some(leader) or candidate.beats(leader) { best = candidate }
+      if candidate.beats(best) { best = candidate }
     }
   }
 
@@ -306,10 +315,20 @@ fn Holder.each_window(self, visit: fn(Window)) {
   for widening in @widenings { visit(widening.window) }
 }
 
-// A quick test that rules out most stretches.
-fn Holder.might_cover(self, stretch: Span) -> Bool {
-  @price is not none
-    or @side.windows.any(window => window.span().meets(stretch))
+// A quick test that rules out most stretches. A holder that has no window on one has to spend a
+// window, and this returns none if it may not.
+fn least_cost(setup: Setup, holders: [Holder], request: Request, stretch: Span) -> i128? {
+  var total: i128 = 0
+  for holder in holders {
+    if holder.has_window_on(stretch) { continue }
+    total += (try holder.price).least_in(stretch) + align_up(request.size, setup.min_slice)
+  }
+
+  total
+}
+
+fn Holder.has_window_on(self, stretch: Span) -> Bool {
+  @side.windows.any(window => window.span().meets(stretch))
     or @widenings.any(widening => widening.window.span().meets(stretch))
 }
 

@@ -24,7 +24,17 @@ pub fn Price.of(setup: Setup, windows_used: Int, reach_size: Int) -> Price? {
 // The price for a block at this offset in a stretch. It rises for each doubling that the window
 // would fall short by.
 pub fn Price.at(self, offset: Int, stretch: Span) -> Int {
-  shortfall = @wanted_room.bit_width() - room_to_grow(offset, stretch).bit_width()
+  @with_room(room_to_grow(offset, stretch))
+}
+
+// The lowest price at any offset in a stretch.
+pub fn Price.least_in(self, stretch: Span) -> Int {
+  longest = 1 << (stretch.size().bit_width() - 1)
+  @with_room(if stretch.has_room(longest, longest) { longest } else { longest / 2 })
+}
+
+fn Price.with_room(self, room: Int) -> Int {
+  shortfall = @wanted_room.bit_width() - room.bit_width()
   @least + max(shortfall, 0) * (@wanted_room / 4)
 }
 

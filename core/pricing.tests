@@ -27,3 +27,11 @@ test "a task's last window needs four times the room" {
   price = Price.of(roomy, 3, 0) else panic("the task has a window left")
   expect [2048, 4096].map(offset => price.at(offset, stretch)) == [3072, 2048]
 }
+
+test "the least price in a stretch is that of its best offset" (start: u16, last: u8) {
+  stretch = Span { start: Int(start), end: Int(start) + Int(last) + 1 }
+  price = Price.of(Setup { task_count: 1, heap_size: 1 << 17, headroom: 100 }, 0, 0)
+    else panic("it has windows")
+  prices = List.filled_by(stretch.size(), step => price.at(stretch.start + step, stretch))
+  expect price.least_in(stretch) == prices.min()
+}

@@ -6,7 +6,6 @@
 part proofs/space
 
 import sorted { SortedMap }
-import ./align { align_up }
 import ./audiences { Audience, Audiences, nobody }
 import ./bins { Bins, class_of, no_head }
 import ./role { Role }
@@ -122,8 +121,7 @@ pub fn Space.find_gap(edit self, audience: Audience, size: Int, alignment: Int) 
 }
 
 fn Space.has_room(self, id: SegmentId, size: Int, alignment: Int) -> Bool {
-  span = @segments[id].span
-  align_up(span.start, alignment) + size <= span.end
+  @segments[id].span.has_room(size, alignment)
 }
 
 // Visits an audience's gaps, from the class of this size upward, until `visit` returns false.
@@ -292,9 +290,18 @@ fn Space.cut_out(edit self, gap: SegmentId, span: Span) -> SegmentId {
   proved require @is_gap(gap), @segments[gap].span.contains(span), span.start < span.end
   claim @is_rearranged(old self) and @is_gap(result) and @segments[result].span == span
 
+  // Blocks are often cut in turn from one long gap, which would go back to just where it is.
+  Segment { span: whole, previous_in_bin, .. } = @segments[gap]
+  if span.start == whole.start
+      and previous_in_bin == no_head
+      and span.end < whole.end
+      and class_of(whole.end - span.end) == class_of(whole.size()) {
+    return @split(gap, span.end)
+  }
+
   @remove_from_bin(gap)
-  if span.start > @segments[gap].span.start { @add_to_bin(@split(gap, span.start)) }
-  if span.end == @segments[gap].span.end { return gap }
+  if span.start > whole.start { @add_to_bin(@split(gap, span.start)) }
+  if span.end == whole.end { return gap }
 
   part = @split(gap, span.end)
   @add_to_bin(gap)

@@ -1,3 +1,5 @@
+import ./align { align_up }
+
 // A run of bytes, from start up to but not including end.
 pub data Span { start: Int, end: Int }
 
@@ -13,6 +15,11 @@ pub fn Span.overlap(self, other: Span) -> Span {
 }
 
 pub fn Span.meets(self, other: Span) -> Bool { not @overlap(other).is_empty() }
+
+// Whether a block of this size and alignment fits.
+pub fn Span.has_room(self, size: Int, alignment: Int) -> Bool {
+  align_up(@start, alignment) + size <= @end
+}
 
 // The least span that contains both.
 pub fn Span.hull(self, other: Span) -> Span {
