@@ -1,5 +1,6 @@
 // Requests stay quick beside many gaps. Each run here takes about a second. If every request looked
 // at every gap, it would take minutes, and fail at a test's usual limit of steps.
+import random { Rng }
 import window_heap { Allocator, Block, Refusal, Setup }
 
 const repeats = 30_000
@@ -38,4 +39,54 @@ test "a private request is soon refused when every gap is a little too short" {
 test "a private request soon passes many gaps that its alignment rules out" {
   var heap = thinned(64 << 20, 524_288, 64, first_freed: 1)
   expect_each_at(edit heap, 33_554_432, (edit it) => it.allocate(0, 16, 128))
+}
+
+// These tasks get blocks in half of a heap or all of it, and free every other one or a random half.
+// The blocks' sizes start at `least`, and may be all the same.
+fn with_any_gaps(edit rng: Rng, owners: [Int], least: Int) -> Allocator {
+  headroom = if rng.chance(0.3) { 0 } else { none }
+  var heap = Allocator.new(Setup { task_count: 3, heap_size: 16 << 20, headroom })
+  spread = if rng.chance(0.6) { 1 } else { 1 + rng.below(128) }
+  alignment = if rng.chance(0.7) { 1 } else { 16 << rng.below(5) }
+  left_open = rng.below(2) * heap.setup.heap_size / 2
+  var blocks = List<Block>()
+  while heap.usage().open >= left_open {
+    blocks.push(heap.allocate_shared(owners, least + rng.below(spread), alignment) catch _ {
+      break
+    })
+  }
+
+  (is_random, first_freed) = (rng.chance(0.3), rng.below(2))
+  for index, block in blocks {
+    is_freed = if is_random { rng.chance(0.5) } else { index % 2 == first_freed }
+    if is_freed { heap.free(block) }
+  }
+
+  heap
+}
+
+// Whether it's met or refused, a request that's repeated leaves as much in blocks as there was.
+fn expect_quick(edit heap: Allocator, request: fn(edit Allocator) -> Block fails Refusal) {
+  in_blocks = heap.usage().in_blocks
+  for _ in 0..repeats {
+    heap.free(request(edit heap) catch _ { continue })
+  }
+
+  expect heap.usage().in_blocks == in_blocks
+}
+
+test "a small request is quick beside any gaps of its own tasks" (seed: u64) {
+  var rng = random.new(seed)
+  owners = List.filled_by(1 + rng.below(2), task => task)
+  least = 64 + 8 * rng.below(24)
+  var heap = with_any_gaps(edit rng, owners, least)
+
+  // Either its size or its alignment is likely to rule out the gaps.
+  (size, alignment) = if rng.chance(0.5) {
+    (least + 8, 1)
+  } else {
+    (1 + rng.below(least), 16 << rng.below(9))
+  }
+
+  expect_quick(edit heap, (edit it) => it.allocate_shared(owners, size, alignment))
 }
