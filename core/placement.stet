@@ -175,17 +175,16 @@ fn stretches_for(space: Space, protections: [Protection], request: Request) -> L
   }
 
   // Every other stretch is a single gap.
-  space.audiences.each_smaller(
-    request.roles,
-    smaller => space.each_gap(smaller, request.size, gap => {
-      span = space.segments[gap].span
-      if request.fits_in(span) and stretch_around(space, gap, request.roles) == span {
-        stretches.push(span)
-      }
+  space.audiences.each_smaller(request.roles, smaller => {
+    space.each_list(smaller, request.size, list => {
+      space.each_gap(list, gap => {
+        if request.fits_alone_in(space, gap) { stretches.push(space.segments[gap].span) }
+        true
+      })
 
       true
-    }),
-  )
+    })
+  })
 
   stretches
 }
@@ -199,6 +198,12 @@ spec fn Request.allows_all(self, offsets: [Int]) -> Bool {
 }
 
 fn Request.fits_in(self, span: Span) -> Bool { span.has_room(@size, @alignment) }
+
+// Whether a gap has room for the block, and is a whole stretch.
+fn Request.fits_alone_in(self, space: Space, gap: SegmentId) -> Bool {
+  span = space.segments[gap].span
+  @fits_in(span) and stretch_around(space, gap, @roles) == span
+}
 
 fn search(
   setup: Setup,

@@ -7,7 +7,7 @@ part proofs/space
 
 import sorted { SortedMap }
 import ./audiences { Audience, Audiences, nobody }
-import ./bins { Bins, class_of, no_head }
+import ./bins { Bin, Bins, class_of, no_head }
 import ./role { Role }
 import ./span { Span, covers }
 
@@ -28,6 +28,7 @@ pub type Segment {
   // A gap is also in the free list for its audience and its class of size.
   previous_in_bin: SegmentId = no_head,
   next_in_bin: SegmentId = no_head,
+  is_counted: Bool = false,  // Whether it's in that list's census.
 }
 
 fn Segment.is_gap(self) -> Bool { @serial == no_block }
@@ -36,6 +37,9 @@ fn Segment.is_gap(self) -> Bool { @serial == no_block }
 // segment in four is in it, and the rest are found along the chain. The ids are scattered, so that
 // no regular pattern of frees removes all the landmarks.
 fn is_landmark(id: SegmentId) -> Bool { id *% 0x9e37_79b9 < 1 << 30 }
+
+// Names the list of an audience's gaps in one class of size.
+pub data FreeList { audience: Audience, class: Int }
 
 // Two gaps that touch always have different audiences.
 pub type Space {
@@ -105,9 +109,18 @@ pub fn Space.find_gap(edit self, audience: Audience, size: Int, alignment: Int) 
   // the next requests needn't pass the same gaps, this goes as far again after the first that
   // fits, and moves all that do to the front.
   var fitting = List<SegmentId>(), credit = 0
-  @each_gap(audience, size, id => {
-    if @has_room(id, size, alignment) { fitting.push(id) }
-    credit += if fitting.is_empty() { 1 } else { -1 }
+  @each_list(audience, size, list => {
+    if not @has_room_in(list, size, alignment) {
+      credit += if fitting.is_empty() { @length_of(list) } else { -@length_of(list) }
+      return credit > 0
+    }
+
+    @each_gap(list, id => {
+      if @has_room(id, size, alignment) { fitting.push(id) }
+      credit += if fitting.is_empty() { 1 } else { -1 }
+      credit > 0
+    })
+
     credit > 0
   })
 
@@ -124,19 +137,45 @@ fn Space.has_room(self, id: SegmentId, size: Int, alignment: Int) -> Bool {
   @segments[id].span.has_room(size, alignment)
 }
 
-// Visits an audience's gaps, from the class of this size upward, until `visit` returns false.
-pub fn Space.each_gap(self, audience: Audience, from_size: Int, visit: fn(SegmentId) -> Bool) {
-  bins = @bins[audience]
+// Visits an audience's lists, from the class of this size upward, until `visit` returns false.
+pub fn Space.each_list(self, audience: Audience, from_size: Int, visit: fn(FreeList) -> Bool) {
   var class = class_of(from_size)
-  while bins.next_in_use(class) is some(found) {
-    var id = bins.head(found)
-    while id != no_head {
-      if not visit(id) { return }
-      id = @segments[id].next_in_bin
-    }
-
+  while @bins[audience].next_in_use(class) is some(found) {
+    if not visit(FreeList { audience, class: found }) { return }
     class = found + 1
   }
+}
+
+fn Space.bin_of(self, list: FreeList) -> read Bin { @bins[list.audience].lists[list.class] }
+
+pub fn Space.length_of(self, list: FreeList) -> Int { @bin_of(list).length() }
+
+// Visits a list's gaps, until `visit` returns false.
+pub fn Space.each_gap(self, list: FreeList, visit: fn(SegmentId) -> Bool) {
+  var id = @bins[list.audience].head(list.class)
+  while id != no_head and visit(id) { id = @segments[id].next_in_bin }
+}
+
+// Visits spans that stand for a list's gaps, until `visit` returns false. Each gap has a sample of
+// its own shape that's no higher than it is.
+pub fn Space.each_sample(self, list: FreeList, visit: fn(Span) -> Bool) {
+  var id = @bins[list.audience].head(list.class)
+  for _ in 0..@bin_of(list).uncounted {
+    if not visit(@segments[id].span) { return }
+    id = @segments[id].next_in_bin
+  }
+
+  if @bin_of(list).census is some(census) { census.each_sample(visit) }
+}
+
+pub fn Space.has_room_in(self, list: FreeList, size: Int, alignment: Int) -> Bool {
+  var has_room = false
+  @each_sample(list, sample => {
+    has_room = sample.has_room(size, alignment)
+    not has_room
+  })
+
+  has_room
 }
 
 // Returns the gap that has the byte at this offset, or none if that byte isn't free.
@@ -291,11 +330,9 @@ fn Space.cut_out(edit self, gap: SegmentId, span: Span) -> SegmentId {
   claim @is_rearranged(old self) and @is_gap(result) and @segments[result].span == span
 
   // Blocks are often cut in turn from one long gap, which would go back to just where it is.
-  Segment { span: whole, previous_in_bin, .. } = @segments[gap]
-  if span.start == whole.start
-      and previous_in_bin == no_head
-      and span.end < whole.end
-      and class_of(whole.end - span.end) == class_of(whole.size()) {
+  Segment { span: whole, previous_in_bin, is_counted, .. } = @segments[gap]
+  keeps_class = span.end < whole.end and class_of(whole.end - span.end) == class_of(whole.size())
+  if span.start == whole.start and keeps_class and previous_in_bin == no_head and not is_counted {
     return @split(gap, span.end)
   }
 
@@ -373,27 +410,45 @@ fn Space.join_to_next(edit self, id: SegmentId) {
   @vacant.push(id)
 }
 
-fn Space.add_to_bin(edit self, id: SegmentId) {
+inline fn Space.add_to_bin(edit self, id: SegmentId) {
   claim @is_relisted(old self)
 
-  class = class_of(@segments[id].span.size())
-  edit bins = @bins[@segments[id].audience]
+  Segment { span, audience, .. } = @segments[id]
+  class = class_of(span.size())
+  edit bins = @bins[audience]
   next = bins.head(class)
   bins.set_head(class, id)
+  bins.lists[class].note_added()
   @segments[id].previous_in_bin = no_head
   @segments[id].next_in_bin = next
+  @segments[id].is_counted = false
   if next != no_head { @segments[next].previous_in_bin = id }
+  if bins.lists[class].is_due_a_count() { @count_gaps(FreeList { audience, class }) }
 }
 
-fn Space.remove_from_bin(edit self, id: SegmentId) {
+// Adds the gaps at the head of a list to its census.
+fn Space.count_gaps(edit self, list: FreeList) {
+  claim @is_relisted(old self)
+
+  var id = @bins[list.audience].head(list.class)
+  for _ in 0..@bin_of(list).uncounted {
+    @bins[list.audience].lists[list.class].count(@segments[id].span)
+    @segments[id].is_counted = true
+    id = @segments[id].next_in_bin
+  }
+}
+
+inline fn Space.remove_from_bin(edit self, id: SegmentId) {
   claim @is_relisted(old self)
 
   Segment { span, audience, previous_in_bin: previous, next_in_bin: next, .. } = @segments[id]
+  class = class_of(span.size())
+  @bins[audience].lists[class].note_removed(span, @segments[id].is_counted)
   if next != no_head { @segments[next].previous_in_bin = previous }
   if previous != no_head {
     @segments[previous].next_in_bin = next
   } else {
-    @bins[audience].set_head(class_of(span.size()), next)
+    @bins[audience].set_head(class, next)
   }
 }
 

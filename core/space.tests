@@ -85,3 +85,39 @@ test "no regular pattern of ids misses the landmarks for long" {
     expect run < 64
   }
 }
+
+fn Space.gaps_in(self, list: FreeList) -> List<Span> {
+  var gaps = List<Span>()
+  @each_gap(list, id => {
+    gaps.push(@segments[id].span)
+    true
+  })
+
+  gaps
+}
+
+test "what a list says of its gaps is what a walk finds, as they come and go" (seed: u64) {
+  var rng = random.new(seed), space = Space.new(bytes(0, 1 << 16), 1), blocks = List<SegmentId>()
+  for index in 0..4096 {
+    blocks.push(space.occupy_at(16 * index, 16 * index + 15 + rng.below(2)))
+  }
+
+  while not blocks.is_empty() {
+    _ = space.vacate(blocks.swap_remove(rng.below(blocks.size)))
+    if blocks.size % 256 != 0 { continue }
+
+    (size, alignment) = (1 + rng.below(40), 1 << rng.below(14))
+    if space.find_gap(nobody, size, alignment) is some(gap) {
+      start = space.segments[gap].span.start.round_up(alignment)
+      _ = space.occupy(gap, bytes(start, start + size))
+    }
+
+    space.each_list(nobody, 1, list => {
+      gaps = space.gaps_in(list)
+      expect space.length_of(list) == gaps.size
+      expect space.has_room_in(list, size, alignment)
+        == gaps.any(gap => gap.has_room(size, alignment))
+      true
+    })
+  }
+}
