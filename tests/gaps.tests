@@ -41,6 +41,38 @@ test "a private request soon passes many gaps that its alignment rules out" {
   expect_each_at(edit heap, 33_554_432, (edit it) => it.allocate(0, 16, 128))
 }
 
+fn message(edit heap: Allocator) -> Block fails Refusal { heap.allocate_with_readers([0], [1], 16) }
+
+fn two_writers(edit heap: Allocator) -> Block fails Refusal { heap.allocate_shared([0, 1], 16) }
+
+test "small shared blocks soon pass their sender's many gaps" {
+  var heap = thinned(16 << 20, 131_072, 64)
+  first = message(edit heap)
+  expect heap.windows(1).map(window => "{window}") == ["256 bytes at 8388608 [#.......] read-only"]
+  heap.free(first)
+  expect_each_at(edit heap, 8_388_608, message)
+  expect_each_at(edit heap, 8_388_608, two_writers)
+}
+
+test "messages soon pass the padding between aligned blocks" {
+  var heap = Allocator.new(Setup { task_count: 2, heap_size: 16 << 20 })
+  for _ in 0..131_072 { _ = heap.allocate(0, 32, 64) }
+  expect_each_at(edit heap, 8_388_608, message)
+}
+
+test "blocks with two writers soon pass the gaps that random frees leave" {
+  var heap = Allocator.new(Setup { task_count: 2, heap_size: 16 << 20 }), rng = random.new(1)
+  var blocks = List.filled_by(116_508, _ => heap.allocate(0, rng.between(8, 127)))
+  rng.shuffle(edit blocks)
+  for block in blocks[..blocks.size / 2] { heap.free(block) }
+  expect_each_at(edit heap, 8_388_608, two_writers)
+}
+
+test "a message soon takes the lowest of many gaps that tie" {
+  var heap = thinned(16 << 20, 262_144, 64)
+  expect_each_at(edit heap, 0, message)
+}
+
 // These tasks get blocks in half of a heap or all of it, and free every other one or a random half.
 // The blocks' sizes start at `least`, and may be all the same.
 fn with_any_gaps(edit rng: Rng, owners: [Int], least: Int) -> Allocator {
