@@ -74,10 +74,11 @@ test "a message soon takes the lowest of many gaps that tie" {
 }
 
 // These tasks get blocks in half of a heap or all of it, and free every other one or a random half.
-// The blocks' sizes start at `least`, and may be all the same.
+// The blocks' sizes start at `least`, and may be all the same. Task 2 may have a window already.
 fn with_any_gaps(edit rng: Rng, owners: [Int], least: Int) -> Allocator {
   headroom = if rng.chance(0.3) { 0 } else { none }
   var heap = Allocator.new(Setup { task_count: 3, heap_size: 16 << 20, headroom })
+  if rng.chance(0.3) { _ = heap.allocate(2, 100) }
   spread = if rng.chance(0.6) { 1 } else { 1 + rng.below(128) }
   alignment = if rng.chance(0.7) { 1 } else { 16 << rng.below(5) }
   left_open = rng.below(2) * heap.setup.heap_size / 2
@@ -98,9 +99,13 @@ fn with_any_gaps(edit rng: Rng, owners: [Int], least: Int) -> Allocator {
 }
 
 // Whether it's met or refused, a request that's repeated leaves as much in blocks as there was.
-fn expect_quick(edit heap: Allocator, request: fn(edit Allocator) -> Block fails Refusal) {
+fn expect_quick(
+  edit heap: Allocator,
+  count: Int,
+  request: fn(edit Allocator) -> Block fails Refusal,
+) {
   in_blocks = heap.usage().in_blocks
-  for _ in 0..repeats {
+  for _ in 0..count {
     heap.free(request(edit heap) catch _ { continue })
   }
 
@@ -120,5 +125,20 @@ test "a small request is quick beside any gaps of its own tasks" (seed: u64) {
     (1 + rng.below(least), 16 << rng.below(9))
   }
 
-  expect_quick(edit heap, (edit it) => it.allocate_shared(owners, size, alignment))
+  expect_quick(edit heap, repeats, (edit it) => it.allocate_shared(owners, size, alignment))
+}
+
+test "a message is quick beside any gaps that some of its tasks have" (seed: u64) {
+  var rng = random.new(seed)
+  owners = List.filled_by(1 + rng.below(2), task => task)
+  var heap = with_any_gaps(edit rng, owners, 64 + 8 * rng.below(24))
+
+  var writers = List.filled_by(3, task => task)
+  readers = writers.split_off(2 + rng.below(2))
+  (size, alignment) = (1 + rng.below(32), if rng.chance(0.7) { 1 } else { 16 << rng.below(9) })
+  expect_quick(
+    edit heap,
+    3000,
+    (edit it) => it.allocate_with_readers(writers, readers, size, alignment),
+  )
 }
