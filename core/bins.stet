@@ -9,6 +9,11 @@ pub fn class_of(size: Int) -> Int {
   shift * 8 + (size >> shift)
 }
 
+pub fn least_size_in(class: Int) -> Int {
+  shift = max(class / 8 - 1, 0)
+  (class - shift * 8) << shift
+}
+
 // The head of a list that has nothing in it.
 pub const no_head: u32 = 0
 

@@ -12,6 +12,11 @@ test "a larger size is never in an earlier class" (size: Size) {
   expect class_of(size) <= class_of(size + 1) <= class_of(size) + 1
 }
 
+test "a class's least size is the first that's in it" {
+  class = each(1..=432)
+  expect class_of(least_size_in(class)) == class and class_of(least_size_in(class) - 1) == class - 1
+}
+
 test "the search skips empty lists" {
   var bins = Bins.new()
   for class in [3, 70, 432] { bins.set_head(class, 9) }

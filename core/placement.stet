@@ -1,11 +1,15 @@
 // Chooses where a block goes when no slice that's already on has room for it, and how to cover the
 // bytes that a block grows into. It changes nothing.
+part crowds
+
 import ./align { align_down, align_up, is_aligned, next_boundary }
+import ./audiences { Audience, nobody }
+import ./bins { least_size_in }
 import ./pricing { Price }
 import ./protection { Change, Protection, Side }
 import ./role { Role, kind_of, task_of }
 import ./setup { Setup }
-import ./space { SegmentId, Space }
+import ./space { FreeList, Segment, SegmentId, Space }
 import ./span { Span }
 import ./window { Window }
 
@@ -64,6 +68,10 @@ fn Candidate.bound(stretch: Span, cost: i128) -> Candidate {
   Candidate { block: stretch, stretch, cost, is_inner: false }
 }
 
+// The stretches that have room for a block, and the crowds that have more of them, which are too
+// many to list.
+data Places { stretches: List<Span>, crowds: List<Audience> }
+
 // The protections are those of all the tasks, by number.
 pub fn plan(setup: Setup, space: Space, protections: [Protection], request: Request) -> Plan {
   proved require setup.is_valid(), every each in protections { setup.can_load_all(each.windows) }
@@ -71,15 +79,15 @@ pub fn plan(setup: Setup, space: Space, protections: [Protection], request: Requ
   claim if succeeds { request.is_met_by(result.block) }
   claim if succeeds { result.is_loadable(setup, protections, request.roles) }
 
-  stretches = stretches_for(space, protections, request)
-  if stretches.is_empty() { fail NoPlace.out_of_memory }
+  places = places_for(space, protections, request)
+  if places.stretches.is_empty() and places.crowds.is_empty() { fail NoPlace.out_of_memory }
 
   var holders = List<Holder>()
   for role in request.roles {
     holders.push(Holder { side: side_for(protections, role), widenings: [], price: none })
   }
 
-  chosen = choose(setup, space, edit holders, request, stretches) else fail NoPlace.cannot_cover
+  chosen = choose(setup, space, edit holders, request, places) else fail NoPlace.cannot_cover
   Plan {
     block: chosen.block,
     windows: holders.map(holder => holder.windows_for(setup, space, chosen)),
@@ -133,18 +141,18 @@ fn choose(
   space: Space,
   edit holders: [Holder],
   request: Request,
-  stretches: [Span],
+  places: Places,
 ) -> Candidate? {
   proved require every holder in holders { holder.is_loadable(setup) }
   proved require request.alignment.is_power_of_two()
   claim every holder in holders { holder.is_loadable(setup) }
   claim if result is some(chosen) { request.is_met_by(chosen.block) }
 
-  if search(setup, space, holders, request, stretches) is some(enabled) { return enabled }
+  if search_all(setup, space, holders, request, places) is some(enabled) { return enabled }
 
   for edit holder in holders { holder.widenings = holder.side.widenings(space, setup) }
   can_widen = holders.any(holder => not holder.widenings.is_empty())
-  widened = if can_widen { search(setup, space, holders, request, stretches) } else { none }
+  widened = if can_widen { search_all(setup, space, holders, request, places) } else { none }
 
   var could_spending_win = false
   for edit holder in holders {
@@ -154,12 +162,12 @@ fn choose(
     }
   }
 
-  if could_spending_win { search(setup, space, holders, request, stretches) } else { widened }
+  if could_spending_win { search_all(setup, space, holders, request, places) } else { widened }
 }
 
-// Returns the stretches that have room for the block, apart from those that are wholly in reach of
-// all its roles already. It never looks at the many gaps that are too short and stand alone.
-fn stretches_for(space: Space, protections: [Protection], request: Request) -> List<Span> {
+// Returns the places that have room for the block, apart from those that are wholly in reach of all
+// its roles already. It never looks at the many gaps that are too short and stand alone.
+fn places_for(space: Space, protections: [Protection], request: Request) -> Places {
   var stretches = List<Span>()
 
   // Wherever two gaps of a stretch meet, the reach of one of its roles starts or ends.
@@ -175,7 +183,13 @@ fn stretches_for(space: Space, protections: [Protection], request: Request) -> L
   }
 
   // Every other stretch is a single gap.
+  var crowds = List<Audience>()
   space.audiences.each_smaller(request.roles, smaller => {
+    if is_crowd(space, smaller, request) {
+      if has_room(space, smaller, request) { crowds.push(smaller) }
+      return
+    }
+
     space.each_list(smaller, request.size, list => {
       space.each_gap(list, gap => {
         if request.fits_alone_in(space, gap) { stretches.push(space.segments[gap].span) }
@@ -186,7 +200,7 @@ fn stretches_for(space: Space, protections: [Protection], request: Request) -> L
     })
   })
 
-  stretches
+  Places { stretches, crowds }
 }
 
 fn stretch_around(space: Space, gap: SegmentId, roles: [Role]) -> Span {
@@ -203,6 +217,35 @@ fn Request.fits_in(self, span: Span) -> Bool { span.has_room(@size, @alignment) 
 fn Request.fits_alone_in(self, space: Space, gap: SegmentId) -> Bool {
   span = space.segments[gap].span
   @fits_in(span) and stretch_around(space, gap, @roles) == span
+}
+
+// Returns what a search of every stretch would, but looks at few of the crowds' gaps.
+fn search_all(
+  setup: Setup,
+  space: Space,
+  holders: [Holder],
+  request: Request,
+  places: Places,
+) -> Candidate? {
+  proved require request.alignment.is_power_of_two()
+  claim if result is some(chosen) { request.is_met_by(chosen.block) }
+
+  if places.crowds.is_empty() {
+    return search(setup, space, holders, request, places.stretches)
+  }
+
+  var stretches = copy places.stretches
+  for crowd in places.crowds {
+    add_gaps_in_slices(edit stretches, space, holders, request, crowd)
+  }
+
+  var best = search(setup, space, holders, request, stretches)
+  for crowd in places.crowds {
+    gap = better_gap(setup, space, holders, request, crowd, best) else continue
+    best = search(setup, space, holders, request, [gap])
+  }
+
+  best
 }
 
 fn search(

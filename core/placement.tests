@@ -1,3 +1,4 @@
+import random { Rng }
 import ./role { role_of }
 import ./window { Kind }
 
@@ -102,4 +103,115 @@ test "a window of the other kind is never widened, and leaves one fewer to spend
   scene.give(bytes(0, 64), 3)
   scene.setup.windows_per_task = 1
   expect scene.place(8, kind: :read_only) fails :cannot_cover
+}
+
+// Three tasks, whose blocks go where `plan` says.
+type Crew { setup: Setup, space: Space, protections: List<Protection> }
+
+fn Crew.new(setup: Setup) -> Crew {
+  space = Space.new(bytes(setup.heap_start, setup.heap_end()), 3)
+  Crew { setup, space, protections: List.filled_by(3, task => Protection.new(task)) }
+}
+
+fn Crew.gap_in_reach(edit self, request: Request) -> SegmentId? {
+  @space.find_gap(try @space.audiences.find(request.roles), request.size, request.alignment)
+}
+
+fn Crew.allocate(edit self, request: Request) -> SegmentId? {
+  if @gap_in_reach(request) is some(gap) {
+    start = align_up(@space.segments[gap].span.start, request.alignment)
+    return @space.occupy(gap, bytes(start, start + request.size))
+  }
+
+  chosen = plan(@setup, @space, @protections, request) catch _ { return none }
+  for index, role in request.roles {
+    @protections[task_of(role)].load(edit @space, kind_of(role), chosen.windows[index])
+  }
+
+  @space.occupy(try @space.gap_at(chosen.block.start), chosen.block)
+}
+
+fn Crew.free(edit self, block: SegmentId) {
+  gap = @space.vacate(block)
+  (roles, run) = (copy @space.roles_of(gap), @space.free_run(gap, _ => true))
+  for role in roles {
+    @protections[task_of(role)].trim(edit @space, kind_of(role), run, @setup)
+  }
+}
+
+// The slow way to find the places, which looks at every segment and leaves none to a crowd.
+fn Crew.every_place(self, request: Request) -> Places {
+  var stretches = Set<Span>()
+  for id, segment in @space.segments {
+    if segment.serial != 0 or segment.span.is_empty() { continue }
+    if not @space.audiences.is_within(segment.audience, request.roles) { continue }
+    stretches.add(stretch_around(@space, u32(id), request.roles))
+  }
+
+  Places { stretches: stretches.filter(stretch => request.fits_in(stretch)).keys(), crowds: [] }
+}
+
+fn Crew.choice(self, request: Request, places: Places) -> Candidate? {
+  var holders = request.roles.map(role => Holder {
+    side: side_for(@protections, role),
+    widenings: [],
+    price: none,
+  })
+
+  choose(@setup, @space, edit holders, request, places)
+}
+
+// Tasks 0, 1 and 2 write as 0, 1 and 2, and read as -1, -2 and -3.
+const groups: List<List<Role>> = [
+  [0],
+  [0, 1],
+  [-2, 0],
+  [1],
+  [0, 2],
+  [0, 1, 2],
+  [-3, 0, 1],
+  [-3, -2, 0],
+]
+
+fn any_setup(edit rng: Rng) -> Setup {
+  min_slice = 8 << rng.below(3)
+  Setup {
+    task_count: 3,
+    heap_start: min_slice * rng.below(2) * rng.below(1000),
+    heap_size: min_slice * (256 + rng.below(4096)),
+    windows_per_task: 1 + rng.below(8),
+    slices_per_window: 1 << rng.below(5),
+    min_slice,
+    headroom: if rng.chance(0.5) { none } else { rng.below(2) * rng.below(2048) },
+  }
+}
+
+test "leaving gaps to crowds changes no choice and no refusal" (seed: u64) {
+  var rng = random.new(seed), crew = Crew.new(any_setup(edit rng))
+  for _ in 0..3 {
+    (owners, least, spread) = (groups[rng.below(3)], 1 + rng.below(12), 1 + 3 * rng.below(3))
+    sizes = List.filled_by(rng.below(2000), _ => 8 * (least + rng.below(spread)))
+    blocks = sizes.filter_map(size => crew.allocate(Request { roles: owners, size, alignment: 8 }))
+    for index, block in blocks {
+      if index % 2 == 0 or rng.below(8) < spread - 1 { crew.free(block) }
+    }
+
+    for _ in 0..20 {
+      request = Request {
+        roles: groups[rng.below(groups.size)],
+        size: 8 + 8 * rng.below(2 * least),
+        alignment: 8 << rng.below(1 + rng.below(8)),
+      }
+
+      if crew.gap_in_reach(request) is none {
+        (places, all) =
+          (places_for(crew.space, crew.protections, request), crew.every_place(request))
+        expect all.stretches.is_empty()
+          == (places.stretches.is_empty() and places.crowds.is_empty())
+        expect crew.choice(request, places) == crew.choice(request, all)
+      }
+
+      if crew.allocate(request) is some(block) and rng.chance(0.7) { crew.free(block) }
+    }
+  }
 }

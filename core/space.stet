@@ -178,6 +178,25 @@ pub fn Space.has_room_in(self, list: FreeList, size: Int, alignment: Int) -> Boo
   has_room
 }
 
+// Visits a list's gaps until `visit` returns false, starting with those from an offset upward, in
+// order. It also tells `visit` how far that order has come. The order is given up after as many
+// segments as the list has gaps, since they may be few and far apart.
+pub fn Space.each_gap_from(self, list: FreeList, offset: Int, visit: fn(SegmentId, Int) -> Bool) {
+  var done = Span { start: offset, end: offset }, id = @segment_at(offset)
+  for _ in 0..@length_of(list) {
+    if id == outside { break }
+    segment = @segments[id]
+    done = done.hull(segment.span)
+    is_in_list = segment.is_gap()
+      and segment.audience == list.audience
+      and class_of(segment.span.size()) == list.class
+    if is_in_list and not visit(id, done.end) { return }
+    id = segment.after
+  }
+
+  @each_gap(list, gap => done.contains(@segments[gap].span) or visit(gap, done.end))
+}
+
 // Returns the gap that has the byte at this offset, or none if that byte isn't free.
 pub fn Space.gap_at(self, offset: Int) -> SegmentId? {
   claim if result is some(gap) { @is_gap(gap) and @segments[gap].span.has(offset) }

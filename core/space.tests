@@ -117,6 +117,14 @@ test "what a list says of its gaps is what a walk finds, as they come and go" (s
       expect space.length_of(list) == gaps.size
       expect space.has_room_in(list, size, alignment)
         == gaps.any(gap => gap.has_room(size, alignment))
+
+      var visited = List<Span>()
+      space.each_gap_from(list, rng.below(1 << 16), (id, _) => {
+        visited.push(space.segments[id].span)
+        true
+      })
+
+      expect visited.sorted_by(gap => gap.start) == gaps.sorted_by(gap => gap.start)
       true
     })
   }

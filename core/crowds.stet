@@ -1,0 +1,164 @@
+// Finds the few gaps of a crowd that are worth searching. A crowd is an audience that has some of a
+// request's roles, and many gaps. The request's other roles are its newcomers.
+//
+// A newcomer can reach one of those gaps in two ways. It may have a slice that meets the gap, in a
+// window as it is or widened, but it has only so many slices. Otherwise it has to spend a window,
+// and the gap's shape tells the least that this could cost.
+part of placement
+
+// Up to this many gaps, it's quicker to search them all.
+const few_gaps = 16
+
+// The gaps that nobody reaches lie between slices, so they don't grow in number as blocks are
+// freed.
+fn is_crowd(space: Space, audience: Audience, request: Request) -> Bool {
+  if audience == nobody { return false }
+
+  var count = 0
+  space.each_list(audience, request.size, list => {
+    count += space.length_of(list)
+    count <= few_gaps
+  })
+
+  count > few_gaps
+}
+
+fn has_room(space: Space, crowd: Audience, request: Request) -> Bool {
+  var is_found = false
+  space.each_list(crowd, request.size, list => {
+    is_found = space.has_room_in(list, request.size, request.alignment)
+    not is_found
+  })
+
+  is_found
+}
+
+// Adds each of a crowd's gaps where a newcomer might not have to spend a window.
+fn add_gaps_in_slices(
+  edit stretches: List<Span>,
+  space: Space,
+  holders: [Holder],
+  request: Request,
+  crowd: Audience,
+) {
+  roles = space.audiences.roles(crowd)
+  member = request.roles.find(roles[0]) else panic("a crowd's roles are among the request's")
+  for index, holder in holders {
+    if roles.has(request.roles[index]) { continue }
+
+    // A slice that has an outsider's block is of no use, so this stops at the first block.
+    holder.each_unreached_part(holders[member].side.reach.spans, part => {
+      var at = part.start
+      while at < part.end and space.gap_at(at) is some(gap) {
+        Segment { span, audience, .. } = space.segments[gap]
+        if audience == crowd and request.fits_alone_in(space, gap) {
+          _ = stretches.push_unique(span)
+        }
+
+        at = span.end
+      }
+    })
+  }
+}
+
+// Visits the parts of these spans that the task can't reach, cut to each slice that it has or could
+// have by widening.
+fn Holder.each_unreached_part(self, spans: [Span], visit: fn(Span)) {
+  for span in spans {
+    @side.reach.each_missing(span, missing => @each_window(window => {
+      var rest = missing.overlap(window.span())
+      while not rest.is_empty() {
+        part = rest.overlap(window.slice_span(window.slice_at(rest.start)))
+        visit(part)
+        rest.start = part.end
+      }
+    }))
+  }
+}
+
+// What it takes for each of a crowd's newcomers to spend a window. Whatever its slices are, it
+// gains the block rounded out to the shortest, and those bytes have to be in the gap.
+type Outlay { prices: List<Price>, size: Int, alignment: Int }
+
+// Returns none if some newcomer may not spend one.
+fn Outlay.of(setup: Setup, holders: [Holder], request: Request, crowd_roles: [Role]) -> Outlay? {
+  var prices = List<Price>()
+  for index, holder in holders {
+    if not crowd_roles.has(request.roles[index]) { prices.push(try holder.price) }
+  }
+
+  Outlay {
+    prices,
+    size: align_up(request.size, setup.min_slice),
+    alignment: max(request.alignment, setup.min_slice),
+  }
+}
+
+fn Outlay.bound(self, gap: Span) -> Candidate {
+  var cost: i128 = 0
+  for price in @prices { cost += @size + price.least_in(gap) }
+  Candidate.bound(gap, cost)
+}
+
+fn Outlay.could_beat(self, gap: Span, best: Candidate?) -> Bool {
+  gap.has_room(@size, @alignment) and @bound(gap).beats(best)
+}
+
+// No gap in a class is shorter or lower than this one, or has more room to grow.
+fn Outlay.bound_by_class(self, list: FreeList) -> Candidate {
+  @bound(Span { start: 0, end: least_size_in(list.class) })
+}
+
+fn Outlay.bound_by_shapes(self, space: Space, list: FreeList) -> Candidate? {
+  var least: Candidate? = none
+  space.each_sample(list, sample => {
+    if @could_beat(sample, least) { least = @bound(sample) }
+    true
+  })
+
+  least
+}
+
+// Returns the crowd's best gap for its newcomers to spend windows on, if that beats the rival.
+fn better_gap(
+  setup: Setup,
+  space: Space,
+  holders: [Holder],
+  request: Request,
+  crowd: Audience,
+  rival: Candidate?,
+) -> Span? {
+  proved require request.alignment.is_power_of_two()
+
+  outlay = try Outlay.of(setup, holders, request, space.audiences.roles(crowd))
+  var lists = List<FreeList>()
+  space.each_list(crowd, outlay.size, list => {
+    if outlay.bound_by_class(list).beats(rival) { lists.push(list) }
+    true
+  })
+
+  lists.sort_by(list => outlay.bound_by_class(list).rank())
+
+  var best = rival
+  for list in lists {
+    if not outlay.bound_by_class(list).beats(best) { break }
+    var bound = outlay.bound_by_shapes(space, list) else continue
+    if not bound.beats(best) { continue }
+
+    // Ties go to the lowest place, so the first gap that meets the bound ends the walk.
+    space.each_gap_from(list, bound.stretch.start, (gap, unvisited) => {
+      span = space.segments[gap].span
+      if outlay.could_beat(span, best)
+          and request.fits_alone_in(space, gap)
+          and search(setup, space, holders, request, [span]) is some(found)
+          and found.beats(best) {
+        best = found
+      }
+
+      bound.block = Span { start: unvisited, end: unvisited }
+      bound.beats(best)
+    })
+  }
+
+  if best == rival { none } else { best?.stretch }
+}
