@@ -33,7 +33,7 @@ pub fn Census.each_sample(self, visit: fn(Span) -> Bool) {
 
 // Moves a gap as low as it can go with each of its offsets just as aligned as it was. So gaps of
 // one shape have room for the same blocks.
-fn shape_of(gap: Span) -> Span {
+pub fn shape_of(gap: Span) -> Span {
   if gap.start == 0 { return gap }
   period = 1 << ((gap.start - 1) ^ (gap.end - 1)).bit_width()
   start = gap.start & (period - 1)

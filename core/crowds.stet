@@ -119,13 +119,29 @@ fn Outlay.bound_by_shapes(self, space: Space, list: FreeList) -> Candidate? {
   least
 }
 
-// Returns the crowd's best gap for its newcomers to spend windows on, if that beats the rival.
+// Where each shape of gap has been tried lowest. What's around a gap can only make it cheaper to
+// spend windows on, so an enclosed one can't beat a lower one of its shape.
+type Tried { lowest: Map<Span, Int> = Map() }
+
+fn Tried.add(edit self, gap: Span) {
+  edit start = @lowest.get_or_insert(shape_of(gap), gap.start)
+  start = min(start, gap.start)
+}
+
+fn Tried.rules_out(self, space: Space, gap: SegmentId) -> Bool {
+  span = space.segments[gap].span
+  @lowest.get(shape_of(span)) is some(start) and start < span.start and space.is_enclosed(gap)
+}
+
+// Returns the crowd's best gap for its newcomers to spend windows on, if that beats the rival,
+// which is the best in the stretches that have been searched.
 fn better_gap(
   setup: Setup,
   space: Space,
   holders: [Holder],
   request: Request,
   crowd: Audience,
+  searched: [Span],
   rival: Candidate?,
 ) -> Span? {
   proved require request.alignment.is_power_of_two()
@@ -139,7 +155,7 @@ fn better_gap(
 
   lists.sort_by(list => outlay.bound_by_class(list).rank())
 
-  var best = rival
+  var best = rival, tried = Tried {}
   for list in lists {
     if not outlay.bound_by_class(list).beats(best) { break }
     var bound = outlay.bound_by_shapes(space, list) else continue
@@ -148,11 +164,15 @@ fn better_gap(
     // Ties go to the lowest place, so the first gap that meets the bound ends the walk.
     space.each_gap_from(list, bound.stretch.start, (gap, unvisited) => {
       span = space.segments[gap].span
-      if outlay.could_beat(span, best)
-          and request.fits_alone_in(space, gap)
-          and search(setup, space, holders, request, [span]) is some(found)
-          and found.beats(best) {
-        best = found
+      is_worth_trying = outlay.could_beat(span, best)
+        and not tried.rules_out(space, gap)
+        and request.fits_alone_in(space, gap)
+        and not searched.has(span)
+      if is_worth_trying {
+        tried.add(span)
+        if search(setup, space, holders, request, [span]) is some(found) and found.beats(best) {
+          best = found
+        }
       }
 
       bound.block = Span { start: unvisited, end: unvisited }

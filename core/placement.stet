@@ -5,6 +5,7 @@ part crowds
 import ./align { align_down, align_up, is_aligned, next_boundary }
 import ./audiences { Audience, nobody }
 import ./bins { least_size_in }
+import ./census { shape_of }
 import ./pricing { Price }
 import ./protection { Change, Protection, Side }
 import ./role { Role, kind_of, task_of }
@@ -241,7 +242,7 @@ fn search_all(
 
   var best = search(setup, space, holders, request, stretches)
   for crowd in places.crowds {
-    gap = better_gap(setup, space, holders, request, crowd, best) else continue
+    gap = better_gap(setup, space, holders, request, crowd, stretches, best) else continue
     best = search(setup, space, holders, request, [gap])
   }
 

@@ -231,6 +231,13 @@ pub fn Space.free_run(self, gap: SegmentId, passes: fn(Audience) -> Bool) -> Spa
   Span { start: @segments[first].span.start, end: @segments[last].span.end }
 }
 
+// Whether a gap lies between two blocks of its own audience, so that no other role's slice can
+// reach out of it.
+pub fn Space.is_enclosed(self, gap: SegmentId) -> Bool {
+  Segment { before, after, audience, .. } = @segments[gap]
+  @segments[before].audience == audience and @segments[after].audience == audience
+}
+
 // Whether all of these bytes are in the heap, and in no block.
 pub fn Space.is_free(self, span: Span) -> Bool {
   var gap = @gap_at(span.start) else return false

@@ -129,3 +129,29 @@ test "what a list says of its gaps is what a walk finds, as they come and go" (s
     })
   }
 }
+
+test "a list that's passed over counts as walked, both before a gap that fits and after" {
+  var space = Space.new(bytes(0, 1 << 16), 1), blocks = List<SegmentId>()
+  (before, between) = (each(0..6), each(0..6))
+
+  // Each list has the gaps in the opposite order. Those that start 8 bytes in don't fit.
+  layout = [(0, 48), (8, 48)]
+    + List.filled(between, (8, 32))
+    + [(0, 24), (8, 24)]
+    + List.filled(before, (8, 16))
+  for index, (skip, size) in layout {
+    start = 128 * index + skip
+    blocks.push(space.occupy_at(start, start + size))
+  }
+
+  while space.find_gap(nobody, 1, 1) is some(gap) {
+    _ = space.occupy(gap, space.segments[gap].span)
+  }
+
+  gaps = blocks.map(block => space.vacate(block))
+  expect space.find_gap(nobody, 16, 64) == gaps[between + 2]
+
+  // The longest gap that fits is now at the front just if the walk went far enough to meet it.
+  longest = space.gaps_in(FreeList { audience: nobody, class: class_of(48) })
+  expect (longest[0].start == 0) == (before > between + 1)
+}
