@@ -19,6 +19,8 @@ A block's tasks are its writers and its readers. A writer uses its writable wind
 11. A request isn't refused if each of its tasks could cover the block with all of its windows together, after widening or spending at most one.
 12. A resized block never moves, keeps its writers and readers, and has the size that was asked for, rounded up to the grain. If that's its old size, it's the same block and nothing changes. Otherwise the old block is never live again, even if the new one is resized back.
 13. Shrinking a live block to a size of at least 1 always succeeds. The bytes that are cut off become free, and the windows are trimmed as after a free.
+14. A small request stays quick however many gaps its tasks have, apart from the patterns that README.md names.
+15. Speed never changes an answer: the same calls give the same offsets, settings and refusals from one version to the next.
 
 ## Other rules
 - A block's writers and readers are fixed when it's allocated. One can't leave it, join it or change sides later.

@@ -85,7 +85,16 @@ bench/main.stet runs random traffic on 20 seeds. Tasks have 4 windows of 8 slice
 
 Wasted bytes aren't lost, since the tasks that reach them use them first. Sharing is what runs tasks out of windows, so a task that shares with several groups needs more than four to fill the heap. Readers run out sooner still, since a window can't cover both what its task writes and what it only reads.
 
-The times are means on a server core, and not bounds. A call that changes settings or is refused searches the free runs, which takes longer with more tasks, and with more gaps that the block nearly fits. With 256 tasks and 865,000 live blocks in 1 GiB, the mean is about 4 µs, and 6% of requests are refused. The time to place a shared block in new windows grows with the square of its number of tasks, and is about 60 ms for 100 and 4 s for 1,000. `Allocator.new` takes about 230 bytes for each task, whether or not it's ever used.
+The times are means on a server core, and not bounds. A call that changes settings or is refused searches for a place, which takes longer with more tasks. With 256 tasks and 865,000 live blocks in 1 GiB, the mean is about 4 µs, and 6% of requests are refused. The time to place a shared block in new windows grows with the square of its number of tasks, and is about 60 ms for 100 and 4 s for 1,000. `Allocator.new` takes about 230 bytes for each task, whether or not it's ever used.
+
+### Beside many gaps
+A request looks at each shape of gap that its tasks have, which is a length and an alignment, and not at each gap. So a small one stays quick however many there are. Beside 262,144 gaps that are too short or wrongly aligned, a private request and its free take about 2 µs, and a refusal less. A 16-byte message and its free take about 3 µs beside 65,536 of its sender's gaps, or when 131,072 of them are all that's left. Gaps of random lengths have more shapes, and in a full heap can take that to 50 µs or so.
+
+Two patterns still take longer the more gaps there are:
+- **A gap that fits is behind many of about its length that don't.** A block takes the first such gap in its tasks' free lists, so the request walks to it: about 4 ms behind 262,144 others. The walk brings gaps that fit to the front, so it only happens again once those are used up, or other gaps have been freed in front of them.
+- **A shared block's likeliest gap doesn't work out.** This needs a task that spends a window on a gap in another's reach, because the heap is full or the `headroom` is small. If the gap that looks best can't be covered as cheaply as its shape suggests, the request walks the others of about that length. It's mostly blocks of over `min_slice` bytes that only just fit. With only 52,428 gaps of 160 bytes left in 16 MiB, each 160-byte message takes about 2 ms.
+
+test/gaps.stet times these.
 
 ## What's proved and what's tested
 The proofs are about calls that return, so they don't show that a call ends, is quick or never panics. That a request is accepted, that a block can grow, and that bytes which are freed or cut off can be used again are only tested.
@@ -120,7 +129,7 @@ The search for a place, the free lists and the narrowing of windows aren't prove
 - A free or a resize leaves no empty slice on, and no window that could be halved.
 - `usage` counts correctly.
 
-The limit on a block's size is only tested too. So is that older programs get the same offsets, settings and refusals: tests/unchanged.tests replays random traffic whose answers were recorded before readers or resizing were added.
+The limit on a block's size is only tested too. So is that older programs get the same offsets, settings and refusals: tests/unchanged.tests replays random traffic whose answers were recorded before readers, resizing or the quick search among gaps were added. That search is also tested against one that looks at every gap, and for its speed beside random patterns of gaps.
 
 **Waste is only tested,** on small heaps and by examples:
 - If enabling slices will do, no place brings fewer bytes into reach.
