@@ -87,6 +87,13 @@ Wasted bytes aren't lost, since the tasks that reach them use them first. Sharin
 
 The times are means on a server core, and not bounds. A call that changes settings or is refused searches for a place, which takes longer with more tasks. With 256 tasks and 865,000 live blocks in 1 GiB, the mean is about 4 µs, and 6% of requests are refused. The time to place a shared block in new windows grows with the square of its number of tasks, and is about 60 ms for 100 and 4 s for 1,000. `Allocator.new` takes about 230 bytes for each task, whether or not it's ever used.
 
+### Choosing a headroom
+**Waste follows the `headroom`, however small the blocks are.** New windows are placed about that far apart, and a window that's widened to reach another has slices to match. The default is half of a task's even share of the heap. So with 2 tasks in 1 MiB, a 16-byte block for each and one that they share waste 147,408 bytes, where with a headroom of 0 they waste 48.
+
+**Each group that a task shares with can cost it a window,** even for one small block. With 4 tasks in 1 MiB, a tenth 16-byte block can be refused while 982,976 bytes are open.
+
+**As a rule, set the headroom to four times the most that any task will hold at once, unless that's more than the default.** With forty 16-byte blocks among 4 tasks in 1 MiB, half of them shared, that's about 1,024. It cuts the mean waste from over 400 KiB to under 4 KiB, with about as many refusals. The rule is only measured, and it has a limit: it cuts waste, and doesn't prevent refusals. A task that outgrows your estimate runs out of windows sooner, and one that shares with many groups needs more windows, whatever the headroom.
+
 ### Beside many gaps
 A request looks at each shape of gap that its tasks have, which is a length and an alignment, and not at each gap. So a small one stays quick however many there are. Beside 262,144 gaps that are too short or wrongly aligned, a private request and its free take about 2 µs, and a refusal less. A 16-byte message and its free take about 3 µs beside 65,536 of its sender's gaps, or when 131,072 of them are all that's left. Gaps of random lengths have more shapes, and in a full heap can take that to 50 µs or so.
 
