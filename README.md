@@ -61,7 +61,9 @@ This order is for the request as a whole. If any of its tasks must widen or spen
 
 A request widens or spends at most one window for each task, which limits a block's size. Whatever a task's windows of that kind can't already cover has to fit in one window, in slices that are wholly inside the heap. An empty heap can be given out whole if it's a power of two long and aligned to its length, but one of 63 KiB at 0x2000_0400 refuses a block of over 56 KiB with `cannot_cover`. With 8 slices, any empty heap takes a block of two fifths of its size, unless it asks for an alignment, and the worst placed take little more.
 
-A free switches off the slices that it empties, narrows a window that's half empty, and gives back one that reaches nothing that the task's others don't, which can then be spent as either kind. Blocks never move, so a request can be refused while memory is free. To leave room to widen, tasks' first windows are spread over about half of the heap, or all of it if each has just one. Ask for any larger block first, or lower the setup's `headroom`.
+A free switches off the slices that it empties, narrows a window that's half empty, and gives back one that reaches nothing that the task's others don't, which can then be spent as either kind. Blocks never move, so a request can be refused while memory is free. To leave room to widen, tasks' first windows are spread over about half of the heap, or all of it if each has just one. So ask for any larger block first.
+
+Lowering the setup's `headroom` also leaves longer runs, **but it can backfire,** since windows that are packed together can't widen. With one window for each of 2 tasks, 8 bytes each and no headroom, 193 bytes are refused in a nearly empty 1 MiB, where the default takes 400,000. Four windows don't cure it. In 500 random runs of forty 16-byte blocks among 4 tasks, half of the blocks shared, 410 met a refusal with no headroom, and 42 with the default. See [Choosing a headroom](#choosing-a-headroom).
 
 ## How a block is resized
 The new size is rounded up to the grain. If that's the old size, the same block comes back and nothing changes. Otherwise the old block is no longer live, so keep the one that's returned. A refused resize changes nothing, and its block is still live. A size below 1 is `bad_size`.

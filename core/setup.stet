@@ -18,8 +18,9 @@ pub data Setup {
   slices_per_window: Int = 8,
   min_slice: Int = 32,  // The length of the shortest slice that the controller supports.
   grain: Int = 8,       // Every block starts at a multiple of this, and takes up a multiple of it.
-  // How many bytes a new window should have free around it, to widen into. Less leaves longer runs
-  // for huge blocks, but tasks run out of windows sooner. The default is half a task's even share.
+  // How many bytes a new window should have free around it, to widen into. Less wastes less, and
+  // leaves longer runs for huge blocks, but tasks run out of windows sooner. The default is half a
+  // task's even share, and README.md has a rule for choosing another.
   headroom: Int? = none,
 }
 

@@ -61,3 +61,20 @@ test "a headroom of four times what a task holds wastes little, and is refused a
   expect by_rule.mean_waste < 4 << 10 and by_default.mean_waste > 400 << 10
   expect 25 < by_rule.with_refusal < 55 and 25 < by_default.with_refusal < 55
 }
+
+fn with_one_window_each(headroom: Int?) -> Allocator {
+  var heap = Allocator.new(Setup { task_count: 2, heap_size: mib, windows_per_task: 1, headroom })
+  for task in 0..2 { _ = heap.allocate(task, 8) }
+  heap
+}
+
+test "with no headroom, a task's only window can't widen past its neighbor's" {
+  var roomy = with_one_window_each(none), tight = with_one_window_each(0)
+  expect roomy.allocate(0, 400_000).offset == 8
+  expect tight.allocate(0, 193) fails :cannot_cover
+  expect tight.allocate(0, 192).offset == 64
+}
+
+test "with no headroom, most runs of small blocks meet a refusal, though tasks have four windows" {
+  expect 390 < small_runs(0).with_refusal < 430
+}
