@@ -85,7 +85,9 @@ bench/main.stet runs random traffic on 20 seeds. Tasks have 4 windows of 8 slice
 | 1 MiB, 16 tasks, blocks to 2 KiB, 10% shared by a writer and a reader | 22% (14%) | 36% | 2% | 1.1 µs |
 | The same, with 8 windows | 56% (39%) | 35% | 0.07% | 1.7 µs |
 
-Wasted bytes aren't lost, since the tasks that reach them use them first. Sharing is what runs tasks out of windows, so a task that shares with several groups needs more than four to fill the heap. Readers run out sooner still, since a window can't cover both what its task writes and what it only reads.
+A block can use wasted bytes only if every task that reaches them is one of its own, as a writer if it can write them and as a reader if it can only read them. Blocks for just those tasks use them first. So what's wasted around a shared block is lost to private ones: after 2 tasks share 57,352 of 65,536 bytes, a private request for 8 is `out_of_memory`, though 8,184 bytes are free and in its task's reach. One that they both write succeeds.
+
+Sharing is what runs tasks out of windows, so a task that shares with several groups needs more than four to fill the heap. Readers run out sooner still, since a window can't cover both what its task writes and what it only reads.
 
 The times are means on a server core, and not bounds. A call that changes settings or is refused searches for a place, which takes longer with more tasks. With 256 tasks and 865,000 live blocks in 1 GiB, the mean is about 4 µs, and 6% of requests are refused. The time to place a shared block in new windows grows with the square of its number of tasks, and is about 60 ms for 100 and 4 s for 1,000. `Allocator.new` takes about 230 bytes for each task, whether or not it's ever used.
 

@@ -78,3 +78,13 @@ test "with no headroom, a task's only window can't widen past its neighbor's" {
 test "with no headroom, most runs of small blocks meet a refusal, though tasks have four windows" {
   expect 390 < small_runs(0).with_refusal < 430
 }
+
+test "wasted bytes only serve a block of all the tasks that reach them, each on the same side" {
+  var heap = Allocator.new(Setup { task_count: 3, heap_size: 65_536 })
+  _ = heap.allocate_shared([0, 1], 57_352)
+  expect heap.usage() == Usage { in_blocks: 57_352, wasted: 8184, open: 0 }
+  expect heap.allocate(0, 8) fails :out_of_memory
+  expect heap.allocate_with_readers([0], [1], 8) fails :out_of_memory
+  expect heap.allocate_shared([0, 1], 8).offset == 57_352
+  expect heap.allocate_shared([0, 1, 2], 8) succeeds
+}
