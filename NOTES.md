@@ -16,7 +16,7 @@ A block's tasks are its writers and its readers. A writer uses its writable wind
 8. A block is inside the heap, and has the size and the alignment that were asked for.
 9. An allocation, a resize or a free changes only the settings of the block's tasks, and none of their windows of the other kind. A window never changes kind.
 10. If a block fits in its tasks' windows, it goes where it brings the fewest bytes into reach.
-11. A request isn't refused if each of its tasks could cover the block with all of its windows together, after widening or spending at most one.
+11. A request isn't refused if each of its tasks could cover the block with all of its windows together, after widening or spending at most one. A widened window goes on reaching all that it did, so a request may be refused even though handing some of that to another window would make room.
 12. A resized block never moves, keeps its writers and readers, and has the size that was asked for, rounded up to the grain. If that's its old size, it's the same block and nothing changes. Otherwise the old block is never live again, even if the new one is resized back.
 13. Shrinking a live block to a size of at least 1 always succeeds. The bytes that are cut off become free, and the windows are trimmed as after a free.
 14. A small request stays quick however many gaps its tasks have, apart from the patterns that README.md names.
