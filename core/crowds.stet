@@ -170,9 +170,7 @@ fn better_gap(
         and not searched.has(span)
       if is_worth_trying {
         tried.add(span)
-        if search(setup, space, holders, request, [span]) is some(found) and found.beats(best) {
-          best = found
-        }
+        best = search(setup, space, holders, request, [span], best)
       }
 
       bound.block = Span { start: unvisited, end: unvisited }

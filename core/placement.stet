@@ -149,11 +149,11 @@ fn choose(
   claim every holder in holders { holder.is_loadable(setup) }
   claim if result is some(chosen) { request.is_met_by(chosen.block) }
 
-  if search_all(setup, space, holders, request, places) is some(enabled) { return enabled }
+  if search_all(setup, space, holders, request, places, none) is some(enabled) { return enabled }
 
   for edit holder in holders { holder.widenings = holder.side.widenings(space, setup) }
   can_widen = holders.any(holder => not holder.widenings.is_empty())
-  widened = if can_widen { search_all(setup, space, holders, request, places) } else { none }
+  widened = if can_widen { search_all(setup, space, holders, request, places, none) } else { none }
 
   var could_spending_win = false
   for edit holder in holders {
@@ -163,7 +163,10 @@ fn choose(
     }
   }
 
-  if could_spending_win { search_all(setup, space, holders, request, places) } else { widened }
+  if not could_spending_win { return widened }
+
+  // Spending makes no place dearer, so the best so far still stands, and rules out most stretches.
+  search_all(setup, space, holders, request, places, widened)
 }
 
 // Returns the places that have room for the block, apart from those that are wholly in reach of all
@@ -227,12 +230,14 @@ fn search_all(
   holders: [Holder],
   request: Request,
   places: Places,
+  rival: Candidate?,
 ) -> Candidate? {
   proved require request.alignment.is_power_of_two()
+  proved require rival is not some(leader) or request.is_met_by(leader.block)
   claim if result is some(chosen) { request.is_met_by(chosen.block) }
 
   if places.crowds.is_empty() {
-    return search(setup, space, holders, request, places.stretches)
+    return search(setup, space, holders, request, places.stretches, rival)
   }
 
   var stretches = copy places.stretches
@@ -240,26 +245,29 @@ fn search_all(
     add_gaps_in_slices(edit stretches, space, holders, request, crowd)
   }
 
-  var best = search(setup, space, holders, request, stretches)
+  var best = search(setup, space, holders, request, stretches, rival)
   for crowd in places.crowds {
     gap = better_gap(setup, space, holders, request, crowd, stretches, best) else continue
-    best = search(setup, space, holders, request, [gap])
+    best = search(setup, space, holders, request, [gap], best)
   }
 
   best
 }
 
+// Returns the best place in these stretches, or the rival if none beats it.
 fn search(
   setup: Setup,
   space: Space,
   holders: [Holder],
   request: Request,
   stretches: [Span],
+  rival: Candidate?,
 ) -> Candidate? {
   proved require request.alignment.is_power_of_two()
+  proved require rival is not some(leader) or request.is_met_by(leader.block)
   claim if result is some(chosen) { request.is_met_by(chosen.block) }
 
-  var best: Candidate? = none, offsets = List<Int>(), clearings = List<Span>()
+  var best = rival, offsets = List<Int>(), clearings = List<Span>()
   for stretch in stretches {
     invariant if best is some(leader) { request.is_met_by(leader.block) }
 
