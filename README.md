@@ -103,7 +103,7 @@ A request looks at each shape of gap that its tasks have, which is a length and 
 
 Two patterns still take longer the more gaps there are:
 - **A gap that fits is behind many of about its length that don't.** A block takes the first such gap in its tasks' free lists, so the request walks to it: about 4 ms behind 262,144 others. The walk brings gaps that fit to the front, so it only happens again once those are used up, or other gaps have been freed in front of them.
-- **A shared block's likeliest gap doesn't work out.** This needs a task that spends a window on a gap in another's reach, because the heap is full or the `headroom` is small. If the gap that looks best can't be covered as cheaply as its shape suggests, the request walks the others of about that length. It's mostly blocks of over `min_slice` bytes that only just fit. With only 52,428 gaps of 160 bytes left in 16 MiB, each 160-byte message takes about 2 ms.
+- **A shared block's likeliest gap doesn't work out.** This needs a task that spends a window on a gap in another's reach, because the heap is full or the `headroom` is small. If the gap that looks best can't be covered as cheaply as its shape suggests, the request walks the others of about that length. It's mostly blocks of over `min_slice` bytes that only just fit. With only 52,428 gaps of 160 bytes left in 16 MiB, each 160-byte message takes 1 to 2 ms.
 
 test/gaps.stet times these.
 

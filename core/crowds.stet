@@ -170,7 +170,8 @@ fn better_gap(
         and not searched.has(span)
       if is_worth_trying {
         tried.add(span)
-        best = search(setup, space, holders, request, [span], best)
+        found = search(setup, space, holders, request, [span], none)
+        if found is some(place) and place.beats(best) { best = place }
       }
 
       bound.block = Span { start: unvisited, end: unvisited }
