@@ -1,39 +1,31 @@
 import window_heap { Allocator, NotLive, Refusal, Setup, Usage }
-
-// Each task has windows of eight slices, which are at least 32 bytes long.
-fn heap_of(size: Int, windows_per_task: Int = 4) -> Allocator {
-  Allocator.new(Setup { task_count: 4, heap_size: size, windows_per_task })
-}
-
-fn settings(heap: Allocator, task: Int) -> Text {
-  heap.windows(task).map(window => "{window}").join(", ")
-}
+import ./helpers { heap_of, settings }
 
 test "a task fills a slice, and then enables the next" {
-  var heap = heap_of(4096)
+  var heap = heap_of(4, 4096)
   expect heap.allocate(0, 20).offset == 0 and heap.allocate(0, 8).offset == 24
-  expect settings(heap, 0) == "256 bytes at 0 [#.......]"
+  expect settings(heap)[0] == "256 bytes at 0 [#.......]"
   expect heap.allocate(0, 40).offset == 32
-  expect settings(heap, 0) == "256 bytes at 0 [###.....]"
+  expect settings(heap)[0] == "256 bytes at 0 [###.....]"
   expect heap.usage() == Usage { in_blocks: 72, wasted: 24, open: 4000 }
 }
 
 test "tasks can take turns in the slices of one window's bytes" {
   var heap = Allocator.new(Setup { task_count: 2, heap_size: 256, headroom: 0 })
   for task in [0, 1, 0, 1] { _ = heap.allocate(task, 32) }
-  expect settings(heap, 0) == "256 bytes at 0 [#.#.....]"
-  expect settings(heap, 1) == "256 bytes at 0 [.#.#....]"
+  expect settings(heap)[0] == "256 bytes at 0 [#.#.....]"
+  expect settings(heap)[1] == "256 bytes at 0 [.#.#....]"
   expect heap.first_fault(0, 0, 32) is none and heap.first_fault(0, 30, 4) == 32
 }
 
 test "a full window is widened" {
-  var heap = heap_of(4096)
+  var heap = heap_of(4, 4096)
   for _ in 0..9 { _ = heap.allocate(0, 32) }
-  expect settings(heap, 0) == "512 bytes at 0 [#####...]"
+  expect settings(heap)[0] == "512 bytes at 0 [#####...]"
 }
 
 test "tasks' first windows are set apart, so that each can widen, and half the heap is left whole" {
-  var heap = heap_of(1 << 16)
+  var heap = heap_of(4, 1 << 16)
   expect [0, 1, 2, 3].map(task => heap.allocate(task, 8).offset) == [0, 8192, 16384, 24576]
   for task in 0..4 { _ = heap.allocate(task, 8000) }
   expect [0, 1, 2, 3].all(task => heap.windows(task).size == 1)
@@ -56,10 +48,10 @@ test "a block that widens a window needn't be at either end of the free bytes" {
 
 // No one window could cover the second block without reaching past the end of the heap.
 test "a block can start in a window that its task has, and end in a new one" {
-  var heap = heap_of(4096 + 32)
+  var heap = heap_of(4, 4096 + 32)
   _ = heap.allocate(0, 4000)
   expect heap.allocate(0, 128).offset == 4000
-  expect settings(heap, 0) == "4096 bytes at 0 [########], 256 bytes at 4096 [#.......]"
+  expect settings(heap)[0] == "4096 bytes at 0 [########], 256 bytes at 4096 [#.......]"
 }
 
 test "a task's first block has to fit in the whole slices of one window" {
@@ -81,26 +73,26 @@ test "a heap that straddles a large power of two takes no block that's much larg
 }
 
 test "if one of a block's tasks has to spend a window, another may widen though it has room" {
-  var heap = heap_of(1 << 16)
+  var heap = heap_of(4, 1 << 16)
   _ = heap.allocate(0, 32)
   _ = heap.allocate_shared([0, 1], 32)
   expect heap.windows(0).map(window => window.length()) == [8192]
 }
 
 test "a window is narrowed when its blocks are all in one half" {
-  var heap = heap_of(4096, windows_per_task: 1)
+  var heap = heap_of(4, 4096, windows_per_task: 1)
   _ = heap.allocate(0, 32)
   large = heap.allocate(0, 3000)
-  expect settings(heap, 0) == "4096 bytes at 0 [######..]"
+  expect settings(heap)[0] == "4096 bytes at 0 [######..]"
   heap.free(large)
-  expect settings(heap, 0) == "256 bytes at 0 [#.......]"
+  expect settings(heap)[0] == "256 bytes at 0 [#.......]"
 }
 
 test "freeing switches slices off, and a block can be freed only once" {
-  var heap = heap_of(4096)
+  var heap = heap_of(4, 4096)
   (first, second) = (heap.allocate(0, 32), heap.allocate(0, 32))
   heap.free(first)
-  expect settings(heap, 0) == "256 bytes at 0 [.#......]"
+  expect settings(heap)[0] == "256 bytes at 0 [.#......]"
 
   third = heap.allocate(0, 32)
   expect third.offset == first.offset and not heap.is_live(first)
@@ -111,7 +103,7 @@ test "freeing switches slices off, and a block can be freed only once" {
 }
 
 test "a shared block is reached by its tasks alone, and opens none of their private blocks" {
-  var heap = heap_of(4096)
+  var heap = heap_of(4, 4096)
   private = heap.allocate(0, 100)
   shared = heap.allocate_shared([2, 0, 2], 100)
   expect [0, 2].all(task => heap.first_fault(task, shared.offset, 100) is none)
@@ -119,11 +111,11 @@ test "a shared block is reached by its tasks alone, and opens none of their priv
   expect heap.first_fault(2, private.offset + 99, 1) is not none
 
   heap.free(shared)
-  expect heap.windows(2).is_empty() and settings(heap, 0) == "256 bytes at 0 [####....]"
+  expect heap.windows(2).is_empty() and settings(heap)[0] == "256 bytes at 0 [####....]"
 }
 
 test "one window can cover what a task shares with each of several others" {
-  var heap = heap_of(4096, windows_per_task: 1)
+  var heap = heap_of(4, 4096, windows_per_task: 1)
   for other in 1..4 { _ = heap.allocate_shared([0, other], 200) }
   expect heap.windows(0).size == 1 and heap.usage().in_blocks == 600
 }
@@ -137,19 +129,19 @@ test "a shared block that one of its tasks can't cover changes nothing for the r
   })
 
   for task in [0, 1] { _ = heap.allocate(task, 32) }
-  before = [settings(heap, 0), settings(heap, 1), ""]
+  before = settings(heap)
   expect heap.allocate_shared([0, 1, 2], 32) fails :cannot_cover
-  expect [settings(heap, 0), settings(heap, 1), settings(heap, 2)] == before
+  expect settings(heap) == before and before[2] == ""
 }
 
 test "another allocator's block isn't mistaken for one of this one's" {
-  var heap = heap_of(4096), other = heap_of(4096)
+  var heap = heap_of(4, 4096), other = heap_of(4, 4096)
   _ = heap.allocate(0, 32)
   expect heap.free(other.allocate(0, 64)) fails NotLive {}
 }
 
 test "a request that makes no sense is refused" {
-  var heap = heap_of(4096)
+  var heap = heap_of(4, 4096)
   expect heap.allocate(each(-1, 4), 8) fails :unknown_task
   expect heap.allocate_shared([1, 4], 8) fails :unknown_task
   expect heap.allocate_shared([], 8) fails :no_tasks
@@ -167,14 +159,14 @@ test "a heap with one task doesn't blame others when it's out of memory" {
 }
 
 test "an access at any offset is answered" {
-  var heap = heap_of(4096)
+  var heap = heap_of(4, 4096)
   _ = heap.allocate(0, 32)
   offset = each(Int.min_value(), -1, 32, Int.max_value())
   expect heap.first_fault(0, offset, 1 << 56) == offset and heap.first_fault(0, 0, 1 << 56) == 32
 }
 
 test "the largest heap can be given out whole, or at its very end" {
-  var heap = heap_of(1 << 56)
+  var heap = heap_of(4, 1 << 56)
   whole = heap.allocate(0, 1 << 56, 1 << 62)
   expect heap.allocate(1, 1) fails :out_of_memory
   heap.free(whole)

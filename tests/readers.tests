@@ -1,14 +1,5 @@
 import window_heap { Access, Allocator, Block, Kind, Setup, Usage }
-
-fn heap_of(task_count: Int, heap_size: Int, windows_per_task: Int = 4) -> Allocator {
-  Allocator.new(Setup { task_count, heap_size, windows_per_task })
-}
-
-fn settings(heap: Allocator) -> List<Text> {
-  List.filled_by(heap.setup.task_count, task => {
-    heap.windows(task).map(window => "{window}").join(", ")
-  })
-}
+import ./helpers { heap_of, settings }
 
 fn kinds(heap: Allocator, task: Int) -> List<Kind> { heap.windows(task).map(window => window.kind) }
 

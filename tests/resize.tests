@@ -1,14 +1,5 @@
 import window_heap { Allocator, NotLive, Setup, Usage }
-
-fn heap_of(task_count: Int, heap_size: Int, windows_per_task: Int = 4) -> Allocator {
-  Allocator.new(Setup { task_count, heap_size, windows_per_task })
-}
-
-fn settings(heap: Allocator) -> List<Text> {
-  List.filled_by(heap.setup.task_count, task => {
-    heap.windows(task).map(window => "{window}").join(", ")
-  })
-}
+import ./helpers { heap_of, settings }
 
 test "a block grows in a slice that's on, and takes the old one's place" {
   var heap = heap_of(2, 65_536)
