@@ -102,6 +102,17 @@ test "freeing switches slices off, and a block can be freed only once" {
   expect heap.windows(0).is_empty() and heap.usage().open == 4096
 }
 
+test "the one gap that's aligned is found behind hundreds that aren't, and then there's no other" {
+  var heap = heap_of(2, 65_536)
+  blocks = List.filled_by(1024, _ => heap.allocate(0, 64))
+  heap.free(blocks[0])
+  for index in 3..blocks.size by 2 { heap.free(blocks[index]) }
+
+  expect heap.allocate(0, 16, 128).offset == 0
+  expect heap.allocate(0, 16, 128) fails :out_of_memory
+  expect heap.usage() == Usage { in_blocks: 32_784, wasted: 32_752, open: 0 }
+}
+
 test "a shared block is reached by its tasks alone, and opens none of their private blocks" {
   var heap = heap_of(4, 4096)
   private = heap.allocate(0, 100)
@@ -134,6 +145,21 @@ test "a shared block that one of its tasks can't cover changes nothing for the r
   expect settings(heap) == before and before[2] == ""
 }
 
+// It would fit at 3,072 if task 0 could hand some of one window's bytes to its other.
+test "a request can be refused because a widened window keeps all that it reached" {
+  var heap = heap_of(2, 4096, windows_per_task: 2)
+  expect heap.allocate_with_readers([], [1], 1040).offset == 0
+  expect heap.allocate_shared([0, 1], 246).offset == 2048
+  expect heap.allocate(0, 356, 32).offset == 2304
+  expect heap.allocate(1, 54, 64).offset == 2688
+  expect heap.allocate_shared([0, 1], 275, 16).offset == 2784
+
+  (before, usage) = (settings(heap), heap.usage())
+  expect heap.allocate(0, 754, 64) fails :cannot_cover
+  expect settings(heap) == before and heap.usage() == usage
+  expect usage == Usage { in_blocks: 1984, wasted: 320, open: 1792 }
+}
+
 test "another allocator's block isn't mistaken for one of this one's" {
   var heap = heap_of(4, 4096), other = heap_of(4, 4096)
   _ = heap.allocate(0, 32)
@@ -148,6 +174,17 @@ test "a request that makes no sense is refused" {
   expect heap.allocate(0, each(0, -1, Int.min_value())) fails :bad_size
   expect heap.allocate(0, 8, each(0, 3, Int.min_value())) fails :bad_alignment
   expect heap.allocate(0, each(4097, Int.max_value())) fails :out_of_memory
+}
+
+test "a request's tasks are checked first, then its size, and then its alignment" {
+  var heap = heap_of(2, 4096)
+  expect heap.allocate_shared([], 0, 3) fails :no_tasks
+  expect heap.allocate_with_readers([], [], 0, 3) fails :no_tasks
+  expect heap.allocate(2, 0, 3) fails :unknown_task
+  expect heap.allocate_shared([0, 2], 0, 3) fails :unknown_task
+  expect heap.allocate_with_readers([0], [2], 0, 3) fails :unknown_task
+  expect heap.allocate(0, 0, 3) fails :bad_size
+  expect heap.allocate(0, 8192, 3) fails :bad_alignment
 }
 
 test "a heap with one task doesn't blame others when it's out of memory" {

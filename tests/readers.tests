@@ -83,6 +83,28 @@ test "blocks share a slice only if they have the same writers and the same reade
   expect heap.usage() == Usage { in_blocks: 24, wasted: 40, open: 65_472 }
 }
 
+test "blocks with a reader share a slice on another controller, in a heap that doesn't start at 0" {
+  var heap = Allocator.new(Setup {
+    task_count: 2,
+    heap_start: 536_870_912,
+    heap_size: 1024,
+    slices_per_window: 4,
+    min_slice: 16,
+    grain: 1,
+  })
+
+  first = heap.allocate_with_readers([0], [1], 17)
+  before = settings(heap)
+  expect first.offset == 536_870_912 and first.size == 17
+  expect before[1] == "64 bytes at 536870912 [##..] read-only"
+  expect heap.usage() == Usage { in_blocks: 17, wasted: 15, open: 992 }
+  expect heap.first_fault(1, 536_870_942, 4, :read) == 536_870_944
+
+  expect heap.allocate_with_readers([0], [1], 15).offset == 536_870_929
+  expect settings(heap) == before
+  expect heap.usage() == Usage { in_blocks: 32, wasted: 0, open: 992 }
+}
+
 test "a writer and a reader each fill the window that they have" {
   var heap = heap_of(2, 65_536)
   for _ in 0..8 { _ = heap.allocate_with_readers([0], [1], 32) }

@@ -109,12 +109,50 @@ test "a writer's and a reader's windows follow a block that shrinks and grows ag
   expect heap.first_fault(1, 500, 4, :write) == 500
 }
 
+test "a block that has only readers grows in each of their windows" {
+  var heap = heap_of(3, 4096)
+  small = heap.allocate_with_readers([], [1, 2], 40)
+  grown = heap.resize(small, 300)
+  window = "512 bytes at 0 [#####...] read-only"
+  expect grown.offset == 0 and grown.size == 304 and settings(heap) == ["", window, window]
+  expect heap.usage() == Usage { in_blocks: 304, wasted: 16, open: 3776 }
+}
+
 test "another task can have the bytes that are cut off" {
   var heap = heap_of(2, 256)
   whole = heap.allocate(0, 256)
   expect heap.allocate(1, 128) fails :out_of_memory
   _ = heap.resize(whole, 128)
   expect heap.allocate(1, 128).offset == 128
+}
+
+test "bytes that are cut off are only open to another task once their whole slice is free" {
+  var heap = heap_of(2, 4096)
+  whole = heap.allocate(0, 4096)
+  shorter = heap.resize(whole, 3600)
+  expect settings(heap) == ["4096 bytes at 0 [########]", ""]
+  expect heap.usage() == Usage { in_blocks: 3600, wasted: 496, open: 0 }
+  expect heap.allocate(1, 8) fails :out_of_memory
+
+  _ = heap.resize(shorter, 3584)
+  expect heap.usage() == Usage { in_blocks: 3584, wasted: 0, open: 512 }
+  expect heap.allocate(1, 8).offset == 3584
+}
+
+test "a shared block takes the last of many gaps, once blocks have grown into the rest" {
+  var heap = heap_of(2, 65_536)
+  blocks = List.filled_by(1024, _ => heap.allocate(0, 64))
+  for index in 1..blocks.size by 2 { heap.free(blocks[index]) }
+
+  short = blocks.first_where(block => block.offset == 38_400) else panic("the heap was full")
+  for index in 0..blocks.size by 2 {
+    if blocks[index] != short { _ = heap.resize(blocks[index], 128) }
+  }
+
+  expect heap.usage() == Usage { in_blocks: 65_472, wasted: 64, open: 0 }
+  expect heap.allocate_with_readers([0], [1], 16).offset == 38_464
+  expect settings(heap)[1] == "256 bytes at 38400 [..#.....] read-only"
+  expect heap.resize(short, 72) fails :out_of_memory
 }
 
 test "a block that shrinks gives back a window that only its end was in" {
