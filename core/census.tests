@@ -1,4 +1,4 @@
-fn bytes(start: Int, end: Int) -> Span { Span { start, end } }
+import ./span { bytes }
 
 fn Census.samples(self) -> List<Span> {
   var samples = List<Span>()

@@ -1,9 +1,10 @@
+import ./span { bytes }
+import ./window { Sketch, draw }
+
 const usual = Setup { task_count: 2, heap_size: 4096 }
 
-fn bytes(start: Int, end: Int) -> Span { Span { start, end } }
-
 // Gives a task a block, with a new window of eight slices around it.
-fn give(
+pub fn give(
   edit protection: Protection,
   edit space: Space,
   block: Span,
@@ -11,7 +12,7 @@ fn give(
   kind: Kind = :writable,
 ) {
   var window = Window.around(block.start, slice_order + 3, slice_order, kind)
-  window.enable(window.slices_touching(block))
+  window.cover(block)
   protection.load(edit space, kind, protection.windows_of(kind) + [window])
   _ = space.occupy(space.gap_at(block.start) else panic("the block's bytes are free"), block)
 }
@@ -108,16 +109,8 @@ test "a slice goes off once all of it is free, and a window with its last slice"
   expect ours.windows.is_empty()
 }
 
-// Describes a window of eight slices in the first 256 bytes.
-data Sketch { offset: u8, slice_order: Int where 2 <= it <= 5, enabled: u8 }
-
 test "the windows that are kept reach the same bytes, and each is needed" (sketches: [Sketch]) {
-  windows = sketches.map(sketch => {
-    var window = Window.around(sketch.offset, sketch.slice_order + 3, sketch.slice_order, :writable)
-    window.enable(sketch.enabled)
-    window
-  })
-
+  windows = sketches.map(draw)
   var space = Space.new(bytes(0, 256), 1), ours = Protection.new(0)
   ours.load(edit space, :writable, windows)
   counts = List.filled_by(256, at => ours.windows.count(window => window.reaches(at)))

@@ -1,13 +1,4 @@
-import ./window { first_fault }
-
-// Describes a window of eight slices in the first 256 bytes.
-data Sketch { offset: u8, slice_order: Int where 0 <= it <= 5, enabled: u8 }
-
-fn draw(sketch: Sketch) -> Window {
-  var window = Window.around(sketch.offset, sketch.slice_order + 3, sketch.slice_order, :writable)
-  window.enable(sketch.enabled)
-  window
-}
+import ./window { Sketch, draw, first_fault }
 
 test "a reach has just the bytes that the controller allows" (ours: [Sketch], theirs: [Sketch]) {
   (our_windows, their_windows) = (ours.map(draw), theirs.map(draw))

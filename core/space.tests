@@ -1,7 +1,6 @@
 import random
 import ./audiences { only }
-
-fn bytes(start: Int, end: Int) -> Span { Span { start, end } }
+import ./span { bytes }
 
 fn Space.occupy_at(edit self, start: Int, end: Int) -> SegmentId {
   @occupy(@gap_at(start) else panic("the test frees these bytes first"), bytes(start, end))

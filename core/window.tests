@@ -1,9 +1,18 @@
+import ./span { bytes }
+
 // A window of 256 bytes at 512, whose slices are 32 bytes long.
 fn sample(enabled: u64, kind: Kind = :writable) -> Window {
   Window { base: 512, order: 8, slice_order: 5, enabled, kind }
 }
 
-fn bytes(start: Int, end: Int) -> Span { Span { start, end } }
+// Describes a window of eight slices in the first 256 bytes, for other modules' tests to generate.
+pub data Sketch { offset: u8, slice_order: Int where 0 <= it <= 5, enabled: u8 }
+
+pub fn draw(sketch: Sketch) -> Window {
+  var window = Window.around(sketch.offset, sketch.slice_order + 3, sketch.slice_order, :writable)
+  window.enable(sketch.enabled)
+  window
+}
 
 test "a window is aligned to its length" {
   expect Window.around(700, 8, 5, :writable) == sample(0)
