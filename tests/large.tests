@@ -3,6 +3,7 @@ import random { Rng }
 import window_heap { Allocator, Block, Refusal, Setup }
 import ./model { Ask, Member, all_members, expect_access, reported, windows_for }
 import ./run_model { Held, Run, RunModel }
+import ./trials { count_reshaped, expect_none_reshaped, expect_only_changed, power_of_two }
 
 // The kinds of answer that the model tells apart.
 type Outcome = in_reach | in_windows | new_shape | out_of_memory | cannot_cover
@@ -40,14 +41,7 @@ fn Trial.allocate(edit self, ask: Ask) {
     expect now == @model.windows
     @seen.add(:in_reach)
   } else if @model.fits_in_windows(ask) {
-    for task, windows in now {
-      expect windows.all(
-        window => @model.windows[task].any(
-          was => (was.shape, was.kind) == (window.shape, window.kind)
-        )
-      )
-    }
-
+    expect_none_reshaped(@model.windows, now)
     @seen.add(:in_windows)
   } else {
     @seen.add(:new_shape)
@@ -96,7 +90,7 @@ fn Trial.resize(edit self, index: Int, size: Int) {
 fn Trial.expect_least_change(edit self, ask: Ask, grown: Run) {
   for member in ask.members() {
     (was, now) = (windows_for(@model.windows, member), windows_for(reported(@heap), member))
-    reshaped = now.count(window => not was.any(each => each.shape == window.shape))
+    reshaped = count_reshaped(was, now)
     if @model.reaches_all(member, grown) {
       expect now == was
       @seen_growing.add(:in_reach)
@@ -113,10 +107,7 @@ fn Trial.expect_least_change(edit self, ask: Ask, grown: Run) {
 // Takes in the new settings, which may differ only for these members.
 fn Trial.expect_agreement(edit self, changed: [Member]) {
   now = reported(@heap)
-  for member in all_members(@model.setup) {
-    expect changed.has(member) or windows_for(now, member) == windows_for(@model.windows, member)
-  }
-
+  expect_only_changed(changed, @model.setup, @model.windows, now)
   @model.windows = now
   @model.expect_sound()
   expect @heap.usage().open == @model.open_size()
@@ -128,8 +119,6 @@ fn Trial.expect_accesses(self) {
     expect_access(@heap, held.run.start, held.run.end - held.run.start, held.ask)
   }
 }
-
-fn power_of_two(edit rng: Rng, max_exponent: Int) -> Int { 1 << rng.below(max_exponent + 1) }
 
 fn any_scale(edit rng: Rng, max_exponent: Int) -> Int {
   1 + rng.below(power_of_two(edit rng, max_exponent))

@@ -3,6 +3,7 @@ import random { Rng }
 import window_heap { Allocator, Block, NotLive, Refusal, Setup, Usage }
 import ./model { Ask, Member, Model, all_members, expect_access, reported, windows_for }
 import ./run_model { Held, Run, RunModel }
+import ./trials { count_reshaped, expect_none_reshaped, expect_only_changed, power_of_two }
 
 data Given { block: Block, ask: Ask }
 
@@ -37,13 +38,7 @@ fn Trial.allocate(edit self, ask: Ask) {
   now = reported(@heap)
   if places.any(start => @model.is_in_reach(ask, start)) { expect now == @model.windows }
   if places.any(start => @model.is_in_windows(ask, start)) {
-    for task, windows in now {
-      expect windows.all(
-        window => @model.windows[task].any(
-          was => (was.shape, was.kind) == (window.shape, window.kind)
-        )
-      )
-    }
+    expect_none_reshaped(@model.windows, now)
   }
 
   expect_least_waste(@model, Model { ..@model, windows: now }, ask, block.offset)
@@ -161,7 +156,7 @@ fn expect_least_change(before: Model, after: Model, ask: Ask, offset: Int) {
     (was, now) = (windows_for(before.windows, member), windows_for(after.windows, member))
     if before.grains(offset, ask.size).all(at => before.reaches(member, at)) { expect now == was }
 
-    reshaped = now.count(window => not was.any(each => each.shape == window.shape))
+    reshaped = count_reshaped(was, now)
     expect reshaped
       == if before.least_by_enabling(member, offset, ask.size) is none { 1 } else { 0 }
   }
@@ -170,10 +165,7 @@ fn expect_least_change(before: Model, after: Model, ask: Ask, offset: Int) {
 // Takes in the new settings, which may differ only for these members.
 fn Trial.expect_agreement(edit self, changed: [Member]) {
   now = reported(@heap)
-  for member in all_members(@model.setup) {
-    expect changed.has(member) or windows_for(now, member) == windows_for(@model.windows, member)
-  }
-
+  expect_only_changed(changed, @model.setup, @model.windows, now)
   @model.windows = now
   @model.expect_sound()
 
@@ -190,8 +182,6 @@ fn Trial.expect_agreement(edit self, changed: [Member]) {
   in_blocks = @live.sum(given => given.block.size)
   expect @heap.usage() == Usage { in_blocks, wasted: wasted * @model.setup.grain, open }
 }
-
-fn power_of_two(edit rng: Rng, max_exponent: Int) -> Int { 1 << rng.below(max_exponent + 1) }
 
 fn random_setup(edit rng: Rng) -> Setup {
   grain = power_of_two(edit rng, 3)
