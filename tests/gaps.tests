@@ -2,16 +2,9 @@
 // at every gap, it would take minutes, and fail at a test's usual limit of steps.
 import random { Rng }
 import window_heap { Allocator, Block, Refusal, Setup }
+import /bench/gap_patterns as gaps { aligned_to_128, message, private_136, two_writers }
 
 const repeats = 30_000
-
-// Gives task 0 this many blocks, and frees every other one, from the block at this index on.
-fn thinned(heap_size: Int, count: Int, size: Int, first_freed: Int = 0) -> Allocator {
-  var heap = Allocator.new(Setup { task_count: 2, heap_size })
-  blocks = List.filled_by(count, _ => heap.allocate(0, size))
-  for index in first_freed..count by 2 { heap.free(blocks[index]) }
-  heap
-}
 
 // Makes a request again and again, and frees each block before the next.
 fn expect_each_at(
@@ -27,26 +20,22 @@ fn expect_each_at(
 }
 
 test "a private request soon passes many gaps that are a little too short" {
-  var heap = thinned(64 << 20, 262_144, 128)
-  expect_each_at(edit heap, 33_554_432, (edit it) => it.allocate(0, 136))
+  var heap = gaps.with_gaps_of_128()
+  expect_each_at(edit heap, 33_554_432, private_136)
 }
 
 test "a private request is soon refused when every gap is a little too short" {
-  var heap = thinned(64 << 20, 524_288, 128)
-  for _ in 0..repeats { expect heap.allocate(0, 136) fails :out_of_memory }
+  var heap = gaps.with_only_gaps_of_128()
+  for _ in 0..repeats { expect private_136(edit heap) fails :out_of_memory }
 }
 
 test "a private request soon passes many gaps that its alignment rules out" {
-  var heap = thinned(64 << 20, 524_288, 64, first_freed: 1)
-  expect_each_at(edit heap, 33_554_432, (edit it) => it.allocate(0, 16, 128))
+  var heap = gaps.with_unaligned_gaps()
+  expect_each_at(edit heap, 33_554_432, aligned_to_128)
 }
 
-fn message(edit heap: Allocator) -> Block fails Refusal { heap.allocate_with_readers([0], [1], 16) }
-
-fn two_writers(edit heap: Allocator) -> Block fails Refusal { heap.allocate_shared([0, 1], 16) }
-
 test "small shared blocks soon pass their sender's many gaps" {
-  var heap = thinned(16 << 20, 131_072, 64)
+  var heap = gaps.with_gaps_of_64()
   first = message(edit heap)
   expect heap.windows(1).map(window => "{window}") == ["256 bytes at 8388608 [#.......] read-only"]
   heap.free(first)
@@ -55,21 +44,17 @@ test "small shared blocks soon pass their sender's many gaps" {
 }
 
 test "messages soon pass the padding between aligned blocks" {
-  var heap = Allocator.new(Setup { task_count: 2, heap_size: 16 << 20 })
-  for _ in 0..131_072 { _ = heap.allocate(0, 32, 64) }
+  var heap = gaps.with_padding()
   expect_each_at(edit heap, 8_388_608, message)
 }
 
 test "blocks with two writers soon pass the gaps that random frees leave" {
-  var heap = Allocator.new(Setup { task_count: 2, heap_size: 16 << 20 }), rng = random.new(1)
-  var blocks = List.filled_by(116_508, _ => heap.allocate(0, rng.between(8, 127)))
-  rng.shuffle(edit blocks)
-  for block in blocks[..blocks.size / 2] { heap.free(block) }
+  var heap = gaps.with_random_gaps()
   expect_each_at(edit heap, 8_388_608, two_writers)
 }
 
 test "a message soon takes the lowest of many gaps that tie" {
-  var heap = thinned(16 << 20, 262_144, 64)
+  var heap = gaps.with_only_gaps_of_64()
   expect_each_at(edit heap, 0, message)
 }
 
@@ -105,10 +90,7 @@ fn expect_quick(
   request: fn(edit Allocator) -> Block fails Refusal,
 ) {
   in_blocks = heap.usage().in_blocks
-  for _ in 0..count {
-    heap.free(request(edit heap) catch _ { continue })
-  }
-
+  gaps.repeat(edit heap, count, request)
   expect heap.usage().in_blocks == in_blocks
 }
 
