@@ -1,3 +1,4 @@
+// Worked examples of allocating, freeing and simulating accesses, with their exact answers.
 import window_heap { Allocator, NotLive, Refusal, Setup, Usage }
 import ./helpers { heap_of, settings }
 

@@ -1,5 +1,8 @@
-// Requests stay quick beside many gaps. Each run here takes about a second. If every request looked
-// at every gap, it would take minutes, and fail at a test's usual limit of steps.
+// A single request stays quick beside many gaps. Each test repeats one and frees its block, so the
+// heap is the same each time. scale.tests has the long runs of calls that use gaps up.
+//
+// Each run here takes about a second. If every request looked at every gap, it would take minutes,
+// and fail at a test's usual limit of steps.
 import random { Rng }
 import window_heap { Allocator, Block, Refusal, Setup }
 import /bench/gap_patterns as gaps { aligned_to_128, message, private_136, two_writers }

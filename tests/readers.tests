@@ -1,3 +1,4 @@
+// Worked examples of blocks that some tasks can only read.
 import window_heap { Access, Allocator, Block, Kind, Setup, Usage }
 import ./helpers { heap_of, settings }
 

@@ -1,3 +1,4 @@
+// Worked examples of blocks that shrink and grow.
 import window_heap { Allocator, NotLive, Setup, Usage }
 import ./helpers { heap_of, settings }
 

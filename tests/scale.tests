@@ -1,3 +1,6 @@
+// Long runs of different calls stay quick, as when many blocks are placed, freed and placed again.
+// gaps.tests repeats a single request, in a heap that's the same each time.
+//
 // Each run here takes under a second. If its time grew with the square of its number of blocks, it
 // would take minutes, and fail at a test's usual limit of 30 s.
 import window_heap { Allocator, Block, Setup }
@@ -17,8 +20,10 @@ test "freed blocks are soon found again behind many that are a little shorter" {
   expect offsets.sorted() == longer.map(block => block.offset)
 }
 
-// A decoy is a gap that's nearly right for the request, but is too short or in the wrong place.
-test "no kind of request is slowed by many gaps that it can't use" {
+// A decoy is a gap that's nearly right for the request, but is too short or in the wrong place. The
+// first request walks past all of them, which is the first of README.md's slow patterns. This tests
+// that the later ones don't.
+test "a run of like requests walks past the decoys once, and not once each" {
   (size, alignment, decoy_size) = each((4600, 1, 4096), (64, 64, 64), (4096, 4096, 4200))
   tasks = List.filled_by(each(1, 2), task => task)
   (count, period) = (1 << 17, 4 << (size - 1).bit_width())
