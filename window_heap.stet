@@ -9,8 +9,9 @@ import ./core/align { align_up, is_aligned }
 import ./core/placement { NoPlace, Plan, Request }
 import ./core/protection { Protection }
 import ./core/role { Role, kind_of, role_of, has_one_role_each, roles_for, task_of }
+import ./core/segment { SegmentId }
 import ./core/setup as setups
-import ./core/space { SegmentId, Space }
+import ./core/space { Space }
 import ./core/span { Span }
 import ./core/window as windows
 
@@ -233,7 +234,7 @@ fn Allocator.place(edit self, roles: [Role], size: Int, alignment: Int) -> Block
 
   // Most blocks fit in slices that are already on for just these roles.
   if @space.audiences.find(roles) is some(audience)
-      and @space.find_gap(audience, request.size, request.alignment) is some(gap) {
+      and @space.pick_gap(audience, request.size, request.alignment) is some(gap) {
     start = align_up(@space.segments[gap].span.start, request.alignment)
     block = @occupy(gap, Span { start, end: start + request.size }, roles)
     proof meets_request(block, size, alignment, @setup.grain)

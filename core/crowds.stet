@@ -15,8 +15,8 @@ fn is_crowd(space: Space, audience: Audience, request: Request) -> Bool {
   if audience == nobody { return false }
 
   var count = 0
-  space.each_list(audience, request.size, list => {
-    count += space.length_of(list)
+  space.lists_of(audience).each_list(request.size, list => {
+    count += list.length()
     count <= few_gaps
   })
 
@@ -25,8 +25,8 @@ fn is_crowd(space: Space, audience: Audience, request: Request) -> Bool {
 
 fn has_room(space: Space, crowd: Audience, request: Request) -> Bool {
   var is_found = false
-  space.each_list(crowd, request.size, list => {
-    is_found = space.has_room_in(list, request.size, request.alignment)
+  space.lists_of(crowd).each_list(request.size, list => {
+    is_found = list.has_room(space.segments, request.size, request.alignment)
     not is_found
   })
 
@@ -105,13 +105,13 @@ fn Outlay.could_beat(self, gap: Span, best: Candidate?) -> Bool {
 }
 
 // No gap in a class is shorter or lower than this one, or has more room to grow.
-fn Outlay.bound_by_class(self, list: FreeList) -> Candidate {
-  @bound(Span { start: 0, end: least_size_in(list.class) })
+fn Outlay.bound_by_class(self, class: Int) -> Candidate {
+  @bound(Span { start: 0, end: least_size_in(class) })
 }
 
 fn Outlay.bound_by_shapes(self, space: Space, list: FreeList) -> Candidate? {
   var least: Candidate? = none
-  space.each_sample(list, sample => {
+  list.each_sample(space.segments, sample => {
     if @could_beat(sample, least) { least = @bound(sample) }
     true
   })
@@ -147,22 +147,25 @@ fn better_gap(
   proved require request.alignment.is_power_of_two()
 
   outlay = try Outlay.of(setup, holders, request, space.audiences.roles(crowd))
-  var lists = List<FreeList>()
-  space.each_list(crowd, outlay.size, list => {
-    if outlay.bound_by_class(list).beats(rival) { lists.push(list) }
+  lists = space.lists_of(crowd)
+  var classes = List<Int>()
+  lists.each_class(outlay.size, class => {
+    if outlay.bound_by_class(class).beats(rival) { classes.push(class) }
     true
   })
 
-  lists.sort_by(list => outlay.bound_by_class(list).rank())
+  classes.sort_by(class => outlay.bound_by_class(class).rank())
 
   var best = rival, tried = Tried {}
-  for list in lists {
-    if not outlay.bound_by_class(list).beats(best) { break }
+  for class in classes {
+    if not outlay.bound_by_class(class).beats(best) { break }
+    list = lists.of_class(class)
     var bound = outlay.bound_by_shapes(space, list) else continue
     if not bound.beats(best) { continue }
 
     // Ties go to the lowest place, so the first gap that meets the bound ends the walk.
-    space.each_gap_from(list, bound.stretch.start, (gap, unvisited) => {
+    list.sweep(space.segments, space.segment_at(bound.stretch.start), stop => {
+      gap = stop.gap
       span = space.segments[gap].span
       is_worth_trying = outlay.could_beat(span, best)
         and not tried.rules_out(space, gap)
@@ -174,7 +177,7 @@ fn better_gap(
         if found is some(place) and place.beats(best) { best = place }
       }
 
-      bound.block = Span { start: unvisited, end: unvisited }
+      bound.block = Span { start: stop.swept_to, end: stop.swept_to }
       bound.beats(best)
     })
   }

@@ -11,7 +11,7 @@ fn Crew.new(setup: Setup) -> Crew {
 }
 
 fn Crew.gap_in_reach(edit self, request: Request) -> SegmentId? {
-  @space.find_gap(try @space.audiences.find(request.roles), request.size, request.alignment)
+  @space.pick_gap(try @space.audiences.find(request.roles), request.size, request.alignment)
 }
 
 fn Crew.allocate(edit self, request: Request) -> SegmentId? {

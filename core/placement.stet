@@ -4,13 +4,14 @@ part crowds
 
 import ./align { align_down, align_up, is_aligned, next_boundary }
 import ./audiences { Audience, nobody }
-import ./bins { least_size_in }
 import ./census { shape_of }
+import ./free_lists { FreeList, least_size_in }
 import ./pricing { Price }
 import ./protection { Change, Protection, Side }
 import ./role { Role, kind_of, task_of }
+import ./segment { Segment, SegmentId }
 import ./setup { Setup }
-import ./space { FreeList, Segment, SegmentId, Space }
+import ./space { Space }
 import ./span { Span }
 import ./window { Window }
 
@@ -194,8 +195,8 @@ fn places_for(space: Space, protections: [Protection], request: Request) -> Plac
       return
     }
 
-    space.each_list(smaller, request.size, list => {
-      space.each_gap(list, gap => {
+    space.lists_of(smaller).each_list(request.size, list => {
+      list.each_gap(space.segments, gap => {
         if request.fits_alone_in(space, gap) { stretches.push(space.segments[gap].span) }
         true
       })

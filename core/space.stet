@@ -2,44 +2,21 @@
 //
 // The heap is a chain of segments in order of address. Each is a live block or a free gap, and has
 // one audience: the roles that can reach it. Only a gap's audience ever changes, so whoever can
-// reach a block when it's placed is who can reach it until it's freed.
+// reach a block when it's placed is who can reach it until it's freed. Each gap is also in one
+// of its audience's free lists, which free_lists.stet keeps.
 part proofs/space
 
 import sorted { SortedMap }
 import ./audiences { Audience, Audiences, nobody }
-import ./bins { Bin, Bins, class_of, no_head }
+import ./free_lists { FreeLists, are_relisted, keeps_its_place }
 import ./role { Role }
+import ./segment { Segment, SegmentId, no_block, outside }
 import ./span { Span, covers }
-
-pub type SegmentId = u32
-
-// This segment closes the chain into a ring. It counts as a block, so nothing merges with it.
-const outside: SegmentId = 0
-
-// A gap's serial. Each block has a larger one, which no other block ever has.
-const no_block = 0
-
-pub type Segment {
-  pub readonly span: Span,
-  pub readonly audience: Audience,
-  pub readonly serial: Int,
-  before: SegmentId,
-  after: SegmentId,
-  // A gap is also in the free list for its audience and its class of size.
-  previous_in_bin: SegmentId = no_head,
-  next_in_bin: SegmentId = no_head,
-  is_counted: Bool = false,  // Whether it's in that list's census.
-}
-
-fn Segment.is_gap(self) -> Bool { @serial == no_block }
 
 // Keeping every gap in a sorted map would take half of an ordinary call's time. So about one
 // segment in four is in it, and the rest are found along the chain. The ids are scattered, so that
 // no regular pattern of frees removes all the landmarks.
 fn is_landmark(id: SegmentId) -> Bool { id *% 0x9e37_79b9 < 1 << 30 }
-
-// Names the list of an audience's gaps in one class of size.
-pub data FreeList { audience: Audience, class: Int }
 
 // Two gaps that touch always have different audiences.
 pub type Space {
@@ -48,7 +25,7 @@ pub type Space {
   pub readonly block_bytes: Int = 0,
   pub readonly unreached_bytes: Int,  // The free bytes that no task can reach.
   vacant: List<SegmentId> = [],
-  bins: List<Bins>,  // One for each audience.
+  free_lists: List<FreeLists>,  // By audience.
   // Some of the segments, by their ends. No segment's end ever moves, and a block and a gap are
   // indexed alike, so only a split or a join changes this.
   landmarks: SortedMap<Int, SegmentId>,
@@ -81,120 +58,38 @@ pub fn Space.new(span: Span, task_count: Size) -> Space {
     segments: [edge, whole],
     audiences: Audiences.new(task_count),
     unreached_bytes: span.size(),
-    bins: List.filled(task_count + 1, Bins.new()),
+    free_lists: List.filled(task_count + 1, FreeLists.new()),
     landmarks: SortedMap.new(),
     heap: proof_only(span),
   }
 
-  space.add_to_bin(1)
+  space.add_to_list(1)
   space
 }
 
 // Returns the roles that can reach a segment.
 pub fn Space.roles_of(self, id: SegmentId) -> [Role] { @audiences.roles(@segments[id].audience) }
 
-// Returns a gap of this audience that has room for a block, if there is one.
-pub fn Space.find_gap(edit self, audience: Audience, size: Int, alignment: Int) -> SegmentId? {
+pub fn Space.lists_of(self, audience: Audience) -> read FreeLists { @free_lists[audience] }
+
+// Picks the gap of this audience that a block should go in, if any has room. It may reorder the
+// free lists.
+pub fn Space.pick_gap(edit self, audience: Audience, size: Int, alignment: Int) -> SegmentId? {
   claim @keeps_setup(old self) and @keeps_blocks(old self) and @keeps_reach(old self)
   claim if result is none { identical(self, old self) }
 
-  bins = @bins[audience]
-  var class = class_of(size)
-  while bins.next_in_use(class) is some(found) {
-    if @has_room(bins.head(found), size, alignment) { return bins.head(found) }
-    class = found + 1
-  }
+  if @free_lists[audience].fitting_head(@segments, size, alignment) is some(gap) { return gap }
 
-  // No list starts with a gap that fits, but one that barely does may be further along. So that
-  // the next requests needn't pass the same gaps, this goes as far again after the first that
-  // fits, and moves all that do to the front.
-  var fitting = List<SegmentId>(), credit = 0
-  @each_list(audience, size, list => {
-    if not @has_room_in(list, size, alignment) {
-      credit += if fitting.is_empty() { @length_of(list) } else { -@length_of(list) }
-      return credit > 0
-    }
-
-    @each_gap(list, id => {
-      if @has_room(id, size, alignment) { fitting.push(id) }
-      credit += if fitting.is_empty() { 1 } else { -1 }
-      credit > 0
-    })
-
-    credit > 0
-  })
-
+  // One that barely fits may be further along. Moving those that do to the front spares the next
+  // requests the same walk.
+  fitting = @free_lists[audience].fitting_gaps(@segments, size, alignment)
   first = try fitting.first()
-  for id in fitting {
-    @remove_from_bin(id)
-    @add_to_bin(id)
+  for gap in fitting {
+    @remove_from_list(gap)
+    @add_to_list(gap)
   }
 
   first
-}
-
-fn Space.has_room(self, id: SegmentId, size: Int, alignment: Int) -> Bool {
-  @segments[id].span.has_room(size, alignment)
-}
-
-// Visits an audience's lists, from the class of this size upward, until `visit` returns false.
-pub fn Space.each_list(self, audience: Audience, from_size: Int, visit: fn(FreeList) -> Bool) {
-  var class = class_of(from_size)
-  while @bins[audience].next_in_use(class) is some(found) {
-    if not visit(FreeList { audience, class: found }) { return }
-    class = found + 1
-  }
-}
-
-fn Space.bin_of(self, list: FreeList) -> read Bin { @bins[list.audience].lists[list.class] }
-
-pub fn Space.length_of(self, list: FreeList) -> Int { @bin_of(list).length() }
-
-// Visits a list's gaps, until `visit` returns false.
-pub fn Space.each_gap(self, list: FreeList, visit: fn(SegmentId) -> Bool) {
-  var id = @bins[list.audience].head(list.class)
-  while id != no_head and visit(id) { id = @segments[id].next_in_bin }
-}
-
-// Visits spans that stand for a list's gaps, until `visit` returns false. Each gap has a sample of
-// its own shape that's no higher than it is.
-pub fn Space.each_sample(self, list: FreeList, visit: fn(Span) -> Bool) {
-  var id = @bins[list.audience].head(list.class)
-  for _ in 0..@bin_of(list).uncounted {
-    if not visit(@segments[id].span) { return }
-    id = @segments[id].next_in_bin
-  }
-
-  if @bin_of(list).census is some(census) { census.each_sample(visit) }
-}
-
-pub fn Space.has_room_in(self, list: FreeList, size: Int, alignment: Int) -> Bool {
-  var has_room = false
-  @each_sample(list, sample => {
-    has_room = sample.has_room(size, alignment)
-    not has_room
-  })
-
-  has_room
-}
-
-// Visits a list's gaps until `visit` returns false, starting with those from an offset upward, in
-// order. It also tells `visit` how far that order has come. The order is given up after as many
-// segments as the list has gaps, since they may be few and far apart.
-pub fn Space.each_gap_from(self, list: FreeList, offset: Int, visit: fn(SegmentId, Int) -> Bool) {
-  var done = Span { start: offset, end: offset }, id = @segment_at(offset)
-  for _ in 0..@length_of(list) {
-    if id == outside { break }
-    segment = @segments[id]
-    done = done.hull(segment.span)
-    is_in_list = segment.is_gap()
-      and segment.audience == list.audience
-      and class_of(segment.span.size()) == list.class
-    if is_in_list and not visit(id, done.end) { return }
-    id = segment.after
-  }
-
-  @each_gap(list, gap => done.contains(@segments[gap].span) or visit(gap, done.end))
 }
 
 // Returns the gap that has the byte at this offset, or none if that byte isn't free.
@@ -207,7 +102,7 @@ pub fn Space.gap_at(self, offset: Int) -> SegmentId? {
 }
 
 // Returns the last segment that starts at or below an offset, or else `outside`.
-fn Space.segment_at(self, offset: Int) -> SegmentId {
+pub fn Space.segment_at(self, offset: Int) -> SegmentId {
   var id = @landmarks.iter().greater_than(offset).next()?.value else @segments[outside].before
   while id != outside and @segments[id].span.start > offset { id = @segments[id].before }
   id
@@ -315,7 +210,7 @@ fn Space.change_gap_audience(edit self, gap: SegmentId, role: Role, is_granted: 
 
   Segment { span, audience: was, .. } = @segments[gap]
   audience = if is_granted { @audiences.adding(was, role) } else { @audiences.removing(was, role) }
-  if audience == @bins.size { @bins.push(Bins.new()) }
+  if audience == @free_lists.size { @free_lists.push(FreeLists.new()) }
   @audiences.hold(audience)
   @audiences.release(was)
   @segments[gap].audience = audience
@@ -356,18 +251,18 @@ fn Space.cut_out(edit self, gap: SegmentId, span: Span) -> SegmentId {
   claim @is_rearranged(old self) and @is_gap(result) and @segments[result].span == span
 
   // Blocks are often cut in turn from one long gap, which would go back to just where it is.
-  Segment { span: whole, previous_in_bin, is_counted, .. } = @segments[gap]
-  keeps_class = span.end < whole.end and class_of(whole.end - span.end) == class_of(whole.size())
-  if span.start == whole.start and keeps_class and previous_in_bin == no_head and not is_counted {
+  whole = @segments[gap].span
+  leaves_only_end = span.start == whole.start and span.end < whole.end
+  if leaves_only_end and keeps_its_place(@segments[gap], whole.end - span.end) {
     return @split(gap, span.end)
   }
 
-  @remove_from_bin(gap)
-  if span.start > whole.start { @add_to_bin(@split(gap, span.start)) }
+  @remove_from_list(gap)
+  if span.start > whole.start { @add_to_list(@split(gap, span.start)) }
   if span.end == whole.end { return gap }
 
   part = @split(gap, span.end)
-  @add_to_bin(gap)
+  @add_to_list(gap)
   part
 }
 
@@ -399,18 +294,18 @@ fn Space.merge_and_list(edit self, id: SegmentId) -> SegmentId {
 
   Segment { before, after, audience, .. } = @segments[id]
   if @segments[before].is_gap() and @segments[before].audience == audience {
-    @remove_from_bin(before)
+    @remove_from_list(before)
     @join_to_next(before)
   }
 
   if @segments[after].is_gap() and @segments[after].audience == audience {
-    @remove_from_bin(after)
+    @remove_from_list(after)
     @join_to_next(id)
-    @add_to_bin(after)
+    @add_to_list(after)
     return after
   }
 
-  @add_to_bin(id)
+  @add_to_list(id)
   id
 }
 
@@ -436,46 +331,18 @@ fn Space.join_to_next(edit self, id: SegmentId) {
   @vacant.push(id)
 }
 
-inline fn Space.add_to_bin(edit self, id: SegmentId) {
+inline fn Space.add_to_list(edit self, gap: SegmentId) {
   claim @is_relisted(old self)
 
-  Segment { span, audience, .. } = @segments[id]
-  class = class_of(span.size())
-  edit bins = @bins[audience]
-  next = bins.head(class)
-  bins.set_head(class, id)
-  bins.lists[class].note_added()
-  @segments[id].previous_in_bin = no_head
-  @segments[id].next_in_bin = next
-  @segments[id].is_counted = false
-  if next != no_head { @segments[next].previous_in_bin = id }
-  if bins.lists[class].is_due_a_count() { @count_gaps(FreeList { audience, class }) }
+  audience = @segments[gap].audience
+  @free_lists[audience].add(edit @segments, gap)
 }
 
-// Adds the gaps at the head of a list to its census.
-fn Space.count_gaps(edit self, list: FreeList) {
+inline fn Space.remove_from_list(edit self, gap: SegmentId) {
   claim @is_relisted(old self)
 
-  var id = @bins[list.audience].head(list.class)
-  for _ in 0..@bin_of(list).uncounted {
-    @bins[list.audience].lists[list.class].count(@segments[id].span)
-    @segments[id].is_counted = true
-    id = @segments[id].next_in_bin
-  }
-}
-
-inline fn Space.remove_from_bin(edit self, id: SegmentId) {
-  claim @is_relisted(old self)
-
-  Segment { span, audience, previous_in_bin: previous, next_in_bin: next, .. } = @segments[id]
-  class = class_of(span.size())
-  @bins[audience].lists[class].note_removed(span, @segments[id].is_counted)
-  if next != no_head { @segments[next].previous_in_bin = previous }
-  if previous != no_head {
-    @segments[previous].next_in_bin = next
-  } else {
-    @bins[audience].set_head(class, next)
-  }
+  audience = @segments[gap].audience
+  @free_lists[audience].remove(edit @segments, gap)
 }
 
 // The rest of this file defines the terms that callers' proofs use.
