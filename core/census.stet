@@ -35,7 +35,13 @@ pub fn Census.each_sample(self, visit: fn(Span) -> Bool) {
 // one shape have room for the same blocks.
 pub fn shape_of(gap: Span) -> Span {
   if gap.start == 0 { return gap }
-  period = 1 << ((gap.start - 1) ^ (gap.end - 1)).bit_width()
-  start = gap.start & (period - 1)
+  start = gap.start & (least_power_missed(gap) - 1)
   Span { start, end: start + gap.size() }
 }
+
+// Returns the least power of two that has no multiple in a gap, which mustn't start at 0. Moving
+// the gap by a multiple of that leaves each of its offsets just as aligned as it was.
+//
+// Counting from the offset before the gap to its last one changes bit n or a higher one just when
+// the count comes to a multiple of 1 << n. So the answer is one bit above the highest that differs.
+fn least_power_missed(gap: Span) -> Int { 1 << ((gap.start - 1) ^ (gap.end - 1)).bit_width() }

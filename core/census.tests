@@ -10,6 +10,14 @@ fn Census.samples(self) -> List<Span> {
   samples
 }
 
+// The first gap's most aligned offset is 1,056, which is a multiple of 32 and not of 64.
+test "a shape is a gap moved down by multiples of the least power of two that it misses" {
+  expect least_power_missed(bytes(1040, 1064)) == 64
+    and shape_of(bytes(1040, 1064)) == bytes(16, 40)
+  expect least_power_missed(bytes(1024, 1048)) == 2048
+  expect shape_of(bytes(3072, 3096)) == bytes(1024, 1048)
+}
+
 test "a gap's shape has room for just the blocks that the gap has" (start: u32, last: u8) {
   gap = bytes(Int(start), Int(start) + Int(last) + 1)
   for size in 1..=gap.size() {
