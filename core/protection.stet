@@ -93,9 +93,15 @@ pub spec fn Side.can_load_all(self, setup: Setup, windows: [Window]) -> Bool {
     and every window in windows { @can_load(setup, window) }
 }
 
-// Extends a run of free bytes that aren't barred both ways, as far as the bytes that are, or the
-// blocks that this side doesn't reach.
-pub fn Side.clearing_around(self, space: Space, free: Span) -> Span {
+// A side's clearing is the run of bytes around a place in which it may have slices on. Each of them
+// is either in the side's reach already, or is free and isn't barred, whatever other tasks reach
+// it. So a clearing goes through the side's own blocks, and ends at any other block, at a barred
+// byte or at the end of the heap. A slice is safe to enable if it lies wholly inside one.
+pub type Clearing = Span
+
+// Returns the clearing that has these bytes, which are free and aren't barred.
+pub fn Side.clearing_around(self, space: Space, free: Span) -> Clearing {
+  // Each run of bytes that the side reaches leads on to any free ones behind it.
   var clearing = free_run_at(space, free.start) else panic("these bytes are free")
   while @reach.run_at(clearing.start - 1) is some(run) {
     clearing.start = (free_run_at(space, run.start - 1) else run).start
@@ -105,6 +111,7 @@ pub fn Side.clearing_around(self, space: Space, free: Span) -> Span {
     clearing.end = (free_run_at(space, run.end) else run).end
   }
 
+  // The nearest barred bytes on each side cut it short.
   for barred in @barred.spans {
     if barred.end <= free.start {
       clearing.start = max(clearing.start, barred.end)
@@ -122,7 +129,7 @@ fn free_run_at(space: Space, offset: Int) -> Span? {
 
 // Returns a block's bytes from the first to the last that no slice inside the clearing has. It's
 // empty if enabling slices could cover the block.
-pub fn Side.beyond_windows(self, block: Span, clearing: Span) -> Span {
+pub fn Side.beyond_windows(self, block: Span, clearing: Clearing) -> Span {
   var rest = block
   while @usable_run_at(rest.start, clearing) is some(run) { rest.start = run.end }
   while not rest.is_empty() and @usable_run_at(rest.end - 1, clearing) is some(run) {
@@ -132,7 +139,7 @@ pub fn Side.beyond_windows(self, block: Span, clearing: Span) -> Span {
   rest
 }
 
-fn Side.usable_run_at(self, offset: Int, clearing: Span) -> Span? {
+fn Side.usable_run_at(self, offset: Int, clearing: Clearing) -> Span? {
   for window in @windows {
     run = window.whole_slices_in(clearing)
     if run.start <= offset < run.end { return run }
@@ -157,7 +164,7 @@ pub fn Side.slices_for(
   self,
   change: Change?,
   block: Span,
-  clearing: Span,
+  clearing: Clearing,
   visit: fn(Int, Span),
 ) -> Bool {
   var at = block.start
@@ -191,7 +198,7 @@ fn Side.each_window_after(self, change: Change?, visit: fn(Int, Window)) {
 }
 
 // Counts the bytes that come into reach with any change and the slices for a block, if they'd do.
-pub fn Side.cost_of(self, change: Change?, block: Span, clearing: Span) -> Int? {
+pub fn Side.cost_of(self, change: Change?, block: Span, clearing: Clearing) -> Int? {
   var covered = block
   fits = @slices_for(change, block, clearing, (_, slice) => { covered = covered.hull(slice) })
   if not fits { return none }

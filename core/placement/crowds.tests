@@ -1,6 +1,6 @@
 // Checks that searching few of a crowd's gaps chooses what a search of every stretch would.
 import random { Rng }
-import ./span { bytes }
+import ../span { bytes }
 
 // Three tasks, whose blocks go where `plan` says.
 type Crew { setup: Setup, space: Space, protections: List<Protection> }
