@@ -49,15 +49,15 @@ pub fn plan(setup: Setup, space: Space, protections: [Protection], request: Requ
   claim if succeeds { request.is_met_by(result.block) }
   claim if succeeds { result.is_loadable(setup, protections, request.roles) }
 
-  places = places_for(space, protections, request)
-  if places.stretches.is_empty() and places.crowds.is_empty() { fail NoPlace.out_of_memory }
+  stretches = stretches_for(space, protections, request)
+  if stretches.is_empty() { fail NoPlace.out_of_memory }
 
   var holders = List<Holder>()
   for role in request.roles {
     holders.push(Holder { side: side_for(protections, role), widenings: [], price: none })
   }
 
-  chosen = choose(setup, space, edit holders, request, places) else fail NoPlace.cannot_cover
+  chosen = choose(setup, space, edit holders, request, stretches) else fail NoPlace.cannot_cover
   Plan {
     block: chosen.block,
     windows: holders.map(holder => holder.windows_for(setup, space, chosen)),

@@ -33,28 +33,27 @@ fn has_room(space: Space, crowd: Audience, request: Request) -> Bool {
   is_found
 }
 
+// Finds what trying every gap of these crowds would.
+fn Search.try_crowds(edit self, crowds: [Audience]) {
+  var in_slices = List<Span>()
+  for crowd in crowds { @add_gaps_in_slices(edit in_slices, crowd) }
+  for gap in in_slices { @try_stretch(gap) }
+  for crowd in crowds { @try_spending_in(crowd, in_slices) }
+}
+
 // Adds each of a crowd's gaps where a newcomer might not have to spend a window.
-fn add_gaps_in_slices(
-  edit stretches: List<Span>,
-  space: Space,
-  holders: [Holder],
-  request: Request,
-  crowd: Audience,
-) {
-  roles = space.audiences.roles(crowd)
-  member = request.roles.find(roles[0]) else panic("a crowd's roles are among the request's")
-  for index, holder in holders {
-    if roles.has(request.roles[index]) { continue }
+fn Search.add_gaps_in_slices(self, edit gaps: List<Span>, crowd: Audience) {
+  roles = @space.audiences.roles(crowd)
+  member = @request.roles.find(roles[0]) else panic("a crowd's roles are among the request's")
+  for index, holder in @holders {
+    if roles.has(@request.roles[index]) { continue }
 
     // A slice that has an outsider's block is of no use, so this stops at the first block.
-    holder.each_unreached_part(holders[member].side.reach.spans, part => {
+    holder.each_unreached_part(@holders[member].side.reach.spans, part => {
       var at = part.start
-      while at < part.end and space.gap_at(at) is some(gap) {
-        Segment { span, audience, .. } = space.segments[gap]
-        if audience == crowd and request.fits_alone_in(space, gap) {
-          _ = stretches.push_unique(span)
-        }
-
+      while at < part.end and @space.gap_at(at) is some(gap) {
+        Segment { span, audience, .. } = @space.segments[gap]
+        if audience == crowd and @request.fits_alone_in(@space, gap) { _ = gaps.push_unique(span) }
         at = span.end
       }
     })
@@ -94,30 +93,34 @@ fn Outlay.of(setup: Setup, holders: [Holder], request: Request, crowd_roles: [Ro
   }
 }
 
-fn Outlay.bound(self, gap: Span) -> Candidate {
+// Returns the best rank that a place in this gap could have.
+fn Outlay.bound(self, gap: Span) -> Rank {
   var cost: i128 = 0
   for price in @prices { cost += @size + price.least_in(gap) }
-  Candidate.bound(gap, cost)
-}
-
-fn Outlay.could_beat(self, gap: Span, best: Candidate?) -> Bool {
-  gap.has_room(@size, @alignment) and @bound(gap).beats(best)
+  Rank.bound(gap, cost)
 }
 
 // No gap in a class is shorter or lower than this one, or has more room to grow.
-fn Outlay.bound_by_class(self, class: Int) -> Candidate {
+fn Outlay.bound_by_class(self, class: Int) -> Rank {
   @bound(Span { start: 0, end: least_size_in(class) })
 }
 
-fn Outlay.bound_by_shapes(self, space: Space, list: FreeList) -> Candidate? {
-  var least: Candidate? = none
+// Returns none if no gap in the list has room.
+fn Outlay.bound_by_shapes(self, space: Space, list: FreeList) -> Rank? {
+  var least: Rank? = none
   list.each_sample(space.segments, sample => {
-    if @could_beat(sample, least) { least = @bound(sample) }
+    if @fits_in(sample) {
+      bound = @bound(sample)
+      if least is not some(other) or bound < other { least = bound }
+    }
+
     true
   })
 
   least
 }
+
+fn Outlay.fits_in(self, gap: Span) -> Bool { gap.has_room(@size, @alignment) }
 
 // Where each shape of gap has been tried lowest. What's around a gap can only make it cheaper to
 // spend windows on, so an enclosed one can't beat a lower one of its shape.
@@ -133,54 +136,43 @@ fn Tried.rules_out(self, space: Space, gap: SegmentId) -> Bool {
   @lowest.get(shape_of(span)) is some(start) and start < span.start and space.is_enclosed(gap)
 }
 
-// Returns the crowd's best gap for its newcomers to spend windows on, if that beats the rival,
-// which is the best in the stretches that have been searched.
-fn better_gap(
-  setup: Setup,
-  space: Space,
-  holders: [Holder],
-  request: Request,
-  crowd: Audience,
-  searched: [Span],
-  rival: Candidate?,
-) -> Span? {
-  proved require request.alignment.is_power_of_two()
-
-  outlay = try Outlay.of(setup, holders, request, space.audiences.roles(crowd))
-  lists = space.lists_of(crowd)
+// Tries a crowd's other gaps, where each newcomer has to spend a window. Those in slices are left
+// out: they've been tried, and what they cost says nothing about the rest of their shape.
+fn Search.try_spending_in(edit self, crowd: Audience, in_slices: [Span]) {
+  outlay = Outlay.of(@setup, @holders, @request, @space.audiences.roles(crowd)) else return
+  lists = @space.lists_of(crowd)
   var classes = List<Int>()
   lists.each_class(outlay.size, class => {
-    if outlay.bound_by_class(class).beats(rival) { classes.push(class) }
+    if outlay.bound_by_class(class).beats(@best) { classes.push(class) }
     true
   })
 
-  classes.sort_by(class => outlay.bound_by_class(class).rank())
-
-  var best = rival, tried = Tried {}
+  classes.sort_by(class => outlay.bound_by_class(class))
   for class in classes {
-    if not outlay.bound_by_class(class).beats(best) { break }
-    list = lists.of_class(class)
-    var bound = outlay.bound_by_shapes(space, list) else continue
-    if not bound.beats(best) { continue }
-
-    // Ties go to the lowest place, so the first gap that meets the bound ends the walk.
-    list.sweep(space.segments, space.segment_at(bound.stretch.start), stop => {
-      gap = stop.gap
-      span = space.segments[gap].span
-      is_worth_trying = outlay.could_beat(span, best)
-        and not tried.rules_out(space, gap)
-        and request.fits_alone_in(space, gap)
-        and not searched.has(span)
-      if is_worth_trying {
-        tried.add(span)
-        found = search(setup, space, holders, request, [span], none)
-        if found is some(place) and place.beats(best) { best = place }
-      }
-
-      bound.block = Span { start: stop.swept_to, end: stop.swept_to }
-      bound.beats(best)
-    })
+    if not outlay.bound_by_class(class).beats(@best) { break }
+    @try_list(lists.of_class(class), outlay, in_slices)
   }
+}
 
-  if best == rival { none } else { best?.stretch }
+// Sweeps a list from its likeliest gap, until no other could beat the best place.
+fn Search.try_list(edit self, list: FreeList, outlay: Outlay, in_slices: [Span]) {
+  bound = outlay.bound_by_shapes(@space, list) else return
+  if not bound.beats(@best) { return }
+
+  var tried = Tried {}
+  list.sweep(@space.segments, @space.segment_at(bound.start), stop => {
+    span = @space.segments[stop.gap].span
+    is_worth_trying = outlay.fits_in(span)
+      and outlay.bound(span).beats(@best)
+      and not tried.rules_out(@space, stop.gap)
+      and @request.fits_alone_in(@space, stop.gap)
+      and not in_slices.has(span)
+    if is_worth_trying {
+      tried.add(span)
+      @try_stretch(span)
+    }
+
+    // A gap that's still to come could only meet the bound in all else by starting higher up.
+    Rank { ..bound, start: stop.swept_to }.beats(@best)
+  })
 }

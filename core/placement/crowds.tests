@@ -36,8 +36,8 @@ fn Crew.free(edit self, block: SegmentId) {
   }
 }
 
-// The slow way to find the places, which looks at every segment and leaves none to a crowd.
-fn Crew.every_place(self, request: Request) -> Places {
+// The slow way to find the stretches, which looks at every segment and leaves none to a crowd.
+fn Crew.every_place(self, request: Request) -> Stretches {
   var stretches = Set<Span>()
   for id, segment in @space.segments {
     if segment.serial != 0 or segment.span.is_empty() { continue }
@@ -45,17 +45,17 @@ fn Crew.every_place(self, request: Request) -> Places {
     stretches.add(stretch_around(@space, u32(id), request.roles))
   }
 
-  Places { stretches: stretches.filter(stretch => request.fits_in(stretch)).keys(), crowds: [] }
+  Stretches { listed: stretches.filter(stretch => request.fits_in(stretch)).keys(), crowds: [] }
 }
 
-fn Crew.choice(self, request: Request, places: Places) -> Candidate? {
+fn Crew.choice(self, request: Request, stretches: Stretches) -> Place? {
   var holders = request.roles.map(role => Holder {
     side: side_for(@protections, role),
     widenings: [],
     price: none,
   })
 
-  choose(@setup, @space, edit holders, request, places)
+  choose(@setup, @space, edit holders, request, stretches)
 }
 
 // Tasks 0, 1 and 2 write as 0, 1 and 2, and read as -1, -2 and -3.
@@ -101,11 +101,10 @@ test "leaving gaps to crowds changes no choice and no refusal" (seed: u64) {
       }
 
       if crew.gap_in_reach(request) is none {
-        (places, all) =
-          (places_for(crew.space, crew.protections, request), crew.every_place(request))
-        expect all.stretches.is_empty()
-          == (places.stretches.is_empty() and places.crowds.is_empty())
-        expect crew.choice(request, places) == crew.choice(request, all)
+        (found, all) =
+          (stretches_for(crew.space, crew.protections, request), crew.every_place(request))
+        expect all.listed.is_empty() == found.is_empty()
+        expect crew.choice(request, found) == crew.choice(request, all)
       }
 
       if crew.allocate(request) is some(block) and rng.chance(0.7) { crew.free(block) }
@@ -113,21 +112,21 @@ test "leaving gaps to crowds changes no choice and no refusal" (seed: u64) {
   }
 }
 
-// The same places, but with every audience that could be a crowd taken as one, however few its
+// The same stretches, but with every audience that could be a crowd taken as one, however few its
 // gaps.
-fn Crew.all_as_crowds(self, request: Request) -> Places {
-  var places = Places { stretches: [], crowds: [] }
-  for stretch in @every_place(request).stretches {
+fn Crew.all_as_crowds(self, request: Request) -> Stretches {
+  var stretches = Stretches { listed: [], crowds: [] }
+  for stretch in @every_place(request).listed {
     Segment { span, audience, .. } =
       @space.segments[@space.gap_at(stretch.start) else panic("it's free")]
     if span == stretch and audience != nobody {
-      _ = places.crowds.push_unique(audience)
+      _ = stretches.crowds.push_unique(audience)
     } else {
-      places.stretches.push(stretch)
+      stretches.listed.push(stretch)
     }
   }
 
-  places
+  stretches
 }
 
 // Short windows and blocks of one size leave gaps of the same shapes, some of which are in a

@@ -90,7 +90,7 @@ fn can_cover(window: Window, span: Span, clearing: Clearing) -> Bool {
 }
 
 // Returns the side's windows as they will be once they reach the block.
-fn Holder.windows_for(self, setup: Setup, space: Space, chosen: Candidate) -> List<Window> {
+fn Holder.windows_for(self, setup: Setup, space: Space, chosen: Place) -> List<Window> {
   claim if setup.is_valid() and @is_loadable(setup) { @side.can_load_all(setup, result) }
 
   (block, clearing) = (chosen.block, @side.clearing_around(space, chosen.stretch))

@@ -4,12 +4,14 @@ part of placement
 
 // The stretches that have room for a block, and the crowds that have more of them, which are too
 // many to list.
-data Places { stretches: List<Span>, crowds: List<Audience> }
+data Stretches { listed: List<Span>, crowds: List<Audience> }
 
-// Returns the places that have room for the block, apart from those that are wholly in reach of all
-// its roles already. It never looks at the many gaps that are too short and stand alone.
-fn places_for(space: Space, protections: [Protection], request: Request) -> Places {
-  var stretches = List<Span>()
+fn Stretches.is_empty(self) -> Bool { @listed.is_empty() and @crowds.is_empty() }
+
+// Leaves out the stretches that are wholly in reach of all the request's roles already. It never
+// looks at the many gaps that are too short and stand alone.
+fn stretches_for(space: Space, protections: [Protection], request: Request) -> Stretches {
+  var listed = List<Span>()
 
   // Wherever two gaps of a stretch meet, the reach of one of its roles starts or ends.
   for role in request.roles {
@@ -18,7 +20,7 @@ fn places_for(space: Space, protections: [Protection], request: Request) -> Plac
         gap = space.gap_at(edge) else continue
         if not space.audiences.is_within(space.segments[gap].audience, request.roles) { continue }
         stretch = stretch_around(space, gap, request.roles)
-        if stretch.start < edge and request.fits_in(stretch) { _ = stretches.push_unique(stretch) }
+        if stretch.start < edge and request.fits_in(stretch) { _ = listed.push_unique(stretch) }
       }
     }
   }
@@ -33,7 +35,7 @@ fn places_for(space: Space, protections: [Protection], request: Request) -> Plac
 
     space.lists_of(smaller).each_list(request.size, list => {
       list.each_gap(space.segments, gap => {
-        if request.fits_alone_in(space, gap) { stretches.push(space.segments[gap].span) }
+        if request.fits_alone_in(space, gap) { listed.push(space.segments[gap].span) }
         true
       })
 
@@ -41,7 +43,7 @@ fn places_for(space: Space, protections: [Protection], request: Request) -> Plac
     })
   })
 
-  Places { stretches, crowds }
+  Stretches { listed, crowds }
 }
 
 fn stretch_around(space: Space, gap: SegmentId, roles: [Role]) -> Span {
