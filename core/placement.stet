@@ -52,15 +52,11 @@ pub fn plan(setup: Setup, space: Space, protections: [Protection], request: Requ
   stretches = stretches_for(space, protections, request)
   if stretches.is_empty() { fail NoPlace.out_of_memory }
 
-  var holders = List<Holder>()
-  for role in request.roles {
-    holders.push(Holder { side: side_for(protections, role), widenings: [], price: none })
-  }
-
-  chosen = choose(setup, space, edit holders, request, stretches) else fail NoPlace.cannot_cover
+  var search = Search.new(setup, space, protections, request)
+  chosen = search.choose(stretches) else fail NoPlace.cannot_cover
   Plan {
     block: chosen.block,
-    windows: holders.map(holder => holder.windows_for(setup, space, chosen)),
+    windows: search.holders.map(holder => holder.windows_for(setup, space, chosen)),
   }
 }
 
@@ -88,7 +84,7 @@ pub fn plan_at(
   for role in roles {
     side = side_for(protections, role)
     clearing = side.clearing_around(space, stretch)
-    var holder = Holder { side, widenings: [], price: none }
+    var holder = Holder { side }
     if not side.beyond_windows(block, clearing).is_empty() {
       holder.widenings = side.widenings(space, setup)
       holder.price = Price.of(setup, side.windows_used(), side.reach.size())

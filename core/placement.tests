@@ -78,7 +78,7 @@ test "a window is spent in its own best place, and not where widening would have
 test "a new window takes more of a block if that saves enabling a long slice" {
   var scene = Scene.new(0, 704)
   give(edit scene.protection, edit scene.space, bytes(0, 256), 8)
-  holder = Holder { side: scene.protection.side(:writable), widenings: [], price: none }
+  holder = Holder { side: scene.protection.side(:writable) }
   offer = holder.new_window_offer(scene.setup, bytes(448, 544), bytes(512, 544), bytes(0, 704))
   expect offer?.cost == 256
 }

@@ -49,13 +49,8 @@ fn Crew.every_place(self, request: Request) -> Stretches {
 }
 
 fn Crew.choice(self, request: Request, stretches: Stretches) -> Place? {
-  var holders = request.roles.map(role => Holder {
-    side: side_for(@protections, role),
-    widenings: [],
-    price: none,
-  })
-
-  choose(@setup, @space, edit holders, request, stretches)
+  var search = Search.new(@setup, @space, @protections, request)
+  search.choose(stretches)
 }
 
 // Tasks 0, 1 and 2 write as 0, 1 and 2, and read as -1, -2 and -3.

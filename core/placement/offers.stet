@@ -5,7 +5,7 @@ part of placement
 
 // The side of a task that's to be given the block, and what the current search may do for it. It
 // has a price only if it may spend a window.
-type Holder { side: Side, widenings: List<Change>, price: Price? }
+type Holder { side: Side, widenings: List<Change> = [], price: Price? = none }
 
 // Whether the controller could load the task's windows after any change that it's allowed.
 spec fn Holder.is_loadable(self, setup: Setup) -> Bool {

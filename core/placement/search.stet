@@ -20,75 +20,57 @@ fn Rank.bound(stretch: Span, cost: i128) -> Rank {
 
 fn Rank.beats(self, best: Place?) -> Bool { best is not some(rival) or self < rival.rank() }
 
-// Searches with the windows as they are, then with widened ones too, and then with new ones too.
-fn choose(
-  setup: Setup,
-  space: Space,
-  edit holders: [Holder],
-  request: Request,
-  stretches: Stretches,
-) -> Place? {
-  proved require every holder in holders { holder.is_loadable(setup) }
+// The search for one request's place.
+type Search {
+  setup: read Setup,
+  space: read Space,
+  request: read Request,
+  holders: List<Holder>,  // One for each of the request's roles.
+  best: Place? = none,
+  // These are for the stretch that's being tried. They're kept so that their memory is reused.
+  offsets: Offsets = Offsets {},
+  clearings: List<Clearing> = [],  // One for each holder.
+}
+  claim @request.alignment.is_power_of_two()
+  claim every holder in @holders { holder.is_loadable(@setup) }
+  claim if @best is some(place) { @request.is_met_by(place.block) }
+
+fn Search.new(setup: Setup, space: Space, protections: [Protection], request: Request) -> Search {
+  proved require every each in protections { setup.can_load_all(each.windows) }
   proved require request.alignment.is_power_of_two()
-  claim every holder in holders { holder.is_loadable(setup) }
-  claim if result is some(chosen) { request.is_met_by(chosen.block) }
 
-  if search_all(setup, space, holders, request, stretches, none) is some(enabled) { return enabled }
+  var holders = List<Holder>()
+  for role in request.roles { holders.push(Holder { side: side_for(protections, role) }) }
+  Search { setup, space, request, holders }
+}
 
-  for edit holder in holders { holder.widenings = holder.side.widenings(space, setup) }
-  can_widen = holders.any(holder => not holder.widenings.is_empty())
-  widened = if can_widen {
-    search_all(setup, space, holders, request, stretches, none)
-  } else {
-    none
-  }
+// Searches with the windows as they are, then with widened ones too, and then with new ones too.
+fn Search.choose(edit self, stretches: Stretches) -> Place? {
+  claim result == @best
+
+  @try_all(stretches)
+  if @best is not none { return @best }
+
+  for edit holder in @holders { holder.widenings = holder.side.widenings(@space, @setup) }
+  if @holders.any(holder => not holder.widenings.is_empty()) { @try_all(stretches) }
 
   var could_spending_win = false
-  for edit holder in holders {
-    holder.price = Price.of(setup, holder.side.windows_used(), holder.side.reach.size())
-    if holder.price is some(price) and (widened is not some(rival) or price.least < rival.cost) {
+  for edit holder in @holders {
+    holder.price = Price.of(@setup, holder.side.windows_used(), holder.side.reach.size())
+    if holder.price is some(price) and (@best is not some(best) or price.least < best.cost) {
       could_spending_win = true
     }
   }
 
-  if not could_spending_win { return widened }
-
   // Spending makes no place dearer, so the best so far still stands, and rules out most stretches.
-  search_all(setup, space, holders, request, stretches, widened)
+  if could_spending_win { @try_all(stretches) }
+  @best
 }
 
-// Returns the best place in any of the stretches, or the rival if none beats it.
-fn search_all(
-  setup: Setup,
-  space: Space,
-  holders: [Holder],
-  request: Request,
-  stretches: Stretches,
-  rival: Place?,
-) -> Place? {
-  proved require request.alignment.is_power_of_two()
-  proved require rival is not some(leader) or request.is_met_by(leader.block)
-  claim if result is some(chosen) { request.is_met_by(chosen.block) }
-
-  var search = Search { setup, space, holders, request, best: rival }
-  for stretch in stretches.listed { search.try_stretch(stretch) }
-  if not stretches.crowds.is_empty() { search.try_crowds(stretches.crowds) }
-  search.best
+fn Search.try_all(edit self, stretches: Stretches) {
+  for stretch in stretches.listed { @try_stretch(stretch) }
+  if not stretches.crowds.is_empty() { @try_crowds(stretches.crowds) }
 }
-
-// One search, with a holder for each of the request's roles.
-type Search {
-  setup: read Setup,
-  space: read Space,
-  holders: [Holder],
-  request: read Request,
-  best: Place?,
-  // These are for the stretch that's being tried. They're kept so that their memory is reused.
-  offsets: List<Int> = [],
-  clearings: List<Clearing> = [],  // One for each holder.
-}
-  claim @request.alignment.is_power_of_two()
-  claim if @best is some(place) { @request.is_met_by(place.block) }
 
 // Keeps a stretch's best place, if that's the best so far.
 fn Search.try_stretch(edit self, stretch: Span) {
@@ -101,24 +83,30 @@ fn Search.try_stretch(edit self, stretch: Span) {
     clearing = holder.side.clearing_around(@space, stretch)
     @clearings.push(clearing)
     holder.each_window(window => {
-      add_edges(edit @offsets, window.whole_slices_in(clearing).overlap(stretch), @request)
+      if not window.span().meets(stretch) { return }
+      @offsets.add_edges(window.whole_slices_in(clearing).overlap(stretch), @request)
+      @offsets.add_slice_starts(window, stretch, @request)
     })
   }
 
-  if @holders.any(holder => holder.price is not none) {
-    add_boundaries(edit @offsets, stretch, @request)
+  if @holders.any(holder => holder.price is not none) { @offsets.add_boundaries(stretch, @request) }
+
+  for offset in @offsets.outer {
+    if @better_place(offset, stretch, is_inner: false) is some(place) { @best = place }
   }
 
-  first_inner = @offsets.size
-  add_slice_starts(edit @offsets, @holders, stretch, @request)
-
-  for index, offset in @offsets {
-    block = Span { start: offset, end: offset + @request.size }
-    if not stretch.contains(block) { continue }
-    cost = @total_cost(block, stretch) else continue
-    place = Place { block, stretch, cost, is_inner: index >= first_inner }
-    if place.rank().beats(@best) { @best = place }
+  for offset in @offsets.inner {
+    if @offsets.outer.has(offset) { continue }
+    if @better_place(offset, stretch, is_inner: true) is some(place) { @best = place }
   }
+}
+
+// Returns the place at this offset, if there is one and it beats the best so far.
+fn Search.better_place(self, offset: Int, stretch: Span, is_inner: Bool) -> Place? {
+  block = Span { start: offset, end: offset + @request.size }
+  if not stretch.contains(block) { return none }
+  place = Place { block, stretch, cost: try @total_cost(block, stretch), is_inner }
+  if place.rank().beats(@best) { place } else { none }
 }
 
 // A quick test that rules out most stretches. A holder that has no window on one has to spend a
