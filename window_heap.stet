@@ -2,8 +2,13 @@
 // its memory and nobody else's.
 //
 // It deals only in offsets and settings, and never touches the memory that it manages.
+//
+// This file has the calls, and what each of them claims. allocator/terms.stet defines the terms
+// that those claims use.
 
 pub module
+
+part allocator/steps, allocator/terms, allocator/lemmas
 
 import ./core/align { align_up, is_aligned }
 import ./core/placement { NoPlace, Plan, Request }
@@ -212,81 +217,6 @@ pub fn Allocator.allocate_with_readers(
   @place(roles_for(writers, readers), size, alignment)
 }
 
-fn Allocator.place(edit self, roles: [Role], size: Int, alignment: Int) -> Block fails Refusal {
-  proved require every role in roles { @space.audiences.has_role(role) }
-  proved require has_one_role_each(roles)
-  claim if fails { identical(self, old self) }
-  claim if succeeds { @has_added_for(old self, result, roles) }
-  claim if succeeds { result.answers(size, alignment, @setup.grain) }
-  claim (size > 0 and alignment.is_power_of_two())
-    == (succeeds or fails :out_of_memory or fails :cannot_cover)
-  claim @changes_only(old self, roles)
-
-  if size < 1 { fail :bad_size }
-  if not alignment.is_power_of_two() { fail :bad_alignment }
-  if size > @setup.heap_size { fail :out_of_memory }
-
-  request = Request {
-    roles,
-    size: align_up(size, @setup.grain),
-    alignment: max(alignment, @setup.grain),
-  }
-
-  // Most blocks fit in slices that are already on for just these roles.
-  if @space.audiences.find(roles) is some(audience)
-      and @space.pick_gap(audience, request.size, request.alignment) is some(gap) {
-    start = align_up(@space.segments[gap].span.start, request.alignment)
-    block = @occupy(gap, Span { start, end: start + request.size }, roles)
-    proof meets_request(block, size, alignment, @setup.grain)
-    return block
-  }
-
-  plan = placement.plan(@setup, @space, @protections, request) catch reason {
-    fail refusal_for(reason)
-  }
-
-  @load_windows(roles, plan)
-  gap = @space.gap_at(plan.block.start) else panic("a plan's block is in free bytes")
-  block = @occupy(gap, plan.block, roles)
-
-  // The request's one alignment stands for both the caller's and the grain.
-  proof meets_request(block, size, alignment, @setup.grain)
-  block
-}
-
-fn refusal_for(reason: NoPlace) -> Refusal {
-  match reason {
-    :out_of_memory => :out_of_memory
-    :cannot_cover => :cannot_cover
-  }
-}
-
-// Gives each role the windows that a plan has for it.
-fn Allocator.load_windows(edit self, roles: [Role], plan: Plan) {
-  proved require has_one_role_each(roles), plan.is_loadable(@setup, @protections, roles)
-  claim @space.keeps_blocks(old @space) and @changes_only(old self, roles)
-
-  for index, role in roles {
-    invariant @space.keeps_blocks(old @space) and @changes_only(old self, roles)
-    invariant every each, protection in @protections {
-      protection.task == each and protection.is_recorded_in(@space)
-    }
-
-    @protections[task_of(role)].load(edit @space, kind_of(role), plan.windows[index])
-  }
-}
-
-fn Allocator.occupy(edit self, gap: SegmentId, span: Span, roles: [Role]) -> Block {
-  claim @has_added_for(old self, result, roles)
-  claim result.offset == span.start >= 0 and result.size == span.end - span.start
-  claim @space.keeps_reach(old @space)
-
-  if @space.roles_of(gap) != roles { panic("a new block's roles can reach it, and no others") }
-  segment = @space.occupy(gap, span)
-  @given = proof_only(@given.with_entry(@space.last_serial, roles))
-  Block { offset: span.start, size: span.size(), segment, serial: @space.segments[segment].serial }
-}
-
 // Frees a block for all of its tasks, and shrinks their windows to fit the blocks that are left.
 pub fn Allocator.free(edit self, block: Block) fails NotLive {
   claim fails == not (old self).holds(block)
@@ -362,62 +292,6 @@ pub fn Allocator.resize(edit self, block: Block, size: Int) -> Block fails NotLi
   resized
 }
 
-// Brings the bytes that a block is to grow into within reach of its roles.
-fn Allocator.reach_added(edit self, block: Block, added: Span) fails Refusal {
-  proved require @holds(block)
-  claim if fails {
-    identical(self, old self) and (fails :out_of_memory or fails :cannot_cover)
-  }
-
-  claim @space.keeps_blocks(old @space) and @changes_only_windows_for(old self, block)
-
-  proof roles_are_its_tasks(self, block, block.offset)
-  roles = copy @space.roles_of(block.segment)
-  plan = placement.plan_at(@setup, @space, @protections, roles, added) catch reason {
-    fail refusal_for(reason)
-  }
-
-  @load_windows(roles, plan)
-}
-
-// Puts a new block for the same roles in a live block's place. No settings change.
-fn Allocator.replace(edit self, block: Block, span: Span) -> Block {
-  proved require @holds(block)
-  claim @has_replaced(old self, block, result) and identical(@protections, old @protections)
-  claim result.offset == span.start and result.size == span.end - span.start
-  claim @space.keeps_reach(old @space)
-
-  proof roles_are_its_tasks(self, block, block.offset)
-  roles = copy @space.roles_of(block.segment)
-  gap = @space.vacate(block.segment)
-  @occupy(gap, span, roles)
-}
-
-// Trims the windows of the roles that reach a gap, some of whose bytes have just been freed.
-fn Allocator.trim_around(edit self, gap: SegmentId) {
-  proved require @space.is_gap(gap)
-  claim @space.keeps_blocks(old @space) and @changes_only(old self, (old @space).roles_of(gap))
-
-  free = @space.free_run(gap, _ => true)
-  if not @space.roles_of(gap)
-      .any(role => @protections[task_of(role)].might_shrink(kind_of(role), free)) {
-    return
-  }
-
-  roles = copy @space.roles_of(gap)
-
-  for role in roles {
-    invariant @changes_only(old self, roles)
-
-    // Trimming one task's windows leaves the records of the others right.
-    invariant every each, protection in @protections {
-      protection.task == each and protection.is_recorded_in(@space)
-    }
-
-    @protections[task_of(role)].trim(edit @space, kind_of(role), free, @setup)
-  }
-}
-
 // Whether a block has yet to be freed. A later block at the same offset doesn't count.
 pub fn Allocator.is_live(self, block: Block) -> Bool {
   claim result == @holds(block)
@@ -463,203 +337,4 @@ pub fn Allocator.first_fault(
 pub fn Allocator.usage(self) -> Usage {
   (in_blocks, open) = (@space.block_bytes, @space.unreached_bytes)
   Usage { in_blocks, wasted: @setup.heap_size - in_blocks - open, open }
-}
-
-// The rest of this file defines the terms that the claims use.
-
-// Whether a block is live, which is what `is_live` returns.
-pub spec fn Allocator.holds(self, block: Block) -> Bool {
-  @space.is_block(block.segment)
-    and @space.segments[block.segment].serial == block.serial
-    and @space.segments[block.segment].span.start == block.offset
-    and @space.segments[block.segment].span.end == block.offset + block.size
-}
-
-// Whether a block isn't live, though its serial has been used.
-pub spec fn Allocator.has_freed(self, block: Block) -> Bool {
-  block.serial <= @space.last_serial and not @holds(block)
-}
-
-pub spec fn Allocator.keeps_freed_blocks(self, earlier: Allocator) -> Bool {
-  opaque
-  every block: Block {
-    if earlier.has_freed(block) { @has_freed(block) }
-  }
-}
-
-// Whether the controller would let a task read this byte, with the settings that `windows` returns.
-pub spec fn Allocator.reaches(self, task: Int, offset: Int) -> Bool {
-  0 <= task < @protections.size and windows.allows(@protections[task].windows, offset)
-}
-
-pub spec fn Allocator.can_write(self, task: Int, offset: Int) -> Bool {
-  0 <= task < @protections.size and windows.permits(@protections[task].windows, offset, :write)
-}
-
-// Whether a task's windows of one kind are just as they were.
-pub spec fn Allocator.keeps_windows(self, earlier: Allocator, task: Int, kind: Kind) -> Bool {
-  if 0 <= task < @protections.size and task < earlier.protections.size {
-    identical(@protections[task].windows_of(kind), earlier.protections[task].windows_of(kind))
-  } else {
-    true
-  }
-}
-
-// Whether no windows have changed but a block's writers' writable ones and its readers' read-only
-// ones.
-pub spec fn Allocator.changes_only_windows_for(self, earlier: Allocator, block: Block) -> Bool {
-  @protections.size == earlier.protections.size and every task in 0..@protections.size {
-    (earlier.was_given(task, block) or identical(@protections[task], earlier.protections[task]))
-      and @keeps_windows(
-        earlier,
-        task,
-        if earlier.is_writer(task, block) { :read_only } else { :writable },
-      )
-  }
-}
-
-// Whether no windows have changed but those that these roles use.
-spec fn Allocator.changes_only(self, earlier: Allocator, roles: [Role]) -> Bool {
-  @protections.size == earlier.protections.size and every task in 0..@protections.size {
-    (writes, reads) = (roles.has(role_of(task, :writable)), roles.has(role_of(task, :read_only)))
-    (writes or @keeps_windows(earlier, task, :writable))
-      and (reads or @keeps_windows(earlier, task, :read_only))
-      and (writes or reads or identical(@protections[task], earlier.protections[task]))
-  }
-}
-
-pub spec fn Allocator.is_in_heap(self, offset: Int) -> Bool {
-  @setup.heap_start <= offset < @setup.heap_start + @setup.heap_size
-}
-
-// Whether a request can only be refused for lack of a place.
-pub spec fn Allocator.makes_sense(self, tasks: [Int], size: Int, alignment: Int) -> Bool {
-  tasks.size > 0
-    and size > 0
-    and alignment.is_power_of_two()
-    and every task in tasks { 0 <= task < @setup.task_count }
-}
-
-// Whether the request that returned this block named this task, as a writer or as a reader.
-pub spec fn Allocator.was_given(self, task: Int, block: Block) -> Bool {
-  @is_writer(task, block) or (task >= 0 and @has_role(role_of(task, :read_only), block))
-}
-
-pub spec fn Allocator.is_writer(self, task: Int, block: Block) -> Bool {
-  task >= 0 and @has_role(role_of(task, :writable), block)
-}
-
-spec fn Allocator.has_role(self, role: Role, block: Block) -> Bool {
-  @given.get(block.serial) is some(roles) and roles.has(role)
-}
-
-// Whether these are the roles of a block's writers and its readers.
-spec fn Allocator.are_roles_for(self, block: Block, roles: [Role]) -> Bool {
-  has_one_role_each(roles)
-    and (every role in roles { @space.audiences.has_role(role) })
-    and every task in 0..@protections.size {
-      (writes, reads) = (roles.has(role_of(task, :writable)), roles.has(role_of(task, :read_only)))
-      @is_writer(task, block) == writes and @was_given(task, block) == (writes or reads)
-    }
-}
-
-// Whether a new block is live and given to just these tasks, as writers, and every other block is
-// as it was.
-pub spec fn Allocator.has_added(self, earlier: Allocator, block: Block, tasks: [Int]) -> Bool {
-  @has_added_with_readers(earlier, block, tasks, [])
-}
-
-// The same, for a block that's given to these readers too.
-pub spec fn Allocator.has_added_with_readers(
-  self,
-  earlier: Allocator,
-  block: Block,
-  writers: [Int],
-  readers: [Int],
-) -> Bool {
-  @holds(block)
-    and not earlier.holds(block)
-    and (every task: Int {
-      @was_given(task, block) == (writers.has(task) or readers.has(task))
-    })
-    and (every task: Int { @is_writer(task, block) == writers.has(task) })
-    and @keeps_other_blocks(earlier, block)
-}
-
-// The same, by roles.
-spec fn Allocator.has_added_for(self, earlier: Allocator, block: Block, roles: [Role]) -> Bool {
-  @holds(block)
-    and not earlier.holds(block)
-    and (every role: Role { @has_role(role, block) == roles.has(role) })
-    and @keeps_other_blocks(earlier, block)
-}
-
-// Whether every other block is live just if it was earlier, and has the same writers and readers.
-pub spec fn Allocator.keeps_other_blocks(self, earlier: Allocator, block: Block) -> Bool {
-  opaque
-  every other: Block { other == block or @keeps_block(earlier, other) }
-}
-
-spec fn Allocator.keeps_block(self, earlier: Allocator, block: Block) -> Bool {
-  @holds(block) == earlier.holds(block) and every role: Role {
-    if @holds(block) { @has_role(role, block) == earlier.has_role(role, block) }
-  }
-}
-
-// Whether a new block is live in place of an old one, with the same writers and readers, and every
-// other block is as it was.
-pub spec fn Allocator.has_replaced(self, earlier: Allocator, block: Block, new: Block) -> Bool {
-  @holds(new)
-    and not earlier.holds(new)
-    and @has_freed(block)
-    and (every task in 0..@protections.size {
-      @was_given(task, new) == earlier.was_given(task, block)
-        and @is_writer(task, new) == earlier.is_writer(task, block)
-    })
-    and every other: Block {
-      other == block or other == new or @keeps_block(earlier, other)
-    }
-}
-
-// Whether a block has the size that was asked for, rounded up to the grain, and is aligned both as
-// asked and to the grain.
-pub spec fn Block.answers(self, size: Int, alignment: Int, grain: Int) -> Bool {
-  alignment > 0
-    and grain > 0
-    and size <= @size < size + grain
-    and @size % grain == 0
-    and @offset % alignment == 0
-    and @offset % grain == 0
-}
-
-pub spec fn Block.has(self, offset: Int) -> Bool { @offset <= offset < @offset + @size }
-
-// The larger of two powers of two is a multiple of the other.
-proof fn meets_request(block: Block, size: Int, alignment: Int, grain: Int) {
-  require alignment.is_power_of_two(), grain.is_power_of_two(), block.offset >= 0
-  require is_aligned(block.offset, max(alignment, grain))
-  require is_aligned(block.size, grain), 1 <= size <= block.size < size + grain
-  claim block.answers(size, alignment, grain)
-
-  align.aligned_is_multiple(block.offset, alignment, max(alignment, grain))
-}
-
-// The roles that reach a block are those that it was given to.
-proof fn roles_are_its_tasks(heap: Allocator, block: Block, at: Int) {
-  require heap.holds(block), block.has(at)
-  claim heap.are_roles_for(block, heap.space.roles_of(block.segment))
-  claim every role: Role {
-    heap.space.roles_of(block.segment).has(role) == heap.space.is_reached(role, at)
-  }
-
-  prove every role: Role {
-    heap.space.roles_of(block.segment).has(role) == heap.space.is_reached(role, at)
-  }
-
-  prove every task in 0..heap.protections.size {
-    heap.can_write(task, at) == heap.space.is_reached(role_of(task, :writable), at)
-      and heap.reaches(task, at)
-        == (heap.space.is_reached(role_of(task, :writable), at)
-          or heap.space.is_reached(role_of(task, :read_only), at))
-  }
 }
