@@ -13,7 +13,7 @@ part allocator/steps, allocator/terms, allocator/lemmas
 import ./core/align { align_up, is_aligned }
 import ./core/placement { NoPlace, Plan, Request }
 import ./core/protection { Protection }
-import ./core/role { Role, kind_of, role_of, has_one_role_each, roles_for, task_of }
+import ./core/role { Role, as_writers, kind_of, role_of, has_one_role_each, roles_for, task_of }
 import ./core/segment { SegmentId }
 import ./core/setup as setups
 import ./core/space { Space }
@@ -151,7 +151,7 @@ pub fn Allocator.allocate(edit self, task: Int, size: Int, alignment: Int = 1) -
   claim @keeps_windows(old self, task, :read_only)
 
   if not @has_task(task) { fail :unknown_task }
-  @place([task], size, alignment)
+  @place([role_of(task, :writable)], size, alignment)
 }
 
 // Places a block that all of these tasks can read and write, and no others. They may be in any
@@ -171,8 +171,11 @@ pub fn Allocator.allocate_shared(edit self, tasks: [Int], size: Int, alignment: 
 
   if tasks.is_empty() { fail :no_tasks }
   if not tasks.all(task => @has_task(task)) { fail :unknown_task }
+
+  // A block's roles have to be in ascending order, with no repeats. Most callers' tasks already
+  // are, and then there's no need to copy and sort them.
   if (tasks.size - 1).all_below(at => tasks[at] < tasks[at + 1]) {
-    return @place(tasks, size, alignment)
+    return @place(as_writers(tasks), size, alignment)
   }
 
   var ascending = tasks.sorted()
@@ -181,7 +184,7 @@ pub fn Allocator.allocate_shared(edit self, tasks: [Int], size: Int, alignment: 
   // Sorting and dropping repeats leaves the same tasks.
   prove every task: Int { ascending.has(task) == tasks.has(task) }
 
-  @place(ascending, size, alignment)
+  @place(as_writers(ascending), size, alignment)
 }
 
 // Places a block that the writers can read and write, the readers can only read, and no other task
@@ -222,32 +225,12 @@ pub fn Allocator.free(edit self, block: Block) fails NotLive {
   claim fails == not (old self).holds(block)
   claim if fails { identical(self, old self) }
   claim if succeeds { @has_freed(block) and @keeps_other_blocks(old self, block) }
-  claim every other in 0..@protections.size {
-    (old self).was_given(other, block) or identical(@protections[other], old @protections[other])
-  }
-
-  claim every task in 0..@protections.size {
-    @keeps_windows(
-      old self,
-      task,
-      if (old self).is_writer(task, block) { :read_only } else { :writable },
-    )
-  }
+  claim @changes_only_windows_for(old self, block)
 
   if not @is_live(block) { fail NotLive {} }
 
   gap = @space.vacate(block.segment)
-
-  // Whoever reached the block was given it, and as a writer just if it could write it.
-  prove every role in @space.roles_of(gap) {
-    (old self).was_given(task_of(role), block)
-      and (old self).is_writer(task_of(role), block) == (role >= 0)
-  } by {
-    prove @space.is_reached(role, block.offset)
-    prove (old self).reaches(task_of(role), block.offset)
-    prove (old self).can_write(task_of(role), block.offset) == (role >= 0)
-  }
-
+  proof gap_has_its_roles(old self, block, @space, gap, block.offset)
   @trim_around(gap)
 }
 
@@ -281,13 +264,7 @@ pub fn Allocator.resize(edit self, block: Block, size: Int) -> Block fails NotLi
 
   resized = @replace(block, span)
   cut_off = @space.gap_at(span.end) else panic("the bytes that are cut off are free")
-
-  // The bytes that are cut off are still reached by just the block's roles.
-  proof roles_are_its_tasks(old self, block, span.end)
-  prove every role: Role {
-    @space.roles_of(cut_off).has(role) == @space.is_reached(role, span.end)
-  }
-
+  proof gap_has_its_roles(old self, block, @space, cut_off, span.end)
   @trim_around(cut_off)
   resized
 }

@@ -30,3 +30,19 @@ proof fn roles_are_its_tasks(heap: Allocator, block: Block, at: Int) {
           or heap.space.is_reached(role_of(task, :read_only), at))
   }
 }
+
+// Bytes that a block has given up are still reached by just its roles, until they're trimmed.
+proof fn gap_has_its_roles(
+  earlier: Allocator,
+  block: Block,
+  space: Space,
+  gap: SegmentId,
+  at: Int,
+) {
+  require earlier.holds(block), block.has(at), space.keeps_reach(earlier.space)
+  require space.is_gap(gap), space.segments[gap].span.has(at)
+  claim earlier.are_roles_for(block, space.roles_of(gap))
+
+  roles_are_its_tasks(earlier, block, at)
+  prove every role: Role { space.roles_of(gap).has(role) == space.is_reached(role, at) }
+}

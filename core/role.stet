@@ -7,8 +7,7 @@ import ./window { Kind }
 // A task's number. They count from 0.
 pub type Task = Int
 
-// A writer's role is its task's number, so a list of tasks is also a list of writers. Readers count
-// down from -1.
+// A writer's role is its task's number, and readers count down from -1.
 pub type Role = Int
 
 pub fn role_of(task: Task, kind: Kind) -> Role {
@@ -17,6 +16,9 @@ pub fn role_of(task: Task, kind: Kind) -> Role {
     :read_only => -1 - task
   }
 }
+
+// Returns these tasks' roles as writers, which are the same numbers, so nothing is copied.
+pub fn as_writers(tasks: [Task]) -> [Role] { tasks }
 
 pub fn task_of(role: Role) -> Task {
   if is_writer(role) { role } else { -1 - role }
