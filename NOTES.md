@@ -26,4 +26,3 @@ A block's tasks are its writers and its readers. A writer uses its writable wind
 - An allocator refuses another's `Block`, unless it has handed out an identical one. Heaps whose offsets don't overlap never have identical blocks.
 - A `Window` may gain fields. A program that takes one apart by naming all of its fields, with no `..`, may then need mending.
 - A task can reach the free bytes in its enabled slices, so an overrun into them doesn't fault, unless it's a write and they're read-only.
-- Asking for the windows of a task that doesn't exist, or simulating its access, is the caller's bug and panics. `has_task` tests for one.
