@@ -172,7 +172,8 @@ fn Search.try_list(edit self, list: FreeList, outlay: Outlay, in_slices: [Span])
       @try_stretch(span)
     }
 
-    // A gap that's still to come could only meet the bound in all else by starting higher up.
+    // The gaps that are as cheap and as short as the bound all start at or above it. So any of
+    // those that's still to come starts at `swept_to` or above, and the rest rank worse anyway.
     Rank { ..bound, start: stop.swept_to }.beats(@best)
   })
 }

@@ -2,6 +2,7 @@
 part of placement
 
 // Somewhere that the block could go, and what it would cost all of its tasks to reach it there.
+// Offsets says which places are inner.
 data Place { block: Span, stretch: Span, cost: i128, is_inner: Bool }
 
 // What places are compared by, field by field. The least is the best, and no two places tie.
