@@ -80,17 +80,14 @@ fn Holder.each_unreached_part(self, spans: [Span], visit: fn(Span)) {
 type Outlay { prices: List<Price>, size: Int, alignment: Int }
 
 // Returns none if some newcomer may not spend one.
-fn Outlay.of(setup: Setup, holders: [Holder], request: Request, crowd_roles: [Role]) -> Outlay? {
+fn Search.outlay_for(self, crowd: Audience) -> Outlay? {
+  roles = @space.audiences.roles(crowd)
   var prices = List<Price>()
-  for index, holder in holders {
-    if not crowd_roles.has(request.roles[index]) { prices.push(try holder.price) }
+  for index, holder in @holders {
+    if not roles.has(@request.roles[index]) { prices.push(try holder.price) }
   }
 
-  Outlay {
-    prices,
-    size: align_up(request.size, setup.min_slice),
-    alignment: max(request.alignment, setup.min_slice),
-  }
+  Outlay { prices, size: @least_gain, alignment: max(@request.alignment, @setup.min_slice) }
 }
 
 // Returns the best rank that a place in this gap could have.
@@ -139,7 +136,7 @@ fn Tried.rules_out(self, space: Space, gap: SegmentId) -> Bool {
 // Tries a crowd's other gaps, where each newcomer has to spend a window. Those in slices are left
 // out: they've been tried, and what they cost says nothing about the rest of their shape.
 fn Search.try_spending_in(edit self, crowd: Audience, in_slices: [Span]) {
-  outlay = Outlay.of(@setup, @holders, @request, @space.audiences.roles(crowd)) else return
+  outlay = @outlay_for(crowd) else return
   lists = @space.lists_of(crowd)
   var classes = List<Int>()
   lists.each_class(outlay.size, class => {

@@ -27,6 +27,7 @@ type Search {
   space: read Space,
   request: read Request,
   holders: List<Holder>,  // One for each of the request's roles.
+  least_gain: Int,        // The fewest bytes that a new window for the block brings into reach.
   best: Place? = none,
   // These are for the stretch that's being tried. They're kept so that their memory is reused.
   offsets: Offsets = Offsets {},
@@ -42,7 +43,7 @@ fn Search.new(setup: Setup, space: Space, protections: [Protection], request: Re
 
   var holders = List<Holder>()
   for role in request.roles { holders.push(Holder { side: side_for(protections, role) }) }
-  Search { setup, space, request, holders }
+  Search { setup, space, request, holders, least_gain: align_up(request.size, setup.min_slice) }
 }
 
 // Searches with the windows as they are, then with widened ones too, and then with new ones too.
@@ -73,11 +74,14 @@ fn Search.try_all(edit self, stretches: Stretches) {
   if not stretches.crowds.is_empty() { @try_crowds(stretches.crowds) }
 }
 
-// Keeps a stretch's best place, if that's the best so far.
-fn Search.try_stretch(edit self, stretch: Span) {
+// Keeps a stretch's best place, if that's the best so far. With many tasks there are hundreds of
+// stretches, and it's inline so that ruling one out takes no call.
+inline fn Search.try_stretch(edit self, stretch: Span) {
   least = @least_cost(stretch) else return
-  if not Rank.bound(stretch, least).beats(@best) { return }
+  if Rank.bound(stretch, least).beats(@best) { @try_offsets(stretch) }
+}
 
+fn Search.try_offsets(edit self, stretch: Span) {
   @offsets.clear()
   @clearings.clear()
   for holder in @holders {
@@ -116,7 +120,7 @@ fn Search.least_cost(self, stretch: Span) -> i128? {
   var total: i128 = 0
   for holder in @holders {
     if holder.has_window_on(stretch) { continue }
-    total += (try holder.price).least_in(stretch) + align_up(@request.size, @setup.min_slice)
+    total += (try holder.price).least_in(stretch) + @least_gain
   }
 
   total
